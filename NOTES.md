@@ -1,0 +1,16 @@
+# Notes
+
+## Open questions
+1. **What if the water goes bad just after the look-ahead period?** Nitrite peaks weeks after the fish that caused it arrive, so a delivery can pass a short look-ahead and still poison the tanks later in the same calendar. The program takes the safer side: a delivery has to keep the limits through its look-ahead period *and* through the calendar's last day. So the look-ahead only decides anything for deliveries near the calendar's end. Should a short look-ahead be allowed to let such a delivery in, with a warning?
+2. **How fast does this chain's filter really mature?** The spec gives no rates. The program's are typical for fresh water, and haven't been fitted to any store's test log.
+3. **Are the stores' test kits read as nitrogen?** The program assumes not: limits and readings are mg/L of NH3, NO2 and NO3, as on hobby kits.
+4. **May a plan count on sales?** It does, since staff enter them. If fish sell more slowly, the water will be worse than forecast.
+
+## Rules that must always hold
+1. A delivery is scheduled only if every tank stays within my limits through the look-ahead period.
+2. Once fish have arrived, no day of my calendar has water over a limit.
+3. Each bag that I asked for is scheduled once or listed as deferred. None is split, lost or doubled.
+4. Fish come only on a delivery day, between the dates that I gave, and a bag isn't held back without a reason.
+5. Fish counts are whole, and we never sell fish that we don't have.
+6. The readings are those of the calendar and the water changes that are printed with them.
+7. Waste never vanishes or comes from nowhere. It only changes form, or leaves with a water change.
