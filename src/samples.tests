@@ -1,0 +1,33 @@
+// A small store that tests start from.
+import ./store { Store }
+import ./store_file
+
+// It runs for four weeks from a Monday. Each field has its own line, so that tests can replace it.
+pub const small_file = """
+  \{
+  "store": "Corner",
+  "first_day": "2027-03-01",
+  "last_day": "2027-03-28",
+  "opening_day": "2027-03-15",
+  "look_ahead_days": 7,
+  "delivery_days": ["tuesday"],
+  "water": \{ "temperature_c": 25, "ph": 7.4 },
+  "limits": \{ "ammonia": 0.5, "free_ammonia": 0.02, "nitrite": 0.5, "nitrate": 40 },
+  "filter": \{ "liters": 100, "rated_food_grams_per_day": 20 },
+  "water_changes": \{ "percent": 25, "days": ["monday", "thursday"] },
+  "tanks": [
+    \{ "name": "Top", "liters": 100, "flow_liters_per_hour": 400,
+      "fish": [\{ "species": "Danio", "food_mg_per_fish": 12, "sold_per_week": 10 }] },
+    \{ "name": "Low", "liters": 200, "flow_liters_per_hour": 300,
+      "fish": [\{ "species": "Goldfish", "food_mg_per_fish": 300 }] }
+  ],
+  "deliveries": [
+    \{ "tank": "Top", "species": "Danio", "bags": 4, "fish_per_bag": 10 },
+    \{ "tank": "Low", "species": "Goldfish", "bags": 2, "fish_per_bag": 15 }
+  ]
+  }
+  """
+
+pub fn small_store() -> Store {
+  store_file.read(small_file) catch _ { panic("the sample has no mistakes") }
+}

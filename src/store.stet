@@ -1,0 +1,78 @@
+// Everything that staff have told us about one store. Days are numbered from 0, the calendar's
+// first.
+import json { Json }
+import time
+
+// Measurements are decimals, so that none is infinite or NaN, or small enough to overflow a
+// quotient.
+pub type Decimal4 = Decimal(4)
+pub type Amount = Decimal4 where it >= 0, "can't be negative"
+pub type PositiveAmount = Decimal4 where it > 0, "must be above 0"
+pub type Percent = Decimal4 where 0 <= it <= 100
+pub type Celsius = Decimal4 where 0 <= it <= 40
+pub type Ph = Decimal4 where 0 <= it <= 14
+pub type Count = Int where it >= 0, "can't be negative"
+pub type PositiveCount = Int where it >= 1, "must be at least 1"
+
+pub type Weekday = monday | tuesday | wednesday | thursday | friday | saturday | sunday
+pub Weekday is Json
+
+// These are the same all through the system, and don't change.
+pub data Conditions is Json { temperature_c: Celsius, ph: Ph }
+
+// What the tanks are filled and topped up with, in mg/L as a test kit reads it.
+pub data TapWater is Json { ammonia: Amount = 0, nitrite: Amount = 0, nitrate: Amount = 0 }
+
+// The most that any tank may hold, in mg/L as a test kit reads it.
+pub data Limits is Json {
+  ammonia: PositiveAmount,
+  free_ammonia: PositiveAmount,
+  nitrite: PositiveAmount,
+  nitrate: PositiveAmount,
+}
+
+pub data Filter is Json {
+  liters: PositiveAmount,  // the water in the sump and the pipes
+  rated_food_grams_per_day: PositiveAmount,  // the most feeding that it can clear once it's mature
+  seeded_percent: Percent = 0,  // the share of its media that came from a mature filter
+}
+
+pub data WaterChanges is Json { percent: Percent, days: List<Weekday> }
+
+pub data Tank { name: Text, liters: PositiveAmount, flow_liters_per_hour: Amount }
+
+// One species in one tank. `tank` is a position in the store's tanks.
+pub data Stock { tank: Size, species: Text, food_mg_per_fish: PositiveAmount, sold_per_week: Count }
+
+// Identical bags that are wanted for one stock, which is a position in the store's stocks.
+pub data Order {
+  stock: Size,
+  bags: PositiveCount,
+  fish_per_bag: PositiveCount,
+  earliest: time.Date?,
+  latest: time.Date?,
+}
+
+pub data Store {
+  name: Text,
+  first_day: time.Date,
+  calendar_days: PositiveCount,
+  opening_day: time.Date,
+  look_ahead_days: Count,
+  delivery_days: List<Weekday>,
+  conditions: Conditions,
+  tap_water: TapWater,
+  limits: Limits,
+  filter: Filter,
+  water_changes: WaterChanges,
+  food_protein_percent: Percent,
+  tanks: List<Tank>,
+  stocks: List<Stock>,
+  orders: List<Order>,
+}
+
+pub fn Store.date(self, day: Int) -> time.Date {
+  @first_day.plus_days(day) else panic("the reader checked that the last look-ahead day has a date")
+}
+
+pub fn weekday_of(date: time.Date) -> Weekday { Weekday.all[date.weekday() - 1] }

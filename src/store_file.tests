@@ -1,0 +1,62 @@
+import tasks
+import ./samples { small_file, small_store }
+
+test "names become positions, and the calendar includes both of its ends" {
+  corner = small_store()
+  expect corner.calendar_days == 28
+  expect "{corner.date(27)}" == "2027-03-28"
+  expect store.weekday_of(corner.date(0)) == :monday and store.weekday_of(corner.date(6)) == :sunday
+  expect corner.stocks.map(stock => stock.tank) == [0, 1]
+  expect corner.orders.map(order => order.stock) == [0, 1]
+}
+
+test "a species that's in two tanks is two stocks, and names ignore case" {
+  file = small_file.replace("Goldfish", "Danio").replace(`"tank": "Low"`, `"tank": "low "`)
+  expect read(file).orders.map(order => order.stock) == [0, 1]
+}
+
+test "comments, trailing commas and a byte-order mark are allowed" {
+  file = "\u{feff}// A comment\n" + small_file.replace(`"tuesday"`, `"tuesday",`)
+  expect read(file) == small_store()
+}
+
+// The message for the small file with one change.
+fn complaint(from: Str, to: Str) -> Text {
+  _ = read(small_file.replace(from, to)) catch e { return e.message }
+  "accepted"
+}
+
+test complaint {
+  `"temperature_c": 25`, `"temperature_c": 77` => "water.temperature_c: line 8: must be 0 to 40"
+  `"liters": 200`, `"liters": 0`               => "tanks[1].liters: line 15: must be above 0"
+  `"liters": 200`, `"liters": NaN`             => "tanks[1].liters: line 15: must be a number"
+  `"bags": 4`, `"bags": 2.5`                   => "deliveries[0].bags: line 19: must be a whole number"
+  `"bags": 4`, `"bags": 0`                     => "deliveries[0].bags: line 19: must be at least 1"
+  `"nitrite": 0.5, `, ""                       => "limits.nitrite: line 9: is needed"
+  "sold_per_week", "sold"                      => "tanks[0].fish[0].sold: line 14: the name at column 60 isn't allowed here. Did you mean sold_per_week?"
+  `"Corner",`, `"Corner"`                      => "the file must be JSON, but has a syntax error at line 3, column 1"
+  `"Corner"`, `" "`                            => "store: line 2: can't be blank"
+  "2027-03-28", "2027-02-28"                   => "last_day: is before first_day"
+  "2027-03-28", "2027-03-01"                   => "accepted"
+  `: 7,`, `: 9223372036854775807,`             => "look_ahead_days: runs past the year 9999"
+  `"name": "Low"`, `"name": "TOP"`             => "tanks[1].name: there's already a tank named TOP"
+  `300 }]`, `300 }, { "species": "goldfish", "food_mg_per_fish": 1 }]` => "tanks[1].fish[1].species: goldfish is listed twice"
+  `"tank": "Low"`, `"tank": "Side"`            => "deliveries[1].tank: there's no tank named Side"
+  `"tank": "Low"`, `"tank": "Top"`             => "deliveries[1].species: tank Top doesn't list Goldfish"
+  `"bags": 2`, `"bags": 2, "earliest": "2027-03-09", "latest": "2027-03-08"` => "deliveries[1].latest: is before earliest"
+  `"bags": 2`, `"bags": 614891469123651720`    => "deliveries[1]: that's too many fish to count"
+}
+
+test "a store needs a tank" {
+  expect list_tanks_and_stocks([]) fails Mistake { message: "tanks: needs at least one tank" }
+}
+
+// Changes one byte of a valid file, or cuts the file there.
+test "a damaged file is read or refused, and never hangs" (position: u16, new_byte: u8?) {
+  var file = copy small_file.bytes
+  index = Int(position) % file.size
+  if new_byte is some(byte) { file[index] = byte } else { file.truncate(index) }
+  tasks.isolated(limits: tasks.Limits { cpu: :total(1s), memory: 1 << 28 }, () => {
+    _ = read(file) catch e { expect not e.message.is_empty() }
+  })
+}
