@@ -1,0 +1,101 @@
+// What's dissolved in water, what a test kit makes of it, and whether that's within the limits.
+import ./store { Conditions, Limits, PositiveAmount, TapWater }
+
+// Each stage of waste is in mg of nitrogen per liter, so that an amount stays the same when the
+// filter turns it into the next stage.
+pub data Water { ammonia: F64, nitrite: F64, nitrate: F64 }
+
+// These are in mg/L of NH3, NO2 and NO3, as on a test kit. Free ammonia is the toxic part of the
+// total ammonia.
+pub data Reading { ammonia: F64, free_ammonia: F64, nitrite: F64, nitrate: F64 }
+
+pub table Substance | label: Str {
+  ammonia           | "ammonia"
+  free_ammonia      | "free ammonia"
+  nitrite           | "nitrite"
+  nitrate           | "nitrate"
+}
+
+// The mass of each compound, for one unit of the nitrogen in it.
+const ammonia_per_nitrogen = 17.031 / 14.007
+const nitrite_per_nitrogen = 46.006 / 14.007
+const nitrate_per_nitrogen = 62.004 / 14.007
+
+pub fn from_tap(tap: TapWater) -> Water {
+  Water {
+    ammonia: F64(tap.ammonia) / ammonia_per_nitrogen,
+    nitrite: F64(tap.nitrite) / nitrite_per_nitrogen,
+    nitrate: F64(tap.nitrate) / nitrate_per_nitrogen,
+  }
+}
+
+// Replaces a share of this water, from 0 to 1, with the other.
+pub fn Water.mixed_with(self, other: Water, share: F64) -> Water {
+  kept = 1.0 - share
+  Water {
+    ammonia: @ammonia * kept + other.ammonia * share,
+    nitrite: @nitrite * kept + other.nitrite * share,
+    nitrate: @nitrate * kept + other.nitrate * share,
+  }
+}
+
+// The higher of the two for each stage.
+pub fn Water.worst_with(self, other: Water) -> Water {
+  Water {
+    ammonia: max(@ammonia, other.ammonia),
+    nitrite: max(@nitrite, other.nitrite),
+    nitrate: max(@nitrate, other.nitrate),
+  }
+}
+
+// The share of ammonia that's free, by the formula of Emerson and others (1975).
+pub fn free_ammonia_share(conditions: Conditions) -> F64 {
+  pka = 0.09018 + 2729.92 / (F64(conditions.temperature_c) + 273.15)
+  1.0 / (1.0 + F64(10).pow(pka - F64(conditions.ph)))
+}
+
+pub fn Water.reading(self, free_share: F64) -> Reading {
+  ammonia = @ammonia * ammonia_per_nitrogen
+  Reading {
+    ammonia,
+    free_ammonia: ammonia * free_share,
+    nitrite: @nitrite * nitrite_per_nitrogen,
+    nitrate: @nitrate * nitrate_per_nitrogen,
+  }
+}
+
+pub fn Reading.level(self, substance: Substance) -> F64 {
+  match substance {
+    :ammonia => @ammonia
+    :free_ammonia => @free_ammonia
+    :nitrite => @nitrite
+    :nitrate => @nitrate
+  }
+}
+
+pub fn limit_of(limits: Limits, substance: Substance) -> PositiveAmount {
+  match substance {
+    :ammonia => limits.ammonia
+    :free_ammonia => limits.free_ammonia
+    :nitrite => limits.nitrite
+    :nitrate => limits.nitrate
+  }
+}
+
+pub spec fn is_within(reading: Reading, limits: Limits) -> Bool {
+  reading.ammonia <= F64(limits.ammonia)
+    and reading.free_ammonia <= F64(limits.free_ammonia)
+    and reading.nitrite <= F64(limits.nitrite)
+    and reading.nitrate <= F64(limits.nitrate)
+}
+
+// Returns the first substance that's over its limit. One that's exactly at its limit is within it.
+pub fn Reading.over_limit(self, limits: Limits) -> Substance? {
+  claim (result is none) == is_within(self, limits)
+
+  for substance in Substance.all {
+    if not (@level(substance) <= F64(limit_of(limits, substance))) { return substance }
+  }
+
+  none
+}
