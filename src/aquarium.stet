@@ -1,0 +1,90 @@
+// Steps the water in the linked tanks, an hour at a time. Each tank drains into one sump, which
+// holds the filter, and is refilled from it.
+import ./colony { Habitat }
+import ./store { Store }
+import ./water { Water }
+
+// The part that changes. The capacities are the sizes of the filter's two colonies.
+pub data Aquarium { tanks: List<Water>, sump: Water, ammonia_capacity: F64, nitrite_capacity: F64 }
+
+// The part that's fixed, which is worked out once from the store.
+pub type Plumbing { links: List<Link>, sump_liters: F64, pub readonly habitat: Habitat }
+
+// `turnover` is the share of a tank's water that goes through the sump in an hour. It's always
+// under 1, since some of the water that drains has only just come in.
+data Link { liters: F64, turnover: F64 }
+
+// The mg of nitrogen that fish excrete for each mg that they're fed (Timmons and Ebeling).
+pub fn nitrogen_per_food(store: Store) -> F64 { 0.092 * F64(store.food_protein_percent) / 100.0 }
+
+pub fn Plumbing.new(store: Store) -> Plumbing {
+  links = store.tanks.map(tank => {
+    (liters, flow) = (F64(tank.liters), F64(tank.flow_liters_per_hour))
+    Link { liters, turnover: flow / (liters + flow) }
+  })
+
+  sump_liters = F64(store.filter.liters)
+  wild_capacity = colony.wild_capacity_per_liter * (sump_liters + links.sum(link => link.liters))
+  rated_food_mg_per_hour = F64(store.filter.rated_food_grams_per_day) * 1000.0 / 24.0
+  most_capacity = rated_food_mg_per_hour * nitrogen_per_food(store)
+  habitat = Habitat {
+    activity: colony.activity(store.conditions),
+    least_capacity: min(wild_capacity, most_capacity),
+    most_capacity,
+  }
+
+  Plumbing { links, sump_liters, habitat }
+}
+
+// The system on its first morning, full of tap water.
+pub fn Aquarium.new(store: Store, plumbing: Plumbing) -> Aquarium {
+  tap = water.from_tap(store.tap_water)
+  seeded = plumbing.habitat.most_capacity * F64(store.filter.seeded_percent) / 100.0
+  capacity = max(seeded, plumbing.habitat.least_capacity)
+  Aquarium {
+    tanks: List.filled(store.tanks.size, tap),
+    sump: tap,
+    ammonia_capacity: capacity,
+    nitrite_capacity: capacity,
+  }
+}
+
+// Replaces the same share of every tank and of the sump. The bacteria live on the media, and stay.
+pub fn Aquarium.change_water(edit self, tap: Water, share: F64) {
+  for edit tank in @tanks { tank = tank.mixed_with(tap, share) }
+  @sump = @sump.mixed_with(tap, share)
+}
+
+// `waste` has the mg of ammonia nitrogen that the fish in each tank excrete in the hour.
+//
+// Each tank lends its turnover to a pool with the sump's water, the filter works on the pool, and
+// each tank gets its share back. That's an implicit Euler step, so it's stable at any flow.
+pub fn Aquarium.run_hour(edit self, plumbing: Plumbing, waste: [F64]) {
+  var liters = plumbing.sump_liters
+  var ammonia_mg = @sump.ammonia * liters
+  var nitrite_mg = @sump.nitrite * liters
+  var nitrate_mg = @sump.nitrate * liters
+  for index, link in plumbing.links {
+    edit tank = @tanks[index]
+    tank.ammonia += waste[index] / link.liters
+    lent = link.liters * link.turnover
+    liters += lent
+    ammonia_mg += tank.ammonia * lent
+    nitrite_mg += tank.nitrite * lent
+    nitrate_mg += tank.nitrate * lent
+  }
+
+  first = plumbing.habitat.feed(:ammonia, @ammonia_capacity, ammonia_mg, liters)
+  second = plumbing.habitat.feed(:nitrite, @nitrite_capacity, nitrite_mg + first.converted, liters)
+  @ammonia_capacity = first.capacity
+  @nitrite_capacity = second.capacity
+  @sump = Water {
+    ammonia: first.level,
+    nitrite: second.level,
+    nitrate: (nitrate_mg + second.converted) / liters,
+  }
+
+  for index, link in plumbing.links {
+    @tanks[index] = @tanks[index].mixed_with(@sump, link.turnover)
+  }
+}
