@@ -37,7 +37,12 @@ pub data Filter is Json {
   seeded_percent: Percent = 0,  // the share of its media that came from a mature filter
 }
 
-pub data WaterChanges is Json { percent: Percent, days: List<Weekday> }
+pub data WaterChanges is Json {
+  percent: Percent,
+  days: List<Weekday>,  // the days on which staff are free to do one
+  // how far from tap water toward a limit a test may get without one
+  trigger_percent: Percent = 50,
+}
 
 pub data Tank { name: Text, liters: PositiveAmount, flow_liters_per_hour: Amount }
 

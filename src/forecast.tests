@@ -1,0 +1,75 @@
+import ./samples { small_store }
+import ./store { TapWater }
+
+fn run_days(store: Store, bookings: [Booking], count: Int) -> List<Day> {
+  model = Model(store)
+  var days = List<Day>(), state = model.first_morning()
+  for day in 0..count {
+    today = model.run_day(day, state, bookings.filter(booking => booking.day == day))
+    state = today.evening
+    days.push(today)
+  }
+
+  days
+}
+
+fn change_days(days: [Day]) -> List<Int> {
+  List.filled_by(days.size, day => day).filter(day => days[day].changes_water)
+}
+
+const goldfish_on_day_1 = [Booking { day: 1, order: 1, bags: 1 }]
+
+test "with no fish, the water stays as it came from the tap, and isn't changed" {
+  var corner = Store {
+    ..small_store(),
+    tap_water: TapWater { nitrate: each(0, 3, 7, 11.3, 30, 47, 50) },
+  }
+
+  corner.water_changes.trigger_percent = each(0, 50)
+  days = run_days(corner, [], 28)
+  expect change_days(days) == []
+  expect days[27].tests.all(reading => reading.nitrate.is_near(F64(corner.tap_water.nitrate), 1e-9))
+}
+
+test "fish are fed from the day that they arrive, which the next morning's test shows" {
+  days = run_days(small_store(), goldfish_on_day_1, 3)
+  expect days.map(day => day.food_mg) == [0.0, 4500.0, 4500.0]
+  expect days[1].tests[1].ammonia == 0.0
+
+  // 4.5 g of food makes 166 mg of nitrogen, which is 0.50 mg/L of ammonia in 400 liters.
+  expect days[2].tests[0].ammonia.is_near(0.49, 0.01)
+    and days[2].tests[1].ammonia.is_near(0.51, 0.01)
+  expect days[1].peaks == days[2].tests
+}
+
+test "fish are sold from the opening day until the tank is empty" {
+  days = run_days(
+    small_store(),
+    [Booking { day: 1, order: 0, bags: 1 }, Booking { day: 24, order: 0, bags: 2 }],
+    26,
+  )
+  expect days[..14].all(day => day.sold == [0, 0])
+  expect days[14..].map(day => day.sold[0]) == [1, 1, 2, 1, 2, 1, 2, 0, 0, 0, 1, 2]
+  expect days[25].evening.fish == [17, 0]
+  expect days[14].food_mg == 120.0 and days[15].food_mg == 108.0
+}
+
+test "water is changed on its weekdays, once a test is past the trigger" {
+  var corner = small_store()
+  expect change_days(run_days(corner, goldfish_on_day_1, 12)) == [3, 7, 10]
+
+  danios = [Booking { day: 1, order: 0, bags: 1 }]
+  expect change_days(run_days(corner, danios, 12)) == []
+  corner.water_changes.trigger_percent = 0
+  expect change_days(run_days(corner, danios, 12)) == [3, 7, 10]
+  corner.water_changes.percent = 0
+  expect change_days(run_days(corner, goldfish_on_day_1, 12)) == []
+}
+
+test "a water change doesn't hide the level that came before it" {
+  var corner = small_store()
+  corner.water_changes.percent = 100
+  days = run_days(corner, goldfish_on_day_1, 5)
+  expect days[3].peaks[1].ammonia == days[3].tests[1].ammonia > 0.95
+  expect days[4].tests[1].ammonia < 0.55
+}
