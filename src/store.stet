@@ -81,3 +81,11 @@ pub fn Store.date(self, day: Int) -> time.Date {
 }
 
 pub fn weekday_of(date: time.Date) -> Weekday { Weekday.all[date.weekday() - 1] }
+
+// Whether the calendar has this day, trucks come on it, and it's between the order's own dates.
+pub fn Store.may_deliver(self, order: Order, day: Count) -> Bool {
+  if day >= @calendar_days { return false }
+  date = @date(day)
+  @delivery_days.has(weekday_of(date))
+    and (order.earliest else date) <= date <= (order.latest else date)
+}

@@ -1,0 +1,88 @@
+// The deliveries that have been booked, with the forecast that follows from them. `book` is the
+// only way to add one, so the claims here hold however a planner chooses what to try.
+import ./forecast { Booking, Day, Model, State }
+import ./store { Count, Limits, Store }
+import ./water { Substance }
+
+pub type Schedule {
+  pub readonly model: Model,
+  pub readonly bookings: List<Booking>,
+  pub readonly days: List<Day>,
+}
+  // The forecast covers the calendar, and each delivery's look-ahead period.
+  claim @days.size >= @model.store.calendar_days
+  claim every booking in @bookings { booking.day + @model.store.look_ahead_days < @days.size }
+
+  // From any delivery to the end of the forecast, every tank is within the limits.
+  claim every booking in @bookings {
+    every day in booking.day..@days.size { is_safe(@days[day], @model.store.limits) }
+  }
+
+// The first time that a tank would be over a limit.
+pub data Breach { day: Count, tank: Size, substance: Substance }
+
+pub spec fn is_safe(today: Day, limits: Limits) -> Bool {
+  every peak in today.peaks { water.is_within(peak, limits) }
+}
+
+// A schedule with no deliveries.
+pub fn Schedule.new(store: Store) -> Schedule {
+  claim identical(result.model.store, store) and result.bookings.is_empty()
+
+  model = Model(store)
+  var days = List<Day>()
+  for day in 0..store.calendar_days {
+    days.push(model.run_day(day, morning_after(model, days), []))
+  }
+
+  Schedule { model, bookings: [], days }
+}
+
+// Adds the booking if the water can take it. Otherwise it changes nothing, and says what would go
+// wrong.
+//
+// The water is checked to the end of the calendar even if the look-ahead period ends sooner, since
+// nitrite peaks weeks after the fish that caused it arrive.
+pub fn Schedule.book(edit self, booking: Booking) -> Breach? {
+  require booking.day < @model.store.calendar_days
+
+  claim identical(@model, old @model)
+  claim if result is none {
+    @bookings == old @bookings + [booking]
+  } else {
+    identical(self, old self)
+  }
+
+  bookings = @bookings + [booking]
+  end = max(@days.size, booking.day + @model.store.look_ahead_days + 1)
+  var rest = List<Day>(), morning = morning_after(@model, @days[..booking.day])
+  for day in booking.day..end {
+    today = @model.run_day(day, morning, arrivals_on(bookings, day))
+    if find_breach(today, day, @model.store.limits) is some(breach) { return breach }
+    morning = today.evening
+    rest.push(today)
+  }
+
+  @bookings = bookings
+  @days.truncate(booking.day)
+  @days.append(rest)
+  none
+}
+
+pub fn arrivals_on(bookings: [Booking], day: Int) -> List<Booking> {
+  bookings.filter(booking => booking.day == day)
+}
+
+fn morning_after(model: Model, days: [Day]) -> State {
+  if days.last() is some(yesterday) { yesterday.evening } else { model.first_morning() }
+}
+
+fn find_breach(today: Day, day: Count, limits: Limits) -> Breach? {
+  claim (result is none) == is_safe(today, limits)
+
+  for tank, peak in today.peaks {
+    if peak.over_limit(limits) is some(substance) { return Breach { day, tank, substance } }
+  }
+
+  none
+}

@@ -1,0 +1,54 @@
+import ./samples { small_store }
+
+fn danios(day: Int, bags: Int) -> Booking { Booking { day, order: 0, bags } }
+
+test "a light delivery is booked, and the forecast follows it" {
+  var schedule = Schedule(small_store())
+  expect schedule.book(danios(1, 1)) is none
+  expect schedule.bookings == [danios(1, 1)]
+  expect schedule.days.size == 28
+  expect schedule.days[0].food_mg == 0.0 and schedule.days[1].food_mg == 120.0
+}
+
+test "a heavy delivery is refused with its first breach, and changes nothing" {
+  var schedule = Schedule(small_store())
+  before = copy schedule
+  expect schedule.book(Booking { day: 1, order: 1, bags: 1 })
+    == Breach { day: 1, tank: 1, substance: :ammonia }
+  expect schedule == before
+}
+
+test "at a high pH, free ammonia refuses what total ammonia would allow" {
+  var corner = small_store()
+  corner.conditions.ph = 8.8
+  var schedule = Schedule(corner)
+  expect schedule.book(danios(1, 1))?.substance == :free_ammonia
+}
+
+// With no flow and no water changes, a bag of danios adds 0.0537 mg/L of ammonia to its tank each
+// day. So it's over the limit of 0.5 on its tenth day.
+fn stagnant(look_ahead_days: Int) -> Schedule {
+  var corner = Store { ..small_store(), look_ahead_days }
+  corner.tanks[0].flow_liters_per_hour = 0
+  corner.stocks[0].sold_per_week = 0
+  corner.water_changes.days = []
+  Schedule(corner)
+}
+
+test "the look-ahead period is the delivery's day and that many more, even past the calendar" {
+  var short = stagnant(8), long = stagnant(9)
+  expect short.book(danios(27, 1)) is none and short.days.size == 36
+  expect long.book(danios(27, 1)) == Breach { day: 36, tank: 0, substance: :ammonia }
+}
+
+test "a breach after the look-ahead period, but inside the calendar, also refuses a delivery" {
+  var schedule = stagnant(2)
+  expect schedule.book(danios(18, 1))?.day == 27
+  expect schedule.book(danios(19, 1)) is none
+}
+
+test "an earlier delivery can't spoil the look-ahead period of a later one" {
+  var schedule = stagnant(8)
+  expect schedule.book(danios(27, 1)) is none
+  expect schedule.book(danios(26, 1))?.day == 31
+}
