@@ -1,0 +1,66 @@
+import ./samples { small_store }
+import ./store { Order, TapWater }
+
+// The days on which an order's bags arrive, with an entry for each bag.
+fn arrival_days(plan: Plan, order: Int) -> List<Int> {
+  plan.schedule.bookings
+    .filter(booking => booking.order == order)
+    .flat_map(booking => List.filled(booking.bags, Int(booking.day)))
+}
+
+fn with_mature_filter() -> Store {
+  var corner = small_store()
+  corner.filter.seeded_percent = 100
+  corner.filter.rated_food_grams_per_day = 200
+  corner.limits.nitrate = 400
+  corner
+}
+
+test "a new filter spreads the deliveries out, and a bag that's too heavy is deferred" {
+  plan = make_plan(small_store())
+
+  // A third bag on day 1, 8 or 15 would take the fourth week's nitrite over its limit.
+  expect arrival_days(plan, 0) == [1, 1, 22]
+  expect arrival_days(plan, 1) == []
+  expect plan.leftovers.map(leftover => leftover.bags) == [1, 2]
+  expect plan.leftovers[1].refusal?.tried_on == 22
+}
+
+test "a mature filter takes everything on the first delivery day" {
+  plan = make_plan(with_mature_filter())
+  expect arrival_days(plan, 0) == [1, 1, 1, 1] and arrival_days(plan, 1) == [1, 1]
+}
+
+test "an order's dates include both ends, and one with no delivery day is deferred untried" {
+  var corner = with_mature_filter()
+  corner.orders[0] = Order { ..corner.orders[0], earliest: corner.date(8), latest: corner.date(8) }
+  (earliest, latest) = each((9, 14), (23, 99), (-9, -1))
+  corner.orders[1].earliest = corner.date(earliest)
+  corner.orders[1].latest = corner.date(latest)
+  plan = make_plan(corner)
+  expect arrival_days(plan, 0) == [8, 8, 8, 8]
+  expect plan.leftovers[1] == Leftover { bags: 2, refusal: none }
+}
+
+test "of two equal orders the first goes first, and one that can't fit doesn't block the rest" {
+  var corner = small_store()
+  danios = Order { ..corner.orders[0], bags: 2 }
+  corner.orders = [corner.orders[1], danios, danios]
+  plan = make_plan(corner)
+  expect arrival_days(plan, 1) == [1, 1] and arrival_days(plan, 2) == [22]
+}
+
+test "no fish go into tap water that's already over a limit" {
+  plan = make_plan(Store { ..with_mature_filter(), tap_water: TapWater { nitrate: 401 } })
+  expect plan.schedule.bookings == []
+  expect plan.leftovers.all(leftover => leftover.refusal?.breach.substance == :nitrate)
+}
+
+test "a trillion bags take few tries" {
+  var corner = with_mature_filter()
+  corner.stocks[0].food_mg_per_fish = 0.0001
+  corner.orders = [Order { ..corner.orders[0], bags: 1_000_000_000_000, fish_per_bag: 1 }]
+  plan = make_plan(corner)
+  expect plan.schedule.bookings.size < 200
+  expect 0 < plan.leftovers[0].bags < 999_999_000_000
+}
