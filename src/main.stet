@@ -1,9 +1,11 @@
 // stocking-pace FILE
 //
-// Reads a store's description, and prints a summary of it.
+// Reads a store's description, and prints its stocking plan.
 import cli
 import io
 import system
+import ./planner
+import ./report
 import ./store_file
 
 // Plans fish deliveries for a new store, at a pace that its filter can keep up with.
@@ -31,7 +33,7 @@ fn main() -> u8 {
     return report_error(bad_input, mistake.message)
   }
 
-  output = "{store.name}: {store.tanks.size} tanks, {store.orders.sum(order => order.bags)} bags\n"
+  output = report.format_plan(planner.make_plan(store))
   io.with_stdout(print => print(output)) catch e {
     return report_error(lost_output, "the output is incomplete: {e}")
   }

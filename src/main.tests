@@ -1,6 +1,6 @@
 // These tests run the real main on a simulated machine.
 import server/scenarios { CommandResult, run_command, start_command }
-import ./samples { small_file }
+import ./samples { small_file, small_store }
 
 fn with_tool(scene: fn()) {
   scenarios.run(main, autostart: false, files: [("corner.json", small_file)], scene)
@@ -8,7 +8,7 @@ fn with_tool(scene: fn()) {
 
 test "a store is read from a file or from standard input" with scenarios {
   with_tool(() => {
-    expected = CommandResult { stdout: "Corner: 2 tanks, 6 bags\n" }
+    expected = CommandResult { stdout: report.format_plan(planner.make_plan(small_store())) }
     expect run_command("corner.json") == expected
     expect run_command("-", input: small_file) == expected
   })
