@@ -4,8 +4,8 @@
 
   // The tanks are filled by first_day, and fish may arrive from then until last_day.
   "first_day": "2027-03-01",
-  "last_day": "2027-05-09",
-  "opening_day": "2027-04-03",
+  "last_day": "2027-05-02",
+  "opening_day": "2027-04-10",
   "look_ahead_days": 14,
   "delivery_days": ["tuesday", "friday"],
 
@@ -15,7 +15,8 @@
   "tap_water": { "nitrate": 5 },
   "limits": { "ammonia": 0.5, "free_ammonia": 0.02, "nitrite": 0.5, "nitrate": 40 },
 
-  "filter": { "liters": 300, "rated_food_grams_per_day": 60 },
+  // A handful of the filter's media came from another store.
+  "filter": { "liters": 300, "rated_food_grams_per_day": 60, "seeded_percent": 1 },
   "water_changes": { "percent": 25, "days": ["monday", "thursday"] },
 
   // food_mg_per_fish is what one fish is fed in a day.
@@ -48,7 +49,7 @@
     { "tank": "A2", "species": "Guppy", "bags": 4, "fish_per_bag": 30 },
     { "tank": "A3", "species": "Neon tetra", "bags": 4, "fish_per_bag": 50, "earliest": "2027-03-29" },
     { "tank": "B1", "species": "Bronze cory", "bags": 3, "fish_per_bag": 12 },
-    { "tank": "B2", "species": "Angelfish", "bags": 2, "fish_per_bag": 10, "latest": "2027-04-02" },
+    { "tank": "B2", "species": "Angelfish", "bags": 2, "fish_per_bag": 10, "latest": "2027-04-09" },
     { "tank": "B3", "species": "Fantail goldfish", "bags": 5, "fish_per_bag": 10 }
   ]
 }

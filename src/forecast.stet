@@ -74,6 +74,12 @@ pub fn Model.run_day(self, day: Count, morning: State, arrivals: [Booking]) -> D
   }
 }
 
+// How far the ammonia and the nitrite colonies have grown toward the filter's rating.
+pub fn Model.filter_percents(self, state: State) -> (F64, F64) {
+  percent = 100.0 / @plumbing.habitat.most_capacity
+  (state.aquarium.ammonia_capacity * percent, state.aquarium.nitrite_capacity * percent)
+}
+
 fn Model.readings(self, tanks: [Water]) -> List<Reading> {
   tanks.map(tank => tank.reading(@free_share))
 }

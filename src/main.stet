@@ -1,4 +1,4 @@
-// stocking-pace FILE
+// stocking-pace [--each-tank] FILE
 //
 // Reads a store's description, and prints its stocking plan.
 import cli
@@ -11,6 +11,7 @@ import ./store_file
 // Plans fish deliveries for a new store, at a pace that its filter can keep up with.
 data Options {
   file: cli.FileOrDash,  // the store's description in JSON, or - for standard input
+  each_tank: Bool,       // also print each tank's own readings
 }
 
 Options is cli.Cli { file as "FILE" }
@@ -33,7 +34,7 @@ fn main() -> u8 {
     return report_error(bad_input, mistake.message)
   }
 
-  output = report.format_plan(planner.make_plan(store))
+  output = report.format_plan(planner.make_plan(store), options.each_tank)
   io.with_stdout(print => print(output)) catch e {
     return report_error(lost_output, "the output is incomplete: {e}")
   }

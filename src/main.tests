@@ -35,3 +35,11 @@ test "a reader that goes away ends the tool with 141" with scenarios {
     expect process.wait_for_exit(1m) == 141
   })
 }
+
+test "--each-tank adds a table for each tank" with scenarios {
+  with_tool(() => {
+    plain = run_command("corner.json").stdout
+    added = run_command("corner.json --each-tank").stdout.strip_prefix(plain) else ""
+    expect added.lines().filter(line => line.starts_with("TANK")) == ["TANK Top", "TANK Low"]
+  })
+}

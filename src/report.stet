@@ -1,15 +1,26 @@
 // Lays a plan out for the staff to read.
 import time
 import unicode { Align }
-import ./forecast { Booking }
+import ./forecast { Booking, Day }
 import ./planner { Leftover, Plan }
 import ./schedule { Schedule }
 import ./store { Order, Store, weekday_of }
+import ./water { Reading, Substance }
 
-pub fn format_plan(plan: Plan) -> Text {
-  [summary(plan), calendar(plan.schedule), deferred_bags(plan), water_changes(plan.schedule)].join(
-    "\n"
-  )
+pub fn format_plan(plan: Plan, shows_each_tank: Bool = false) -> Text {
+  schedule = plan.schedule
+  var sections: List<Text> = [
+    summary(plan),
+    calendar(schedule),
+    deferred_bags(plan),
+    water_changes(schedule),
+    readings(schedule),
+  ]
+  if shows_each_tank {
+    for tank in 0..schedule.model.store.tanks.size { sections.push(tank_readings(schedule, tank)) }
+  }
+
+  sections.join("\n")
 }
 
 fn summary(plan: Plan) -> Text {
@@ -81,6 +92,83 @@ fn water_changes(schedule: Schedule) -> Text {
   header: List<Text> = ["Date", "Change", "Liters"]
   section("WATER CHANGES", header, rows, [:left, :right, :right])
 }
+
+fn readings(schedule: Schedule) -> Text {
+  store = schedule.model.store
+  limits = Substance.all.map(substance => water.limit_of(store.limits, substance))
+  var rows: List<List<Text>> = [
+    ["Limit"] + limits.map(limit => limit.text().without_trailing_zeros()),
+  ]
+  for day, today in schedule.days {
+    (stage_1, stage_2) = schedule.model.filter_percents(today.evening)
+    load: List<Text> = [
+      "{fish_in(store, today, _ => true)}",
+      (today.food_mg / 1000.0).to_fixed(1),
+      "{stage_1.to_fixed(1)}%",
+      "{stage_2.to_fixed(1)}%",
+    ]
+
+    rows.push([day_name(store, day)] + highest_levels(today.tests) + load + notes(schedule, day))
+  }
+
+  load_headings: List<Text> = ["Fish", "Food g", "Stage 1", "Stage 2"]
+  header: List<Text> = ["Date"] + substance_headings() + load_headings + ["Notes"]
+  legend = lines([
+    "Readings are in mg/L, for the highest tank, in the morning and before any water change.",
+    "Stage 1 (ammonia) and stage 2 (nitrite) are the filter's capacity, as a share of its rating.",
+  ])
+
+  section("EXPECTED TEST READINGS", header, rows, [:left] + List.filled(8, Align.right)) + legend
+}
+
+// Returns one cell, or none if there's nothing to say.
+fn notes(schedule: Schedule, day: Int) -> List<Text> {
+  store = schedule.model.store
+  today = schedule.days[day]
+  var said = List<Text>()
+
+  // Tap water can be over a limit, or turn into something that is, before any fish arrive.
+  if today.peaks.any(peak => peak.over_limit(store.limits) is not none) {
+    said.push("OVER A LIMIT")
+  }
+
+  if today.changes_water { said.push("change water") }
+  if schedule.bookings.any(booking => booking.day == day) { said.push("delivery") }
+  if store.date(day) == store.opening_day { said.push("opening") }
+  if day >= store.calendar_days { said.push("look-ahead") }
+  if said.is_empty() { [] } else { [said.join(", ")] }
+}
+
+fn tank_readings(schedule: Schedule, tank: Size) -> Text {
+  store = schedule.model.store
+  var rows = List<List<Text>>()
+  for day, today in schedule.days {
+    fish = fish_in(store, today, other => other == tank)
+    rows.push([day_name(store, day)] + highest_levels([today.tests[tank]]) + ["{fish}"])
+  }
+
+  header: List<Text> = ["Date"] + substance_headings() + ["Fish"]
+  section("TANK {store.tanks[tank].name}", header, rows, [:left] + List.filled(5, Align.right))
+}
+
+fn highest_levels(tests: [Reading]) -> List<Text> {
+  Substance.all.map(substance => {
+    highest = tests.map(reading => reading.level(substance)).max() else panic("a store has a tank")
+    highest.to_fixed(substance.places)
+  })
+}
+
+// The fish that are fed that day, which includes those that are sold at the end of it.
+fn fish_in(store: Store, today: Day, is_counted_tank: fn(Size) -> Bool) -> Int {
+  var fish = 0
+  for index, stock in store.stocks {
+    if is_counted_tank(stock.tank) { fish += today.evening.fish[index] + today.sold[index] }
+  }
+
+  fish
+}
+
+fn substance_headings() -> List<Text> { Substance.all.map(substance => Text(substance.heading)) }
 
 fn section(title: Str, header: List<Text>, rows: List<List<Text>>, alignments: [Align]) -> Text {
   if rows.is_empty() { return lines([title, "None"]) }

@@ -58,3 +58,42 @@ test "a name can't add a line or a control code" {
   expect not output.contains("\u{1b}")
   expect output.lines().size == format_plan(corner_plan()).lines().size
 }
+
+test "readings run through the last delivery's look-ahead, for the highest tank" {
+  rows = readings(corner_plan().schedule).lines()
+  expect rows[..5].join("\n") == """
+    EXPECTED TEST READINGS
+    Date            Ammonia  Free NH3  Nitrite  Nitrate  Fish  Food g  Stage 1  Stage 2  Notes
+    Limit               0.5      0.02      0.5       40
+    Mon 2027-03-01     0.00     0.000     0.00      0.0     0     0.0     0.1%     0.1%
+    Tue 2027-03-02     0.00     0.000     0.00      0.0    20     0.2     0.1%     0.1%  delivery
+    """
+  expect rows[17].starts_with("Mon 2027-03-15     0.33")
+    and rows[17].ends_with("change water, opening")
+  expect not rows[30].contains("look-ahead")
+  expect rows[32].starts_with("Tue 2027-03-30") and rows[32].ends_with("look-ahead")
+  expect rows[33].starts_with("Readings are in mg/L")
+}
+
+test "each tank has its own readings and fish" {
+  var corner = small_store()
+  corner.tanks[0].flow_liters_per_hour = 0
+  corner.orders[0].bags = 1
+  corner.limits.ammonia = 2
+  corner.limits.free_ammonia = 1
+  corner.orders[1].latest = corner.first_day
+  schedule = planner.make_plan(corner).schedule
+
+  // Ten danios add 0.0537 mg/L a day to a tank that's cut off, from Tuesday on.
+  expect tank_readings(schedule, 0).lines()[7]
+    == "Sat 2027-03-06     0.21     0.003     0.00      0.0    10"
+  expect tank_readings(schedule, 1).lines()[7]
+    == "Sat 2027-03-06     0.00     0.000     0.00      0.0     0"
+  expect readings(schedule).lines()[8].starts_with("Sat 2027-03-06     0.21")
+}
+
+test "tap water that's over a limit is marked" {
+  plan = planner.make_plan(Store { ..small_store(), tap_water: store.TapWater { ammonia: 0.6 } })
+  expect readings(plan.schedule).lines()[3].ends_with("OVER A LIMIT")
+  expect not readings(corner_plan().schedule).contains("OVER")
+}

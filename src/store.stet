@@ -9,6 +9,7 @@ pub type Decimal4 = Decimal(4)
 pub type Amount = Decimal4 where it >= 0, "can't be negative"
 pub type PositiveAmount = Decimal4 where it > 0, "must be above 0"
 pub type Percent = Decimal4 where 0 <= it <= 100
+pub type PositivePercent = Percent where it > 0, "must be above 0"
 pub type Celsius = Decimal4 where 0 <= it <= 40
 pub type Ph = Decimal4 where 0 <= it <= 14
 pub type Count = Int where it >= 0, "can't be negative"
@@ -70,7 +71,7 @@ pub data Store {
   limits: Limits,
   filter: Filter,
   water_changes: WaterChanges,
-  food_protein_percent: Percent,
+  food_protein_percent: PositivePercent,
   tanks: List<Tank>,
   stocks: List<Stock>,
   orders: List<Order>,

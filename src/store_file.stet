@@ -4,8 +4,8 @@ import scan
 import time
 import unicode
 import ./store {
-  Amount, Conditions, Count, Filter, Limits, Order, Percent, PositiveAmount, PositiveCount, Stock,
-  Store, Tank, TapWater, WaterChanges, Weekday,
+  Amount, Conditions, Count, Filter, Limits, Order, PositivePercent, PositiveAmount, PositiveCount,
+  Stock, Store, Tank, TapWater, WaterChanges, Weekday,
 }
 
 // Says where the mistake is, and what's wrong.
@@ -25,7 +25,7 @@ data StoreFile is Json {
   limits: Limits,
   filter: Filter,
   water_changes: WaterChanges,
-  food_protein_percent: Percent = 40,
+  food_protein_percent: PositivePercent = 40,
   tanks: List<TankEntry>,
   deliveries: List<DeliveryEntry>,
 }

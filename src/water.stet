@@ -9,11 +9,12 @@ pub data Water { ammonia: F64, nitrite: F64, nitrate: F64 }
 // total ammonia.
 pub data Reading { ammonia: F64, free_ammonia: F64, nitrite: F64, nitrate: F64 }
 
-pub table Substance | label: Str {
-  ammonia           | "ammonia"
-  free_ammonia      | "free ammonia"
-  nitrite           | "nitrite"
-  nitrate           | "nitrate"
+// `places` is how many decimal places a reading is printed with.
+pub table Substance | label: Str     | heading: Str | places: Int {
+  ammonia           | "ammonia"      | "Ammonia"    | 2
+  free_ammonia      | "free ammonia" | "Free NH3"   | 3
+  nitrite           | "nitrite"      | "Nitrite"    | 2
+  nitrate           | "nitrate"      | "Nitrate"    | 1
 }
 
 // The mass of each compound, for one unit of the nitrogen in it.
