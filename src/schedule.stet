@@ -18,7 +18,8 @@ pub type Schedule {
     every day in booking.day..@days.size { is_safe(@days[day], @model.store.limits) }
   }
 
-// The first time that a tank would be over a limit.
+// The first day on which a substance would be over its limit, and the tank that would have most of
+// it.
 pub data Breach { day: Count, tank: Size, substance: Substance }
 
 pub spec fn is_safe(today: Day, limits: Limits) -> Bool {
@@ -80,8 +81,10 @@ fn morning_after(model: Model, days: [Day]) -> State {
 fn find_breach(today: Day, day: Count, limits: Limits) -> Breach? {
   claim (result is none) == is_safe(today, limits)
 
-  for tank, peak in today.peaks {
-    if peak.over_limit(limits) is some(substance) { return Breach { day, tank, substance } }
+  for peak in today.peaks {
+    substance = peak.over_limit(limits) else continue
+    tank = today.peaks.find_max_by(other => other.level(substance)) else panic("there's a peak")
+    return Breach { day, tank, substance }
   }
 
   none

@@ -18,6 +18,11 @@ test "a heavy delivery is refused with its first breach, and changes nothing" {
   expect schedule == before
 }
 
+test "when a breach reaches several tanks, the worst is named" {
+  var schedule = Schedule(small_store())
+  expect schedule.book(Booking { day: 1, order: 1, bags: 2 })?.tank == 1
+}
+
 test "at a high pH, free ammonia refuses what total ammonia would allow" {
   var corner = small_store()
   corner.conditions.ph = 8.8
