@@ -23,6 +23,10 @@ pub data Day {
   evening: State,
 }
 
+pub spec fn Day.covers(self, tanks: Int) -> Bool {
+  @tests.size == tanks and @peaks.size == tanks and @evening.aquarium.tanks.size == tanks
+}
+
 pub fn Model.new(store: Store) -> Model {
   claim identical(result.store, store)
 
@@ -40,6 +44,8 @@ pub fn Model.first_morning(self) -> State {
 
 // `arrivals` are the bookings for this day.
 pub fn Model.run_day(self, day: Count, morning: State, arrivals: [Booking]) -> Day {
+  claim result.covers(morning.aquarium.tanks.size)
+
   date = @store.date(day)
   var aquarium = morning.aquarium, fish = morning.fish
 

@@ -18,12 +18,23 @@ pub type Schedule {
     every day in booking.day..@days.size { is_safe(@days[day], @model.store.limits) }
   }
 
+  // No tank is left out of that.
+  claim every today in @days { today.covers(@model.store.tanks.size) }
+
+  // Each day follows from the evening before it and from that day's bookings.
+  claim every day in 0..@days.size { follows(@model, @bookings, @days, day) }
+
 // The first day on which a substance would be over its limit, and the tank that would have most of
 // it.
 pub data Breach { day: Count, tank: Size, substance: Substance }
 
 pub spec fn is_safe(today: Day, limits: Limits) -> Bool {
   every peak in today.peaks { water.is_within(peak, limits) }
+}
+
+pub spec fn follows(model: Model, bookings: [Booking], days: [Day], day: Int) -> Bool {
+  morning = if day == 0 { model.first_morning() } else { days[day - 1].evening }
+  identical(days[day], model.run_day(day, morning, arrivals_on(bookings, day)))
 }
 
 // A schedule with no deliveries.
@@ -57,20 +68,37 @@ pub fn Schedule.book(edit self, booking: Booking) -> Breach? {
   bookings = @bookings + [booking]
   end = max(@days.size, booking.day + @model.store.look_ahead_days + 1)
   var rest = List<Day>(), morning = morning_after(@model, @days[..booking.day])
+  spec start = morning
   for day in booking.day..end {
+    invariant rest.size == day - booking.day
+    invariant identical(morning, if rest.size == 0 { start } else { rest[rest.size - 1].evening })
+    invariant every i in 0..rest.size {
+      identical(
+        rest[i],
+        @model.run_day(
+          booking.day + i,
+          if i == 0 { start } else { rest[i - 1].evening },
+          arrivals_on(bookings, booking.day + i),
+        ),
+      )
+    }
+
     today = @model.run_day(day, morning, arrivals_on(bookings, day))
     if find_breach(today, day, @model.store.limits) is some(breach) { return breach }
     morning = today.evening
     rest.push(today)
   }
 
+  prove every day in 0..booking.day { arrivals_on(bookings, day) == arrivals_on(@bookings, day) }
   @bookings = bookings
   @days.truncate(booking.day)
   @days.append(rest)
+  prove every day in 0..booking.day { follows(@model, @bookings, @days, day) }
+  prove every day in booking.day..@days.size { follows(@model, @bookings, @days, day) }
   none
 }
 
-pub fn arrivals_on(bookings: [Booking], day: Int) -> List<Booking> {
+fn arrivals_on(bookings: [Booking], day: Int) -> List<Booking> {
   bookings.filter(booking => booking.day == day)
 }
 
