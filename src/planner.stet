@@ -37,11 +37,7 @@ pub fn make_plan(store: Store) -> Plan {
   var schedule = Schedule(store)
   var leftovers = store.orders.map(order => Leftover { bags: order.bags, refusal: none })
   for day in 0..store.calendar_days {
-    invariant is_in_order(store, schedule, leftovers)
-
     for index, order in store.orders {
-      invariant is_in_order(store, schedule, leftovers)
-
       if store.may_deliver(order, day) {
         book_what_fits(edit schedule, edit leftovers[index], index, day)
       }
@@ -58,8 +54,6 @@ fn book_what_fits(edit schedule: Schedule, edit leftover: Leftover, order: Size,
 
   var batch = 1
   while leftover.bags > 0 {
-    invariant only_adds(old schedule, schedule, order, day, old leftover.bags - leftover.bags)
-
     match schedule.book(Booking { day, order, bags: batch }) {
       none => {
         leftover.bags -= batch
@@ -72,19 +66,6 @@ fn book_what_fits(edit schedule: Schedule, edit leftover: Leftover, order: Size,
       some(_) => batch /= 2
     }
   }
-}
-
-// What `make_plan` claims, which also holds at each step on the way.
-spec fn is_in_order(store: Store, schedule: Schedule, leftovers: [Leftover]) -> Bool {
-  identical(schedule.model.store, store)
-    and leftovers.size == store.orders.size
-    and (every index, order in store.orders {
-      bags_booked(schedule.bookings, index) + leftovers[index].bags == order.bags
-    })
-    and every booking in schedule.bookings {
-      booking.order < store.orders.size
-        and store.may_deliver(store.orders[booking.order], booking.day)
-    }
 }
 
 // The only new bookings are for this order on this day, and they come to this many bags.

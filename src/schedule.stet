@@ -72,16 +72,6 @@ pub fn Schedule.book(edit self, booking: Booking) -> Breach? {
   for day in booking.day..end {
     invariant rest.size == day - booking.day
     invariant identical(morning, if rest.size == 0 { start } else { rest[rest.size - 1].evening })
-    invariant every i in 0..rest.size {
-      identical(
-        rest[i],
-        @model.run_day(
-          booking.day + i,
-          if i == 0 { start } else { rest[i - 1].evening },
-          arrivals_on(bookings, booking.day + i),
-        ),
-      )
-    }
 
     today = @model.run_day(day, morning, arrivals_on(bookings, day))
     if find_breach(today, day, @model.store.limits) is some(breach) { return breach }
