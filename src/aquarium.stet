@@ -1,6 +1,6 @@
-// Steps the water in the linked tanks, an hour at a time. Each tank drains into one sump, which
-// holds the filter, and is refilled from it.
-import ./colony { Habitat }
+// Steps the water in the linked tanks, a few minutes at a time. Each tank drains into one sump,
+// which holds the filter, and is refilled from it.
+import ./colony { Habitat, steps_per_day }
 import ./store { Store }
 import ./water { Water }
 
@@ -10,7 +10,7 @@ pub data Aquarium { tanks: List<Water>, sump: Water, ammonia_capacity: F64, nitr
 // The part that's fixed, which is worked out once from the store.
 pub type Plumbing { links: List<Link>, sump_liters: F64, pub readonly habitat: Habitat }
 
-// `turnover` is the share of a tank's water that goes through the sump in an hour. It's always
+// `turnover` is the share of a tank's water that goes through the sump in a step. It's always
 // under 1, since some of the water that drains has only just come in.
 data Link { liters: F64, turnover: F64 }
 
@@ -19,14 +19,15 @@ pub fn nitrogen_per_food(store: Store) -> F64 { 0.092 * F64(store.food_protein_p
 
 pub fn Plumbing.new(store: Store) -> Plumbing {
   links = store.tanks.map(tank => {
-    (liters, flow) = (F64(tank.liters), F64(tank.flow_liters_per_hour))
+    liters = F64(tank.liters)
+    flow = F64(tank.flow_liters_per_hour) * 24.0 / F64(steps_per_day)
     Link { liters, turnover: flow / (liters + flow) }
   })
 
   sump_liters = F64(store.filter.liters)
   wild_capacity = colony.wild_capacity_per_liter * (sump_liters + links.sum(link => link.liters))
-  rated_food_mg_per_hour = F64(store.filter.rated_food_grams_per_day) * 1000.0 / 24.0
-  most_capacity = rated_food_mg_per_hour * nitrogen_per_food(store)
+  rated_food_mg = F64(store.filter.rated_food_grams_per_day) * 1000.0
+  most_capacity = rated_food_mg * nitrogen_per_food(store)
   habitat = Habitat {
     activity: colony.activity(store.conditions),
     least_capacity: min(wild_capacity, most_capacity),
@@ -55,11 +56,11 @@ pub fn Aquarium.change_water(edit self, tap: Water, share: F64) {
   @sump = @sump.mixed_with(tap, share)
 }
 
-// `waste` has the mg of ammonia nitrogen that the fish in each tank excrete in the hour.
+// `waste` has the mg of ammonia nitrogen that the fish in each tank excrete in this step.
 //
 // Each tank lends its turnover to a pool with the sump's water, the filter works on the pool, and
 // each tank gets its share back. That's an implicit Euler step, so it's stable at any flow.
-pub fn Aquarium.run_hour(edit self, plumbing: Plumbing, waste: [F64]) {
+pub fn Aquarium.step(edit self, plumbing: Plumbing, waste: [F64]) {
   var liters = plumbing.sump_liters
   var ammonia_mg = @sump.ammonia * liters
   var nitrite_mg = @sump.nitrite * liters

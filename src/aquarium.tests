@@ -12,10 +12,11 @@ fn nitrogen_mg(store: Store, aquarium: Aquarium) -> F64 {
 
 fn in_a_liter(sample: Water) -> F64 { sample.ammonia + sample.nitrite + sample.nitrate }
 
-fn after_days(store: Store, waste: [F64], days: Int) -> Aquarium {
+fn after_days(store: Store, mg_per_hour: [F64], days: Int) -> Aquarium {
   plumbing = Plumbing(store)
   var aquarium = Aquarium(store, plumbing)
-  for _ in 0..days * 24 { aquarium.run_hour(plumbing, waste) }
+  waste = mg_per_hour.map(mg => mg * 24.0 / F64(steps_per_day))
+  for _ in 0..days * steps_per_day { aquarium.step(plumbing, waste) }
   aquarium
 }
 
@@ -75,8 +76,9 @@ test "waste reaches a linked tank, but stays in one that has no flow" {
 fn peak_days(store: Store) -> (Int, Int) {
   plumbing = Plumbing(store)
   var aquarium = Aquarium(store, plumbing), evenings = List<Water>()
+  waste = [60.0 / F64(steps_per_day); 2]
   for _ in 0..90 {
-    for _ in 0..24 { aquarium.run_hour(plumbing, [2.5, 2.5]) }
+    for _ in 0..steps_per_day { aquarium.step(plumbing, waste) }
     evenings.push(aquarium.sump)
   }
 

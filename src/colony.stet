@@ -1,6 +1,6 @@
 // The filter holds two colonies of bacteria. One turns ammonia into nitrite, and the other turns
 // nitrite into nitrate. A colony's size is its capacity: the mg of nitrogen that it could convert
-// in an hour, given plenty of it, at 25 °C and the best pH.
+// in a day, given plenty of it, at 25 °C and the best pH.
 import ./store { Conditions }
 
 // These rates are typical of freshwater filters. With them, a new filter that's dosed with ammonia
@@ -10,10 +10,14 @@ pub table Stage | growth_per_day: F64 | half_speed_level: F64 {
   nitrite       | 0.45                | 0.2
 }
 
+// Each step is a quarter of an hour. With hourly steps, a fast change in the water could be
+// misjudged by 8% of a usual limit.
+pub const steps_per_day = 96
+
 const death_per_day = 0.02
 
 // Bacteria drift in by themselves, so a colony is never smaller than this for each liter of water.
-pub const wild_capacity_per_liter = 0.002 / 24.0
+pub const wild_capacity_per_liter = 0.002
 
 // How fast bacteria work and grow, where 1 is their speed at 25 °C and the best pH. They gain 7%
 // for each degree up to 30 °C, and work at half speed at pH 6.5 and 9.5.
@@ -26,15 +30,15 @@ pub fn activity(conditions: Conditions) -> F64 {
 // What the colonies of one filter have in common.
 pub data Habitat { activity: F64, least_capacity: F64, most_capacity: F64 }
 
-// The result of an hour's work: the mg/L that's left, the mg converted, and the colony's new size.
+// The result of a step's work: the mg/L that's left, the mg converted, and the colony's new size.
 pub data Meal { level: F64, converted: F64, capacity: F64 }
 
-// Lets a colony feed for an hour on `mg` of nitrogen that's dissolved in `liters`.
+// Lets a colony feed for one step on `mg` of nitrogen that's dissolved in `liters`.
 //
-// It works at the speed that suits the level at the end of the hour (Monod kinetics, by an implicit
-// step). So however strong it is, it never converts more than there is.
+// It works at the speed that suits the level at the end of the step (Monod kinetics, by an implicit
+// method). So however strong it is, it never converts more than there is.
 pub fn Habitat.feed(self, stage: Stage, capacity: F64, mg: F64, liters: F64) -> Meal {
-  top_speed = capacity * @activity
+  top_speed = capacity * @activity / F64(steps_per_day)
   half = stage.half_speed_level
 
   // This solves liters * level + top_speed * level / (half + level) == mg. Each branch avoids
@@ -44,7 +48,7 @@ pub fn Habitat.feed(self, stage: Stage, capacity: F64, mg: F64, liters: F64) -> 
   level = if b > 0.0 { 2.0 * mg * half / (b + root) } else { (root - b) / (2.0 * liters) }
 
   saturation = level / (half + level)
-  growth = (stage.growth_per_day * @activity * saturation - death_per_day) / 24.0
+  growth = (stage.growth_per_day * @activity * saturation - death_per_day) / F64(steps_per_day)
   Meal {
     level,
     converted: top_speed * saturation,

@@ -2,6 +2,7 @@
 // The fish are then fed for 24 hours, and the day's sales leave at the end of it.
 import time
 import ./aquarium { Aquarium, Plumbing, nitrogen_per_food }
+import ./colony { steps_per_day }
 import ./store { Count, PositiveCount, Store, weekday_of }
 import ./water { Reading, Substance, Water }
 
@@ -61,11 +62,11 @@ pub fn Model.run_day(self, day: Count, morning: State, arrivals: [Booking]) -> D
   }
 
   food_mg = @food_mg_by_tank(fish)
-  hourly_waste = food_mg.map(mg => mg * nitrogen_per_food(@store) / 24.0)
+  waste = food_mg.map(mg => mg * nitrogen_per_food(@store) / F64(steps_per_day))
   var peaks = copy morning.aquarium.tanks
   raise_peaks(edit peaks, aquarium.tanks)
-  for _ in 0..24 {
-    aquarium.run_hour(@plumbing, hourly_waste)
+  for _ in 0..steps_per_day {
+    aquarium.step(@plumbing, waste)
     raise_peaks(edit peaks, aquarium.tanks)
   }
 

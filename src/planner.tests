@@ -1,3 +1,4 @@
+import ./generated_stores { Recipe }
 import ./samples { small_store }
 import ./store { Order, TapWater }
 
@@ -63,4 +64,29 @@ test "a trillion bags take few tries" {
   plan = make_plan(corner)
   expect plan.schedule.bookings.size < 200
   expect 0 < plan.leftovers[0].bags < 999_999_000_000
+}
+
+// Goes through the plan's bookings again. Whenever it left a bag for later, that bag mustn't fit.
+test "a bag only waits if the water can't take it, and its reason is the last refusal" (
+  recipe: Recipe,
+) {
+  shop = recipe.store()
+  plan = make_plan(shop)
+  var again = Schedule(shop)
+  var leftovers = shop.orders.map(order => Leftover { bags: order.bags, refusal: none })
+  for day in 0..shop.calendar_days {
+    for index, order in shop.orders {
+      for booking in plan.schedule.bookings {
+        if booking.day != day or booking.order != index { continue }
+        expect again.book(booking) is none
+        leftovers[index].bags -= booking.bags
+      }
+
+      if leftovers[index].bags == 0 or not shop.may_deliver(order, day) { continue }
+      breach = again.book(Booking { day, order: index, bags: 1 }) else panic("another bag fits")
+      leftovers[index].refusal = Refusal { tried_on: day, breach }
+    }
+  }
+
+  expect leftovers == plan.leftovers
 }

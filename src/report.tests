@@ -1,3 +1,5 @@
+import ./generated_stores { Recipe }
+import ./reference { Reference }
 import ./samples { small_store }
 
 fn corner_plan() -> Plan { planner.make_plan(small_store()) }
@@ -96,4 +98,86 @@ test "tap water that's over a limit is marked" {
   plan = planner.make_plan(Store { ..small_store(), tap_water: store.TapWater { ammonia: 0.6 } })
   expect readings(plan.schedule).lines()[3].ends_with("OVER A LIMIT")
   expect not readings(corner_plan().schedule).contains("OVER")
+}
+
+// The rows of one section of a printed plan, each split into its words.
+fn printed_rows(output: Str, title: Str) -> List<List<Text>> {
+  sections = output.split_text("\n\n").list()
+  found = sections.first_where(text => text.starts_with("{title}\n")) else panic("no {title}")
+  rows = found.lines()
+  rows[2..].map(row => row.words().map(word => Text(word)))
+}
+
+fn whole(text: Str) -> Int { text.to_int() else panic("not a whole number: {text}") }
+
+// Finds the order that these cells are about, which are its tank, species, bags and fish.
+fn order_in(store: Store, cells: [Text]) -> Size {
+  store.orders.find_where(order => {
+    stock = store.stocks[order.stock]
+    store.tanks[stock.tank].name == cells[0]
+      and stock.species == cells[1]
+      and whole(cells[2]) * order.fish_per_bag == whole(cells[3])
+  }) else panic("no order has such bags: {cells}")
+}
+
+test "every bag is printed once and whole, and on a day that it may come" (recipe: Recipe) {
+  shop = recipe.store()
+  output = format_plan(planner.make_plan(shop))
+  var bags = List.filled(shop.orders.size, 0)
+  for row in printed_rows(output, "STOCKING CALENDAR") {
+    index = order_in(shop, row[2..])
+    bags[index] += whole(row[4])
+
+    date = time.Date.read(row[1]) else panic("not a date")
+    expect 0 <= time.days_between(shop.first_day, date) < shop.calendar_days
+    expect shop.delivery_days.any(weekday => Int(weekday) + 1 == date.weekday())
+    if shop.orders[index].earliest is some(earliest) { expect date >= earliest }
+    if shop.orders[index].latest is some(latest) { expect date <= latest }
+  }
+
+  for row in printed_rows(output, "DEFERRED") { bags[order_in(shop, row)] += whole(row[2]) }
+  expect bags == shop.orders.map(order => Int(order.bags))
+}
+
+// The two models take steps of different lengths, so their answers differ a little.
+const step_error = 0.03
+
+test "staff who follow the printed plan see its readings, and their fish are safe" (
+  recipe: Recipe,
+) {
+  shop = recipe.store()
+  output = format_plan(planner.make_plan(shop), shows_each_tank: true)
+  deliveries = printed_rows(output, "STOCKING CALENDAR")
+  changes = printed_rows(output, "WATER CHANGES")
+  tanks = shop.tanks.map(tank => printed_rows(output, "TANK {tank.name}"))
+  limits = [shop.limits.ammonia, shop.limits.free_ammonia, shop.limits.nitrite, shop.limits.nitrate]
+
+  var plain = Reference(shop), has_had_fish = false
+  for day in 0..tanks[0].size {
+    date = shop.date(day)
+    for tank, rows in tanks {
+      for index, level in plain.test_kit(tank) {
+        printed = rows[day][2 + index].to_float() else panic("not a number")
+        expect printed.is_near(level, level * step_error + [0.01, 0.001, 0.01, 0.1][index])
+      }
+    }
+
+    if changes.any(row => row[1] == "{date}") {
+      plain.change_water(F64(shop.water_changes.percent) / 100.0)
+    }
+
+    for row in deliveries.filter(row => row[1] == "{date}") {
+      plain.fish[shop.orders[order_in(shop, row[2..])].stock] += whole(row[5])
+      has_had_fish = true
+      expect day + shop.look_ahead_days < tanks[0].size
+    }
+
+    expect tanks.sum(rows => whole(rows[day][6])) == plain.fish.sum()
+    plain.run_day(date)
+    for tank in 0..tanks.size {
+      for index, level in plain.test_kit(tank) {
+        if has_had_fish { expect level <= F64(limits[index]) * (1.0 + step_error) }
+      }
+    }
+  }
 }

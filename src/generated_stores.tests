@@ -1,0 +1,88 @@
+// Realistic stores for tests to generate. Their sizes are small enough to keep the tests quick.
+import ./samples { small_store }
+import ./store { Conditions, Decimal4, Order, Stock, Store, Tank, TapWater, Weekday }
+
+type Few = Int where 0 <= it <= 4
+type Dozen = Int where 0 <= it <= 12
+
+pub data Recipe {
+  weeks: Few,
+  look_ahead_days: Dozen,
+  opening_week: Few,
+  delivery_days: List<Weekday>,
+  change_days: List<Weekday>,
+  change_percent: Few,
+  trigger_percent: Few,
+  warmth: Few,
+  ph: Few,
+  seeded: Few,
+  rating: Few,
+  tap: Few,
+  tanks: [TankRecipe; 3],
+  orders: [OrderRecipe; 4],
+}
+
+data TankRecipe { size: Few, flow: Few, food: Few, sold_per_week: Dozen }
+
+data OrderRecipe {
+  stock: Few,
+  bags: Few,
+  fish_per_bag: Dozen,
+  earliest: Dozen?,
+  latest_after: Dozen?,
+}
+
+fn pick(index: Int, choices: [Decimal4]) -> Decimal4 { choices[index] }
+
+// Each order has a bag size of its own, by which a test can recognize it in the printed plan.
+pub fn Recipe.store(self) -> Store {
+  var made = small_store()
+  made.calendar_days = 9 + 7 * @weeks
+  made.look_ahead_days = @look_ahead_days
+  made.opening_day = made.date(7 * @opening_week - 3)
+  made.delivery_days = [Weekday.tuesday] + @delivery_days.first_items(2).map(day => day)
+  made.conditions = Conditions {
+    temperature_c: pick(@warmth, [25, 18, 22, 28, 33]),
+    ph: pick(@ph, [7.4, 6.4, 7, 7.9, 8.4]),
+  }
+
+  made.tap_water = [
+    TapWater {},
+    TapWater { nitrate: 10 },
+    TapWater { nitrate: 38 },
+    TapWater { ammonia: 0.25, nitrite: 0.05 },
+    TapWater { ammonia: 0.6 },
+  ][@tap]
+  made.filter.seeded_percent = pick(@seeded, [0, 1, 5, 30, 100])
+  made.filter.rated_food_grams_per_day = pick(@rating, [20, 1, 5, 40, 80])
+  made.water_changes.days = @change_days
+  made.water_changes.percent = pick(@change_percent, [25, 0, 10, 50, 100])
+  made.water_changes.trigger_percent = pick(@trigger_percent, [50, 0, 25, 75, 100])
+
+  made.tanks = List.filled_by(3, index => Tank {
+    name: "T{index}",
+    liters: pick(@tanks[index].size, [100, 40, 60, 200, 400]),
+    flow_liters_per_hour: pick(@tanks[index].flow, [300, 0, 10, 100, 600]),
+  })
+
+  // Two of the tanks have two species.
+  made.stocks = List.filled_by(5, index => Stock {
+    tank: index % 3,
+    species: "S{index}",
+    food_mg_per_fish: pick((@tanks[index % 3].food + index / 3) % 5, [10, 2, 25, 60, 200]),
+    sold_per_week: @tanks[index % 3].sold_per_week,
+  })
+
+  made.orders = List.filled_by(4, index => {
+    wish = @orders[index]
+    Order {
+      stock: wish.stock,
+      bags: wish.bags + 1,
+      fish_per_bag: wish.fish_per_bag / 2 * 4 + index + 1,
+      earliest: wish.earliest.map(day => made.date(2 * day)),
+      latest: wish.latest_after.map(days => made.date(2 * (wish.earliest else 0) + days)),
+    }
+  })
+
+  made
+}

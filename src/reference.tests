@@ -1,0 +1,115 @@
+// A slow, plain model of a store, to check the real one against. It's written from README.md's
+// description, steps a minute at a time in the most obvious way, and calls none of the real code.
+import arrays
+import time
+import ./store { Store }
+
+// The mg of nitrogen in one vessel, as ammonia, nitrite and nitrate.
+type Vessel = [F64; 3]
+
+const kit_factors = [1.2159, 3.2845, 4.4266]
+const minutes_per_day = 1440
+
+pub type Reference {
+  store: Store,
+  vessels: List<Vessel>,  // the tanks, and then the sump
+  liters: List<F64>,
+  capacities: [F64; 2],  // in mg of nitrogen a day
+  pub fish: List<Int>,
+}
+
+pub fn Reference.new(store: Store) -> Reference {
+  liters = store.tanks.map(tank => F64(tank.liters)) + [F64(store.filter.liters)]
+  var reference = Reference {
+    store,
+    vessels: List.filled(liters.size, [0.0; 3]),
+    liters,
+    capacities: [0.0; 2],
+    fish: List.filled(store.stocks.size, 0),
+  }
+
+  reference.change_water(1.0)
+  seeded = reference.rating() * F64(store.filter.seeded_percent) / 100.0
+  reference.capacities = [reference.possible_capacity(seeded); 2]
+  reference
+}
+
+fn Reference.nitrogen_in(self, food_mg: F64) -> F64 {
+  food_mg * F64(@store.food_protein_percent) / 100.0 * 0.092
+}
+
+fn Reference.rating(self) -> F64 {
+  @nitrogen_in(F64(@store.filter.rated_food_grams_per_day) * 1000.0)
+}
+
+fn Reference.possible_capacity(self, capacity: F64) -> F64 {
+  min(max(capacity, 0.002 * @liters.sum()), @rating())
+}
+
+pub fn Reference.change_water(edit self, share: F64) {
+  tap = [
+    F64(@store.tap_water.ammonia),
+    F64(@store.tap_water.nitrite),
+    F64(@store.tap_water.nitrate),
+  ]
+  for vessel in 0..@vessels.size {
+    for form in 0..3 {
+      fresh = tap[form] / kit_factors[form] * @liters[vessel]
+      @vessels[vessel][form] += share * (fresh - @vessels[vessel][form])
+    }
+  }
+}
+
+// Ammonia, free ammonia, nitrite and nitrate, as a kit reads them.
+pub fn Reference.test_kit(self, tank: Int) -> [F64; 4] {
+  [ammonia, nitrite, nitrate] =
+    arrays.map([0, 1, 2], form => @vessels[tank][form] / @liters[tank] * kit_factors[form])
+  kelvin = F64(@store.conditions.temperature_c) + 273.15
+  free_to_bound = F64(10).pow(F64(@store.conditions.ph) - 0.09018 - 2729.92 / kelvin)
+  [ammonia, ammonia * free_to_bound / (1.0 + free_to_bound), nitrite, nitrate]
+}
+
+// Feeds the fish for a day, and then sells some.
+pub fn Reference.run_day(edit self, date: time.Date) {
+  ph = F64(@store.conditions.ph)
+  degrees_over_25 = min(F64(@store.conditions.temperature_c) - 25.0, 5.0)
+  speed = F64(1.07).pow(degrees_over_25) / (1.0 + F64(10).pow(6.5 - ph) + F64(10).pow(ph - 9.5))
+  for _ in 0..minutes_per_day { @run_minute(speed) }
+
+  days_open = time.days_between(@store.opening_day, date)
+  if days_open < 0 { return }
+  for index, stock in @store.stocks {
+    wanted = (days_open + 1) * stock.sold_per_week / 7 - days_open * stock.sold_per_week / 7
+    @fish[index] = max(@fish[index] - wanted, 0)
+  }
+}
+
+// Every rate comes from the levels at the start of the minute.
+fn Reference.run_minute(edit self, speed: F64) {
+  step = 1.0 / F64(minutes_per_day)
+  sump = @store.tanks.size
+  levels =
+    List.filled_by(sump + 1, vessel => arrays.map(@vessels[vessel], mg => mg / @liters[vessel]))
+  for index, stock in @store.stocks {
+    @vessels[stock.tank][0] += @nitrogen_in(F64(@fish[index]) * F64(stock.food_mg_per_fish)) * step
+  }
+
+  for index, tank in @store.tanks {
+    for form in 0..3 {
+      difference = levels[index][form] - levels[sump][form]
+      moved = difference * F64(tank.flow_liters_per_hour) / 60.0
+      @vessels[index][form] -= moved
+      @vessels[sump][form] += moved
+    }
+  }
+
+  for stage in 0..2 {
+    level = levels[sump][stage]
+    effort = speed * level / ([0.3, 0.2][stage] + level)
+    converted = @capacities[stage] * effort * step
+    @vessels[sump][stage] -= converted
+    @vessels[sump][stage + 1] += converted
+    growth = ([0.55, 0.45][stage] * effort - 0.02) * step
+    @capacities[stage] = @possible_capacity(@capacities[stage] * (1.0 + growth))
+  }
+}
