@@ -1,3 +1,4 @@
+import ./store_file
 import ./generated_stores { Recipe }
 import ./reference { Reference }
 import ./samples { small_store }
@@ -180,4 +181,50 @@ test "staff who follow the printed plan see its readings, and their fish are saf
       }
     }
   }
+}
+
+test "any numbers that the file may hold give a plan with finite readings" (
+  filter: store.Filter,
+  conditions: store.Conditions,
+  tap_water: store.TapWater,
+  limits: store.Limits,
+  water_changes: store.WaterChanges,
+  food_protein_percent: store.PositivePercent,
+  tank: store.Tank,
+  stock: store.Stock,
+  bags: u32,
+  fish_per_bag: u16,
+) {
+  var odd = Store {
+    ..small_store(),
+    filter,
+    conditions,
+    tap_water,
+    limits,
+    water_changes,
+    food_protein_percent,
+  }
+
+  odd.tanks[0] = tank
+  odd.stocks[0] = store.Stock { ..stock, tank: 0 }
+  odd.orders[0] = Order {
+    ..odd.orders[0],
+    bags: Int(bags) + 1,
+    fish_per_bag: Int(fish_per_bag) + 1,
+  }
+
+  for row in printed_rows(format_plan(planner.make_plan(odd)), "EXPECTED TEST READINGS") {
+    expect not row.any(
+      cell => cell.contains("NaN") or cell.lower_ascii().contains("inf") or cell.starts_with("-")
+    )
+  }
+}
+
+test "a calendar may run to the last date that there is" {
+  file = samples.small_file
+    .replace("2027-03-28", "9999-12-24")
+    .replace("2027-03", "9999-12")
+    .replace(`"tuesday"`, `"friday"`)
+    .replace(`"bags": 4`, `"bags": 4, "earliest": "9999-12-24"`)
+  expect format_plan(planner.make_plan(store_file.read(file))).contains("Fri 9999-12-31")
 }

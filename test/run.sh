@@ -1,6 +1,7 @@
 #!/bin/sh
 # Tests the output and exit codes of the built program, $PROGRAM. It runs in an empty folder.
-set -eu
+set -e
+set -u
 
 # Runs a command, saves what it prints in the files out and err, and checks its exit code.
 expect_exit() {
@@ -20,7 +21,17 @@ expect_text() {
 
 example="$(dirname "$0")/../examples/riverside.json"
 expect_exit 0 "$PROGRAM" "$example"
-expect_text out Riverside
+expect_text out 'Bags: 25 wanted, 23 scheduled (566 fish), 2 deferred'
+expect_text out 'WATER CHANGES'
+expect_text out 'EXPECTED TEST READINGS'
+
+mv out from_file
+expect_exit 0 "$PROGRAM" - < "$example"
+diff from_file out
+
+echo '{}' > empty.json
+expect_exit 2 "$PROGRAM" empty.json
+expect_text err 'is needed'
 
 expect_exit 2 "$PROGRAM" missing
 expect_text err 'no such file or folder'
