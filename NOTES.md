@@ -14,3 +14,15 @@
 5. Fish counts are whole, and we never sell fish that we don't have.
 6. The readings are those of the calendar and the water changes that are printed with them.
 7. Waste never vanishes or comes from nowhere. It only changes form, or leaves with a water change.
+
+## Other rules
+- A level that's exactly at its limit is within it. Limits are compared before readings are rounded for printing.
+- Limits apply to empty tanks too, and to the whole day, including the test before a water change. The sump has none.
+- Tap water may be over a limit. Those days are marked OVER A LIMIT, and no fish come until it has cleared.
+- The readings and water changes run past the calendar, to the end of the last delivery's look-ahead period.
+- A week's sales are spread over all seven days. A sale that finds the tank empty is lost, and not made up later.
+- `earliest` and `latest` both count as allowed days. If they leave no delivery day in the calendar, the bags are deferred, and it isn't an error.
+- A deferred bag's reason comes from the last day on which it was tried, and names the tank that would have been worst.
+- Names of tanks and species ignore case and outer spaces. Two tanks can't share a name, and a tank can't list a species twice.
+- An unknown field in the file is a mistake, so that a misspelled one can't take its default.
+- A bag only goes to the tank that it names. Fish never die or grow, and their bag water adds no waste.
