@@ -1,6 +1,5 @@
 // A slow, plain model of a store, to check the real one against. It's written from README.md's
 // description, steps a minute at a time in the most obvious way, and calls none of the real code.
-import arrays
 import time
 import ./store { Store }
 
@@ -60,13 +59,20 @@ pub fn Reference.change_water(edit self, share: F64) {
   }
 }
 
+// In mg of nitrogen per liter.
+fn Reference.levels(self, vessel: Int) -> [F64; 3] {
+  (mg, liters) = (@vessels[vessel], @liters[vessel])
+  [mg[0] / liters, mg[1] / liters, mg[2] / liters]
+}
+
 // Ammonia, free ammonia, nitrite and nitrate, as a kit reads them.
 pub fn Reference.test_kit(self, tank: Int) -> [F64; 4] {
-  [ammonia, nitrite, nitrate] =
-    arrays.map([0, 1, 2], form => @vessels[tank][form] / @liters[tank] * kit_factors[form])
+  [ammonia, nitrite, nitrate] = @levels(tank)
   kelvin = F64(@store.conditions.temperature_c) + 273.15
   free_to_bound = F64(10).pow(F64(@store.conditions.ph) - 0.09018 - 2729.92 / kelvin)
-  [ammonia, ammonia * free_to_bound / (1.0 + free_to_bound), nitrite, nitrate]
+  total = ammonia * kit_factors[0]
+  free = total * free_to_bound / (1.0 + free_to_bound)
+  [total, free, nitrite * kit_factors[1], nitrate * kit_factors[2]]
 }
 
 // Feeds the fish for a day, and then sells some.
@@ -88,8 +94,7 @@ pub fn Reference.run_day(edit self, date: time.Date) {
 fn Reference.run_minute(edit self, speed: F64) {
   step = 1.0 / F64(minutes_per_day)
   sump = @store.tanks.size
-  levels =
-    List.filled_by(sump + 1, vessel => arrays.map(@vessels[vessel], mg => mg / @liters[vessel]))
+  levels = List.filled_by(sump + 1, vessel => @levels(vessel))
   for index, stock in @store.stocks {
     @vessels[stock.tank][0] += @nitrogen_in(F64(@fish[index]) * F64(stock.food_mg_per_fish)) * step
   }
