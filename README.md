@@ -86,8 +86,9 @@ Proved of every plan that the planner returns:
 - For each wanted delivery, the whole bags that are booked and those that are deferred add up to the
   number wanted.
 - Every booking has passed the check of its weekday and dates. That check itself is only tested.
-- A day's sales are whole fish, and they and the fish that remain add up to the fish in the tank.
-  Demand in each week from the opening day adds up to `sold_per_week`.
+
+Proved of the step that sells fish: the whole fish that it sells and those that it leaves add up to
+those that it was given, and each week's demand adds up to the weekly figure.
 
 Checked at run time: no count of fish or bags is ever negative.
 
@@ -97,4 +98,5 @@ Only tested:
   printed plans are followed in a separate minute-by-minute model, where the readings and the limits
   hold to within 3%, plus a reading's last printed digit.
 - That a bag only waits when the water can't take it, and when water is changed.
+- That each day's step is given the right fish to feed and to sell.
 - Reading the file, and printing the plan.

@@ -34,7 +34,8 @@ pub spec fn is_safe(today: Day, limits: Limits) -> Bool {
 
 pub spec fn follows(model: Model, bookings: [Booking], days: [Day], day: Int) -> Bool {
   morning = if day == 0 { model.first_morning() } else { days[day - 1].evening }
-  identical(days[day], model.run_day(day, morning, arrivals_on(bookings, day)))
+  arrivals = bookings.filter(booking => booking.day == day)
+  identical(days[day], model.run_day(day, morning, arrivals))
 }
 
 // A schedule with no deliveries.
