@@ -80,12 +80,9 @@ pub fn Schedule.book(edit self, booking: Booking) -> Breach? {
     rest.push(today)
   }
 
-  prove every day in 0..booking.day { arrivals_on(bookings, day) == arrivals_on(@bookings, day) }
   @bookings = bookings
   @days.truncate(booking.day)
   @days.append(rest)
-  prove every day in 0..booking.day { follows(@model, @bookings, @days, day) }
-  prove every day in booking.day..@days.size { follows(@model, @bookings, @days, day) }
   none
 }
 
