@@ -10,6 +10,81 @@ test "names become positions, and the calendar includes both of its ends" {
   expect corner.orders.map(order => order.stock) == [0, 1]
 }
 
+// Each value differs from the others and from its default, so that none can stand in for another.
+const full_file = """
+  \{
+  "store": "Harbor",
+  "first_day": "2028-02-20", "last_day": "2028-03-05", "opening_day": "2028-03-01",
+  "look_ahead_days": 33,
+  "delivery_days": ["friday", "sunday"],
+  "water": \{ "temperature_c": 22.5, "ph": 6.9 },
+  "tap_water": \{ "ammonia": 0.11, "nitrite": 0.03, "nitrate": 8 },
+  "limits": \{ "ammonia": 0.75, "free_ammonia": 0.0125, "nitrite": 0.3, "nitrate": 55 },
+  "filter": \{ "liters": 140, "rated_food_grams_per_day": 35, "seeded_percent": 4 },
+  "water_changes": \{ "percent": 30, "days": ["wednesday"], "trigger_percent": 65 },
+  "food_protein_percent": 47.5,
+  "tanks": [
+    \{ "name": "Spare", "liters": 60, "flow_liters_per_hour": 90 },
+    \{ "name": "Wall", "liters": 210, "flow_liters_per_hour": 630, "fish": [
+      \{ "species": "Molly", "food_mg_per_fish": 28, "sold_per_week": 9 },
+      \{ "species": "Barb", "food_mg_per_fish": 17 }
+    ] }
+  ],
+  "deliveries": [
+    \{ "tank": "Wall", "species": "Barb", "bags": 3, "fish_per_bag": 14,
+      "earliest": "2028-02-25", "latest": "2028-03-03" },
+    \{ "tank": "Wall", "species": "Molly", "bags": 5, "fish_per_bag": 6 }
+  ]
+  }
+  """
+
+fn date_in_2028(month: Int, day: Int) -> time.Date {
+  time.Date.of(2028, month, day) else panic("not a date")
+}
+
+test "every field of the file reaches the store" {
+  expect read(full_file) == Store {
+    name: "Harbor",
+    first_day: date_in_2028(2, 20),
+    calendar_days: 15,
+    opening_day: date_in_2028(3, 1),
+    look_ahead_days: 33,
+    delivery_days: [:friday, :sunday],
+    conditions: Conditions { temperature_c: 22.5, ph: 6.9 },
+    tap_water: TapWater { ammonia: 0.11, nitrite: 0.03, nitrate: 8 },
+    limits: Limits { ammonia: 0.75, free_ammonia: 0.0125, nitrite: 0.3, nitrate: 55 },
+    filter: Filter { liters: 140, rated_food_grams_per_day: 35, seeded_percent: 4 },
+    water_changes: WaterChanges { percent: 30, days: [:wednesday], trigger_percent: 65 },
+    food_protein_percent: 47.5,
+    tanks: [
+      Tank { name: "Spare", liters: 60, flow_liters_per_hour: 90 },
+      Tank { name: "Wall", liters: 210, flow_liters_per_hour: 630 },
+    ],
+    stocks: [
+      Stock { tank: 1, species: "Molly", food_mg_per_fish: 28, sold_per_week: 9 },
+      Stock { tank: 1, species: "Barb", food_mg_per_fish: 17, sold_per_week: 0 },
+    ],
+    orders: [
+      Order {
+        stock: 1,
+        bags: 3,
+        fish_per_bag: 14,
+        earliest: date_in_2028(2, 25),
+        latest: date_in_2028(3, 3),
+      },
+      Order { stock: 0, bags: 5, fish_per_bag: 6, earliest: none, latest: none },
+    ],
+  }
+}
+
+test "a field that's left out takes the default in README.md" {
+  corner = small_store()
+  expect corner.food_protein_percent == 40
+  expect corner.water_changes.trigger_percent == 50
+  expect corner.filter.seeded_percent == 0
+  expect corner.tap_water == TapWater { ammonia: 0, nitrite: 0, nitrate: 0 }
+}
+
 test "a species that's in two tanks is two stocks, and names ignore case" {
   file = small_file.replace("Goldfish", "Danio").replace(`"tank": "Low"`, `"tank": "low "`)
   expect read(file).orders.map(order => order.stock) == [0, 1]
@@ -45,6 +120,7 @@ test complaint {
   `"tank": "Low"`, `"tank": "Side"`            => "deliveries[1].tank: there's no tank named Side"
   `"tank": "Low"`, `"tank": "Top"`             => "deliveries[1].species: tank Top doesn't list Goldfish"
   `"bags": 2`, `"bags": 2, "earliest": "2027-03-09", "latest": "2027-03-08"` => "deliveries[1].latest: is before earliest"
+  `"bags": 2`, `"bags": 2, "earliest": "2027-03-09", "latest": "2027-03-09"` => "accepted"
   `"bags": 2`, `"bags": 614891469123651720`    => "deliveries[1]: that's too many fish to count"
 }
 
