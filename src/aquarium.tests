@@ -102,3 +102,11 @@ test "a new filter takes weeks: ammonia peaks first, and then nitrite" {
     filter: store.Filter { ..corner.filter, seeded_percent: 10 },
   }).1 < 12
 }
+
+test "a filter is rated for the store's own food" {
+  // The rating is 20 g a day, and 9.2% of its protein becomes nitrogen.
+  lean = Plumbing(Store { ..small_store(), food_protein_percent: 25 })
+  rich = Plumbing(Store { ..small_store(), food_protein_percent: 60 })
+  expect lean.habitat.most_capacity.is_near(460.0, 1e-9)
+  expect rich.habitat.most_capacity.is_near(1104.0, 1e-9)
+}

@@ -1,5 +1,5 @@
 import ./samples { small_store }
-import ./store { TapWater }
+import ./store { Decimal4, TapWater }
 
 fn run_days(store: Store, bookings: [Booking], count: Int) -> List<Day> {
   model = Model(store)
@@ -72,4 +72,14 @@ test "a water change doesn't hide the level that came before it" {
   days = run_days(corner, goldfish_on_day_1, 5)
   expect days[3].peaks[1].ammonia == days[3].tests[1].ammonia > 0.95
   expect days[4].tests[1].ammonia < 0.55
+}
+
+test "fish excrete 9.2% of the protein that they're fed, however rich the food is" {
+  (protein_percent, nitrogen_mg) = each((1, 4.14), (28, 115.92), (55, 227.7), (100, 414.0))
+  var corner = Store { ..small_store(), food_protein_percent: Decimal4(protein_percent) }
+  corner.tanks[1].flow_liters_per_hour = 0
+
+  // The goldfish eat 4.5 g, and all of their waste stays in their own 200 liters.
+  evening = run_days(corner, goldfish_on_day_1, 2)[1].evening
+  expect (evening.aquarium.tanks[1].ammonia * 200.0).is_near(nitrogen_mg, 1e-9)
 }

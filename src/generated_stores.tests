@@ -18,6 +18,7 @@ pub data Recipe {
   seeded: Few,
   rating: Few,
   tap: Few,
+  protein: Few,
   tanks: [TankRecipe; 3],
   orders: [OrderRecipe; 4],
 }
@@ -53,6 +54,7 @@ pub fn Recipe.store(self) -> Store {
     TapWater { ammonia: 0.25, nitrite: 0.05 },
     TapWater { ammonia: 0.6 },
   ][@tap]
+  made.food_protein_percent = pick(@protein, [40, 20, 32, 48, 65])
   made.filter.seeded_percent = pick(@seeded, [0, 1, 5, 30, 100])
   made.filter.rated_food_grams_per_day = pick(@rating, [20, 1, 5, 40, 80])
   made.water_changes.days = @change_days
