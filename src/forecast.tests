@@ -1,4 +1,5 @@
-import ./samples { small_store }
+import ./generated_stores { Recipe }
+import ./samples { small_store, store_with_ammonia_on_tap }
 import ./store { Decimal4, TapWater }
 
 fn run_days(store: Store, bookings: [Booking], count: Int) -> List<Day> {
@@ -72,6 +73,49 @@ test "a water change doesn't hide the level that came before it" {
   days = run_days(corner, goldfish_on_day_1, 5)
   expect days[3].peaks[1].ammonia == days[3].tests[1].ammonia > 0.95
   expect days[4].tests[1].ammonia < 0.55
+}
+
+test "the peaks include the level just after a water change, and one in the middle of the day" {
+  days = run_days(store_with_ammonia_on_tap(), [], 5)
+  expect change_days(days) == [3]
+  tank = each(0, 1)
+  for ends in [days[3].tests[tank], days[4].tests[tank]] {
+    expect ends.ammonia < 0.001 and ends.nitrite < 0.001
+  }
+
+  expect days[3].peaks[tank].ammonia.is_near(0.6, 1e-9)
+  expect days[3].peaks[tank].nitrite > 0.3
+}
+
+test "each peak is the highest level that its tank has at any step" (recipe: Recipe) {
+  shop = recipe.store()
+  model = Model(shop)
+  var morning = model.first_morning()
+  for today in run_days(shop, recipe.unchecked_bookings(), shop.calendar_days) {
+    var aquarium = copy morning.aquarium
+    var moments: List<Aquarium> = [aquarium]
+    if today.changes_water {
+      aquarium.change_water(model.tap, F64(shop.water_changes.percent) / 100.0)
+      moments.push(aquarium)
+    }
+
+    fish: List<Count> = List.filled_by(5, stock => today.evening.fish[stock] + today.sold[stock])
+    waste = model.food_mg_by_tank(fish).map(mg => mg * nitrogen_per_food(shop) / 96.0)
+    for _ in 0..96 {
+      aquarium.step(model.plumbing, waste)
+      moments.push(aquarium)
+    }
+
+    expect aquarium == today.evening.aquarium
+    for tank, peak in today.peaks {
+      readings = moments.map(moment => moment.tanks[tank].reading(model.free_share))
+      for substance in Substance.all {
+        expect readings.map(reading => reading.level(substance)).max() == peak.level(substance)
+      }
+    }
+
+    morning = today.evening
+  }
 }
 
 test "fish excrete 9.2% of the protein that they're fed, however rich the food is" {

@@ -1,4 +1,5 @@
 // Realistic stores for tests to generate. Their sizes are small enough to keep the tests quick.
+import ./forecast { Booking }
 import ./samples { small_store }
 import ./store { Conditions, Decimal4, Order, Stock, Store, Tank, TapWater, Weekday }
 
@@ -87,4 +88,9 @@ pub fn Recipe.store(self) -> Store {
   })
 
   made
+}
+
+// Every order arrives whole in the first week, whatever that does to the water.
+pub fn Recipe.unchecked_bookings(self) -> List<Booking> {
+  List.filled_by(4, order => Booking { day: 2 * order, order, bags: @orders[order].bags + 1 })
 }

@@ -66,8 +66,10 @@ fn Reference.levels(self, vessel: Int) -> [F64; 3] {
 }
 
 // Ammonia, free ammonia, nitrite and nitrate, as a kit reads them.
-pub fn Reference.test_kit(self, tank: Int) -> [F64; 4] {
-  [ammonia, nitrite, nitrate] = @levels(tank)
+pub fn Reference.test_kit(self, tank: Int) -> [F64; 4] { @read_kit(@levels(tank)) }
+
+fn Reference.read_kit(self, levels: [F64; 3]) -> [F64; 4] {
+  [ammonia, nitrite, nitrate] = levels
   kelvin = F64(@store.conditions.temperature_c) + 273.15
   free_to_bound = F64(10).pow(F64(@store.conditions.ph) - 0.09018 - 2729.92 / kelvin)
   total = ammonia * kit_factors[0]
@@ -75,13 +77,25 @@ pub fn Reference.test_kit(self, tank: Int) -> [F64; 4] {
   [total, free, nitrite * kit_factors[1], nitrate * kit_factors[2]]
 }
 
-// Feeds the fish for a day, and then sells some.
-pub fn Reference.run_day(edit self, date: time.Date) {
+// Feeds the fish for a day, and then sells some. Returns each tank's highest readings, from now
+// until the last minute of the day.
+pub fn Reference.run_day(edit self, date: time.Date) -> List<[F64; 4]> {
   ph = F64(@store.conditions.ph)
   degrees_over_25 = min(F64(@store.conditions.temperature_c) - 25.0, 5.0)
   speed = F64(1.07).pow(degrees_over_25) / (1.0 + F64(10).pow(6.5 - ph) + F64(10).pow(ph - 9.5))
-  for _ in 0..minutes_per_day { @run_minute(speed) }
+  var highest = List.filled_by(@store.tanks.size, tank => @levels(tank))
+  for _ in 0..minutes_per_day {
+    @run_minute(speed)
+    for tank in 0..highest.size {
+      for form, level in @levels(tank) { highest[tank][form] = max(highest[tank][form], level) }
+    }
+  }
 
+  @sell(date)
+  highest.map(levels => @read_kit(levels))
+}
+
+fn Reference.sell(edit self, date: time.Date) {
   days_open = time.days_between(@store.opening_day, date)
   if days_open < 0 { return }
   for index, stock in @store.stocks {

@@ -174,9 +174,8 @@ test "staff who follow the printed plan see its readings, and their fish are saf
     }
 
     expect tanks.sum(rows => whole(rows[day][6])) == plain.fish.sum()
-    plain.run_day(date)
-    for tank in 0..tanks.size {
-      for index, level in plain.test_kit(tank) {
+    for peaks in plain.run_day(date) {
+      for index, level in peaks {
         if has_had_fish { expect level <= F64(limits[index]) * (1.0 + step_error) }
       }
     }

@@ -1,5 +1,5 @@
 // A small store that tests start from.
-import ./store { Store }
+import ./store { Store, TapWater, WaterChanges }
 import ./store_file
 
 // It runs for four weeks from a Monday. Each field has its own line, so that tests can replace it.
@@ -30,4 +30,15 @@ pub const small_file = """
 
 pub fn small_store() -> Store {
   store_file.read(small_file) catch _ { panic("the sample has no mistakes") }
+}
+
+// The tap water has 0.6 mg/L of ammonia, which a mature filter clears within hours. All of the
+// water is changed on a Thursday that has any nitrate. So that day starts and ends with clean
+// water, and in between the ammonia and then the nitrite peak.
+pub fn store_with_ammonia_on_tap() -> Store {
+  var corner = Store { ..small_store(), tap_water: TapWater { ammonia: 0.6 } }
+  corner.filter.seeded_percent = 100
+  corner.filter.rated_food_grams_per_day = 80
+  corner.water_changes = WaterChanges { percent: 100, days: [:thursday], trigger_percent: 0 }
+  corner
 }

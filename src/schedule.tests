@@ -1,4 +1,4 @@
-import ./samples { small_store }
+import ./samples { small_store, store_with_ammonia_on_tap }
 
 fn danios(day: Int, bags: Int) -> Booking { Booking { day, order: 0, bags } }
 
@@ -56,4 +56,18 @@ test "an earlier delivery can't spoil the look-ahead period of a later one" {
   var schedule = stagnant(8)
   expect schedule.book(danios(27, 1)) is none
   expect schedule.book(danios(26, 1))?.day == 31
+}
+
+test "a breach that no morning's test would show still refuses a delivery" {
+  var just_after_change = store_with_ammonia_on_tap()
+  just_after_change.limits.ammonia = 0.599
+  just_after_change.limits.nitrite = 5
+  var schedule = Schedule(just_after_change)
+  expect schedule.book(danios(1, 1)) is some(Breach { day: 3, substance: :ammonia, .. })
+
+  var at_midday = store_with_ammonia_on_tap()
+  at_midday.limits.ammonia = 5
+  at_midday.limits.nitrite = 0.3
+  schedule = Schedule(at_midday)
+  expect schedule.book(danios(1, 1)) is some(Breach { day: 3, substance: :nitrite, .. })
 }
