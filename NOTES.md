@@ -19,6 +19,8 @@
 - A level that's exactly at its limit is within it. Limits are compared before readings are rounded for printing.
 - Limits apply to empty tanks too, and to the whole day, including the test before a water change. The sump has none.
 - Tap water may be over a limit. Those days are marked OVER A LIMIT, and no fish come until it has cleared.
+- If tap water is over a limit, that substance only calls for a water change when a tank has more of it than the tap.
+- A test has to be more than a millionth of a mg/L past its trigger to call for a water change, so that rounding can't cause one.
 - The readings and water changes run past the calendar, to the end of the last delivery's look-ahead period.
 - A week's sales are spread over all seven days. A sale that finds the tank empty is lost, and not made up later.
 - `earliest` and `latest` both count as allowed days. If they leave no delivery day in the calendar, the bags are deferred, and it isn't an error.

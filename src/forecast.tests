@@ -1,6 +1,7 @@
 import ./generated_stores { Recipe }
+import ./reference { Reference }
 import ./samples { small_store, store_with_ammonia_on_tap }
-import ./store { Decimal4, TapWater }
+import ./store { Decimal4, TapWater, Weekday }
 
 fn run_days(store: Store, bookings: [Booking], count: Int) -> List<Day> {
   model = Model(store)
@@ -65,6 +66,63 @@ test "water is changed on its weekdays, once a test is past the trigger" {
   expect change_days(run_days(corner, danios, 12)) == [3, 7, 10]
   corner.water_changes.percent = 0
   expect change_days(run_days(corner, goldfish_on_day_1, 12)) == []
+}
+
+// Whether water is changed on a Monday if one of three tanks has this level, and no other waste.
+fn is_due_with(store: Store, tank: Int, substance: Substance, level: F64) -> Bool {
+  level_of = List.filled_by(4, index => if index == Int(substance) { level } else { 0.0 })
+  var tests =
+    List.filled(3, Reading { ammonia: 0.0, free_ammonia: 0.0, nitrite: 0.0, nitrate: 0.0 })
+  tests[tank] = Reading {
+    ammonia: level_of[0],
+    free_ammonia: level_of[1],
+    nitrite: level_of[2],
+    nitrate: level_of[3],
+  }
+
+  Model(store).is_change_due(store.first_day, tests)
+}
+
+test "any substance in any tank calls for a change, once it's far enough from tap water" {
+  var corner = small_store()
+  corner.tap_water = TapWater { ammonia: 0.1, nitrite: 0.3, nitrate: 20 }
+  corner.water_changes.trigger_percent = 25
+
+  // Each is a quarter of the way to its limit. At this pH, the tap's free ammonia is 0.001404.
+  (substance, trigger) = each(
+    (Substance.ammonia, 0.2),
+    (Substance.free_ammonia, 0.006053),
+    (Substance.nitrite, 0.35),
+    (Substance.nitrate, 25.0),
+  )
+  tank = each(0..3)
+  expect not is_due_with(corner, tank, substance, trigger)
+  expect is_due_with(corner, tank, substance, trigger + 0.00001)
+}
+
+test "if the tap water is over a limit, water is only changed when it's worse than that" {
+  corner = Store { ..small_store(), tap_water: TapWater { nitrate: 50 } }
+  expect not is_due_with(corner, 0, :nitrate, each(41.0, 49.0, 50.0))
+  expect is_due_with(corner, 0, :nitrate, 50.01)
+}
+
+test "water is changed on just the days that README.md describes" (recipe: Recipe) {
+  shop = recipe.store()
+  changes = shop.water_changes
+  plain = Reference(shop)
+  for day, today in run_days(shop, recipe.unchecked_bookings(), shop.calendar_days) {
+    is_free_day = changes.days.has(Weekday.all[day % 7])  // The calendar starts on a Monday.
+    excesses = today.tests.map(reading => {
+      plain.past_trigger([reading.ammonia, reading.free_ammonia, reading.nitrite, reading.nitrate])
+    })
+
+    // A level counts as past its trigger from a millionth of a mg/L on.
+    if not is_free_day or changes.percent == 0 or excesses.all(excess => excess < 0.9e-6) {
+      expect not today.changes_water
+    } else if excesses.any(excess => excess > 1.1e-6) {
+      expect today.changes_water
+    }
+  }
 }
 
 test "a water change doesn't hide the level that came before it" {

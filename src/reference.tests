@@ -70,11 +70,34 @@ pub fn Reference.test_kit(self, tank: Int) -> [F64; 4] { @read_kit(@levels(tank)
 
 fn Reference.read_kit(self, levels: [F64; 3]) -> [F64; 4] {
   [ammonia, nitrite, nitrate] = levels
+  total = ammonia * kit_factors[0]
+  [total, @free_part(total), nitrite * kit_factors[1], nitrate * kit_factors[2]]
+}
+
+fn Reference.free_part(self, ammonia: F64) -> F64 {
   kelvin = F64(@store.conditions.temperature_c) + 273.15
   free_to_bound = F64(10).pow(F64(@store.conditions.ph) - 0.09018 - 2729.92 / kelvin)
-  total = ammonia * kit_factors[0]
-  free = total * free_to_bound / (1.0 + free_to_bound)
-  [total, free, nitrite * kit_factors[1], nitrate * kit_factors[2]]
+  ammonia * free_to_bound / (1.0 + free_to_bound)
+}
+
+// In the same order as a kit's readings.
+pub fn Reference.limits(self) -> [F64; 4] {
+  limits = @store.limits
+  [F64(limits.ammonia), F64(limits.free_ammonia), F64(limits.nitrite), F64(limits.nitrate)]
+}
+
+// The most mg/L by which one of a kit's readings is past the level that calls for a water change.
+pub fn Reference.past_trigger(self, readings: [F64; 4]) -> F64 {
+  tap = @store.tap_water
+  from = [F64(tap.ammonia), @free_part(F64(tap.ammonia)), F64(tap.nitrite), F64(tap.nitrate)]
+  share = F64(@store.water_changes.trigger_percent) / 100.0
+  var most = -F64.infinity()
+  for index, limit in @limits() {
+    trigger = max(from[index], (1.0 - share) * from[index] + share * limit)
+    most = max(most, readings[index] - trigger)
+  }
+
+  most
 }
 
 // Feeds the fish for a day, and then sells some. Returns each tank's highest readings, from now

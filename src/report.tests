@@ -151,7 +151,6 @@ test "staff who follow the printed plan see its readings, and their fish are saf
   deliveries = printed_rows(output, "STOCKING CALENDAR")
   changes = printed_rows(output, "WATER CHANGES")
   tanks = shop.tanks.map(tank => printed_rows(output, "TANK {tank.name}"))
-  limits = [shop.limits.ammonia, shop.limits.free_ammonia, shop.limits.nitrite, shop.limits.nitrate]
 
   var plain = Reference(shop), has_had_fish = false
   for day in 0..tanks[0].size {
@@ -176,7 +175,7 @@ test "staff who follow the printed plan see its readings, and their fish are saf
     expect tanks.sum(rows => whole(rows[day][6])) == plain.fish.sum()
     for peaks in plain.run_day(date) {
       for index, level in peaks {
-        if has_had_fish { expect level <= F64(limits[index]) * (1.0 + step_error) }
+        if has_had_fish { expect level <= plain.limits()[index] * (1.0 + step_error) }
       }
     }
   }
