@@ -33,16 +33,38 @@ pub fn Reference.new(store: Store) -> Reference {
   reference
 }
 
+pub fn Reference.all_liters(self) -> F64 { @liters.sum() }
+
+pub fn Reference.fish_in(self, tank: Int) -> Int {
+  var fish = 0
+  for index, stock in @store.stocks {
+    if stock.tank == tank { fish += @fish[index] }
+  }
+
+  fish
+}
+
+pub fn Reference.food_grams(self) -> F64 {
+  var mg = 0.0
+  for index, stock in @store.stocks { mg += F64(@fish[index]) * F64(stock.food_mg_per_fish) }
+  mg / 1000.0
+}
+
 fn Reference.nitrogen_in(self, food_mg: F64) -> F64 {
   food_mg * F64(@store.food_protein_percent) / 100.0 * 0.092
 }
 
-fn Reference.rating(self) -> F64 {
+pub fn Reference.rating(self) -> F64 {
   @nitrogen_in(F64(@store.filter.rated_food_grams_per_day) * 1000.0)
 }
 
+// Each colony's capacity, as a percentage of the filter's rating.
+pub fn Reference.filter_percents(self) -> List<F64> {
+  @capacities.map(capacity => 100.0 * capacity / @rating())
+}
+
 fn Reference.possible_capacity(self, capacity: F64) -> F64 {
-  min(max(capacity, 0.002 * @liters.sum()), @rating())
+  min(max(capacity, 0.002 * @all_liters()), @rating())
 }
 
 pub fn Reference.change_water(edit self, share: F64) {
@@ -84,6 +106,16 @@ fn Reference.free_part(self, ammonia: F64) -> F64 {
 pub fn Reference.limits(self) -> [F64; 4] {
   limits = @store.limits
   [F64(limits.ammonia), F64(limits.free_ammonia), F64(limits.nitrite), F64(limits.nitrate)]
+}
+
+// How near the worst of these tanks' readings is to its limit, where 1 is at the limit.
+pub fn Reference.share_of_limits(self, tanks: [[F64; 4]]) -> F64 {
+  var most = 0.0
+  for readings in tanks {
+    for index, limit in @limits() { most = max(most, readings[index] / limit) }
+  }
+
+  most
 }
 
 // The most mg/L by which one of a kit's readings is past the level that calls for a water change.

@@ -1,7 +1,7 @@
 import ./store_file
 import ./generated_stores { Recipe }
 import ./reference { Reference }
-import ./samples { small_store }
+import ./samples { small_store, store_with_ammonia_on_tap }
 
 fn corner_plan() -> Plan { planner.make_plan(small_store()) }
 
@@ -36,6 +36,18 @@ test "each deferred order says why" {
     """
 }
 
+test "a reason gives the day of the last try, and the substance, tank and day of the breach" {
+  (substance, label) = each(
+    (Substance.ammonia, "ammonia"),
+    (Substance.free_ammonia, "free ammonia"),
+    (Substance.nitrite, "nitrite"),
+    (Substance.nitrate, "nitrate"),
+  )
+  refusal = planner.Refusal { tried_on: 8, breach: schedule.Breach { day: 30, tank: 0, substance } }
+  expect reason(small_store(), Leftover { bags: 1, refusal })
+    == "last tried 2027-03-09: too much {label} in Top by 2027-03-31"
+}
+
 test "water changes give the liters of the whole system" {
   expect water_changes(corner_plan().schedule) == """
     WATER CHANGES
@@ -47,6 +59,12 @@ test "water changes give the liters of the whole system" {
     Mon 2027-03-29     25%     100
 
     """
+}
+
+test "a water change's liters follow its percentage" {
+  corner = Store { ..store_with_ammonia_on_tap(), calendar_days: 7, orders: [] }
+  expect water_changes(planner.make_plan(corner).schedule).lines()[2..]
+    == ["Thu 2027-03-04    100%     400"]
 }
 
 test "an empty section says so" {
@@ -101,6 +119,28 @@ test "tap water that's over a limit is marked" {
   expect not readings(corner_plan().schedule).contains("OVER")
 }
 
+test "a day is marked if any tank is over a limit at any time, whatever the morning's tests say" {
+  var corner = Store { ..store_with_ammonia_on_tap(), orders: [] }
+  rows = readings(planner.make_plan(corner).schedule).lines()
+  expect rows[6].starts_with("Thu 2027-03-04     0.00     0.000     0.00")
+    and rows[6].ends_with("OVER A LIMIT, change water")
+  expect not rows[5].contains("OVER") and not rows[7].contains("OVER")
+
+  // A tank with no flow keeps the tap's ammonia, while the other is cleared.
+  corner.tanks[each(0, 1)].flow_liters_per_hour = 0
+  expect readings(planner.make_plan(corner).schedule).lines()[5].ends_with("OVER A LIMIT")
+}
+
+test "a day is marked if its test is over a limit, even if a water change then clears that" {
+  var corner = Store { ..store_with_ammonia_on_tap(), orders: [] }
+
+  // The filter turns the tap's ammonia into 2.2 mg/L of nitrate, which takes it over a day.
+  corner.limits = store.Limits { ammonia: 1, free_ammonia: 1, nitrite: 5, nitrate: 2 }
+  corner.filter.rated_food_grams_per_day = 12
+  row = readings(planner.make_plan(corner).schedule).lines()[6]
+  expect row.starts_with("Thu 2027-03-04") and row.ends_with("OVER A LIMIT, change water")
+}
+
 // The rows of one section of a printed plan, each split into its words.
 fn printed_rows(output: Str, title: Str) -> List<List<Text>> {
   sections = output.split_text("\n\n").list()
@@ -110,6 +150,10 @@ fn printed_rows(output: Str, title: Str) -> List<List<Text>> {
 }
 
 fn whole(text: Str) -> Int { text.to_int() else panic("not a whole number: {text}") }
+
+fn number(text: Str) -> F64 {
+  text.trim_suffix("%").to_float() else panic("not a number: {text}")
+}
 
 // Finds the order that these cells are about, which are its tank, species, bags and fish.
 fn order_in(store: Store, cells: [Text]) -> Size {
@@ -124,10 +168,11 @@ fn order_in(store: Store, cells: [Text]) -> Size {
 test "every bag is printed once and whole, and on a day that it may come" (recipe: Recipe) {
   shop = recipe.store()
   output = format_plan(planner.make_plan(shop))
-  var bags = List.filled(shop.orders.size, 0)
+  var bags = List.filled(shop.orders.size, 0), fish = 0
   for row in printed_rows(output, "STOCKING CALENDAR") {
     index = order_in(shop, row[2..])
     bags[index] += whole(row[4])
+    fish += whole(row[5])
 
     date = time.Date.read(row[1]) else panic("not a date")
     expect 0 <= time.days_between(shop.first_day, date) < shop.calendar_days
@@ -136,12 +181,18 @@ test "every bag is printed once and whole, and on a day that it may come" (recip
     if shop.orders[index].latest is some(latest) { expect date <= latest }
   }
 
+  scheduled = bags.sum()
   for row in printed_rows(output, "DEFERRED") { bags[order_in(shop, row)] += whole(row[2]) }
   expect bags == shop.orders.map(order => Int(order.bags))
+  expect output.lines()[2]
+    == "Bags: {bags.sum()} wanted, {scheduled} scheduled ({fish} fish), {bags.sum() - scheduled} deferred"
 }
 
 // The two models take steps of different lengths, so their answers differ a little.
 const step_error = 0.03
+
+// In a colony's size the difference compounds, most of all if the water is all changed every day.
+const growth_error = 0.06
 
 test "staff who follow the printed plan see its readings, and their fish are safe" (
   recipe: Recipe,
@@ -151,33 +202,83 @@ test "staff who follow the printed plan see its readings, and their fish are saf
   deliveries = printed_rows(output, "STOCKING CALENDAR")
   changes = printed_rows(output, "WATER CHANGES")
   tanks = shop.tanks.map(tank => printed_rows(output, "TANK {tank.name}"))
+  days = main_table(output)
 
   var plain = Reference(shop), has_had_fish = false
-  for day in 0..tanks[0].size {
+  for day, row in days {
     date = shop.date(day)
+    tests = List.filled_by(tanks.size, tank => plain.test_kit(tank))
     for tank, rows in tanks {
-      for index, level in plain.test_kit(tank) {
-        printed = rows[day][2 + index].to_float() else panic("not a number")
+      for index, level in tests[tank] {
+        printed = number(rows[day][2 + index])
         expect printed.is_near(level, level * step_error + [0.01, 0.001, 0.01, 0.1][index])
       }
     }
 
-    if changes.any(row => row[1] == "{date}") {
-      plain.change_water(F64(shop.water_changes.percent) / 100.0)
+    if changes.first_where(change => change[1] == "{date}") is some(change) {
+      expect number(change[2]) == F64(shop.water_changes.percent)
+      expect number(change[3]).is_near(plain.all_liters() * number(change[2]) / 100.0, 0.5)
+      plain.change_water(number(change[2]) / 100.0)
     }
 
-    for row in deliveries.filter(row => row[1] == "{date}") {
-      plain.fish[shop.orders[order_in(shop, row[2..])].stock] += whole(row[5])
+    for delivery in deliveries.filter(delivery => delivery[1] == "{date}") {
+      plain.fish[shop.orders[order_in(shop, delivery[2..])].stock] += whole(delivery[5])
       has_had_fish = true
-      expect day + shop.look_ahead_days < tanks[0].size
+      expect day + shop.look_ahead_days < days.size
     }
 
-    expect tanks.sum(rows => whole(rows[day][6])) == plain.fish.sum()
-    for peaks in plain.run_day(date) {
-      for index, level in peaks {
-        if has_had_fish { expect level <= plain.limits()[index] * (1.0 + step_error) }
-      }
+    for tank, rows in tanks { expect whole(rows[day][6]) == plain.fish_in(tank) }
+    expect number(row[7]).is_near(plain.food_grams(), 0.0501)
+
+    worst = plain.share_of_limits(tests + plain.run_day(date))
+    if has_had_fish { expect worst <= 1.0 + step_error }
+    if row.has("OVER") {
+      expect worst > 1.0 - step_error and not has_had_fish
+    } else {
+      expect worst <= 1.0 + step_error
     }
+
+    for stage, percent in plain.filter_percents() {
+      expect number(row[8 + stage]).is_near(percent, percent * growth_error + 0.1)
+    }
+  }
+}
+
+// The rows of the table of readings that are about a day.
+fn main_table(output: Str) -> List<List<Text>> {
+  printed_rows(output, "EXPECTED TEST READINGS").filter(row => time.Date.read(row[1]) is not none)
+}
+
+test "the main table has the highest tank's readings, and agrees with the rest of the plan" (
+  recipe: Recipe,
+) {
+  shop = recipe.store()
+  plan = planner.make_plan(shop)
+  output = format_plan(plan, shows_each_tank: true)
+  deliveries = printed_rows(output, "STOCKING CALENDAR")
+  changes = printed_rows(output, "WATER CHANGES")
+  tanks = shop.tanks.map(tank => printed_rows(output, "TANK {tank.name}"))
+  days = main_table(output)
+  expect days.size >= shop.calendar_days and tanks.all(rows => rows.size == days.size)
+
+  for day, row in days {
+    expect row[1] == "{shop.date(day)}" and tanks.all(rows => rows[day][..2] == row[..2])
+    for column in 2..6 {
+      expect tanks.map(rows => number(rows[day][column])).max() == number(row[column])
+    }
+
+    expect whole(row[6]) == tanks.sum(rows => whole(rows[day][6]))
+
+    filter = plan.schedule.days[day].evening.aquarium
+    for stage, capacity in [filter.ammonia_capacity, filter.nitrite_capacity] {
+      expect number(row[8 + stage]).is_near(100.0 * capacity / Reference(shop).rating(), 0.0501)
+    }
+
+    said = row[10..].join(" ")
+    expect said.contains("change water") == changes.any(change => change[1] == row[1])
+    expect said.contains("delivery") == deliveries.any(delivery => delivery[1] == row[1])
+    expect said.contains("opening") == (row[1] == "{shop.opening_day}")
+    expect said.contains("look-ahead") == (day >= shop.calendar_days)
   }
 }
 
