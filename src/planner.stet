@@ -28,10 +28,10 @@ pub fn make_plan(store: Store) -> Plan {
     bags_booked(result.schedule.bookings, index) + result.leftovers[index].bags == order.bags
   }
 
-  // Each booking is for a real order, on a day when that order may be delivered.
+  // Each booking is for a real order, on a delivery day of the calendar, between the order's dates.
   claim every booking in result.schedule.bookings {
     booking.order < store.orders.size
-      and store.may_deliver(store.orders[booking.order], booking.day)
+      and store.is_allowed_day(store.orders[booking.order], booking.day)
   }
 
   var schedule = Schedule(store)

@@ -78,13 +78,43 @@ pub data Store {
 }
 
 pub fn Store.date(self, day: Int) -> time.Date {
+  claim time.days_between(@first_day, result) == day
+
   @first_day.plus_days(day) else panic("the reader checked that the last look-ahead day has a date")
 }
 
-pub fn weekday_of(date: time.Date) -> Weekday { Weekday.all[date.weekday() - 1] }
+pub fn weekday_of(date: time.Date) -> Weekday {
+  claim result.iso_number() == date.weekday()
+
+  Weekday.all[date.weekday() - 1]
+}
+
+pub spec fn Weekday.iso_number(self) -> Int {
+  match self {
+    :monday => 1
+    :tuesday => 2
+    :wednesday => 3
+    :thursday => 4
+    :friday => 5
+    :saturday => 6
+    :sunday => 7
+  }
+}
+
+// The rule for deliveries, in days from the calendar's first.
+pub spec fn Store.is_allowed_day(self, order: Order, day: Int) -> Bool {
+  first = time.epoch_day(@first_day)
+  weekday = (time.weekday_of(@first_day) - 1 + day) % 7 + 1
+  0 <= day < @calendar_days
+    and (any listed in @delivery_days { listed.iso_number() == weekday })
+    and (if order.earliest is some(earliest) { time.epoch_day(earliest) <= first + day })
+    and (if order.latest is some(latest) { first + day <= time.epoch_day(latest) })
+}
 
 // Whether the calendar has this day, trucks come on it, and it's between the order's own dates.
 pub fn Store.may_deliver(self, order: Order, day: Count) -> Bool {
+  claim result == @is_allowed_day(order, day)
+
   if day >= @calendar_days { return false }
   date = @date(day)
   @delivery_days.has(weekday_of(date))
