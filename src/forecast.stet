@@ -28,6 +28,33 @@ pub spec fn Day.covers(self, tanks: Int) -> Bool {
   @tests.size == tanks and @peaks.size == tanks and @evening.aquarium.tanks.size == tanks
 }
 
+pub spec fn Day.counts(self, stocks: Int) -> Bool {
+  @sold.size == stocks and @evening.fish.size == stocks
+}
+
+// How many fish these bookings bring for one stock. They come in whole bags.
+pub spec fn fish_delivered(store: Store, bookings: [Booking], stock: Int) -> Int {
+  bookings.sum(booking => {
+    match store.orders.get(booking.order) {
+      some(order) if order.stock == stock => booking.bags * order.fish_per_bag
+      else => 0
+    }
+  })
+}
+
+// A stock that has `fish` after the day's deliveries sells what's asked for, or all that it has if
+// that's fewer, and keeps the rest.
+pub spec fn Day.sells_from(self, store: Store, day: Int, stock: Int, fish: Int) -> Bool {
+  days_open = day - time.days_between(store.first_day, store.opening_day)
+  @sold[stock] == min(fish, daily_demand(store.stocks[stock].sold_per_week, days_open))
+    and @evening.fish[stock] == fish - @sold[stock]
+}
+
+// By the end of each day, the sales since opening are the weekly rate's, rounded down.
+pub spec fn daily_demand(per_week: Int, days_open: Int) -> Int {
+  if days_open < 0 { 0 } else { (days_open + 1) * per_week / 7 - days_open * per_week / 7 }
+}
+
 pub fn Model.new(store: Store) -> Model {
   claim identical(result.store, store)
 
@@ -40,12 +67,20 @@ pub fn Model.new(store: Store) -> Model {
 }
 
 pub fn Model.first_morning(self) -> State {
+  claim result.fish.size == @store.stocks.size and every count in result.fish { count == 0 }
+
   State { aquarium: Aquarium(@store, @plumbing), fish: List.filled(@store.stocks.size, 0) }
 }
 
 // `arrivals` are the bookings for this day.
 pub fn Model.run_day(self, day: Count, morning: State, arrivals: [Booking]) -> Day {
   claim result.covers(morning.aquarium.tanks.size)
+
+  // Each stock has the morning's fish, plus its bags that arrived, less its sales.
+  claim morning.fish.size == @store.stocks.size and result.counts(@store.stocks.size)
+  claim every stock, fish in morning.fish {
+    result.sells_from(@store, day, stock, fish + fish_delivered(@store, arrivals, stock))
+  }
 
   date = @store.date(day)
   var aquarium = morning.aquarium, fish = morning.fish
@@ -56,10 +91,7 @@ pub fn Model.run_day(self, day: Count, morning: State, arrivals: [Booking]) -> D
     aquarium.change_water(@tap, F64(@store.water_changes.percent) / 100.0)
   }
 
-  for arrival in arrivals {
-    order = @store.orders[arrival.order]
-    fish[order.stock] += arrival.bags * order.fish_per_bag
-  }
+  @unpack(edit fish, arrivals)
 
   food_mg = @food_mg_by_tank(fish)
   waste = food_mg.map(mg => mg * nitrogen_per_food(@store) / F64(steps_per_day))
@@ -112,6 +144,18 @@ fn Model.is_change_due(self, date: time.Date, tests: [Reading]) -> Bool {
   })
 }
 
+fn Model.unpack(self, edit fish: List<Count>, arrivals: [Booking]) {
+  claim fish.size == (old fish).size
+  claim every stock in 0..fish.size {
+    fish[stock] == (old fish)[stock] + fish_delivered(@store, arrivals, stock)
+  }
+
+  for arrival in arrivals {
+    order = @store.orders[arrival.order]
+    fish[order.stock] += arrival.bags * order.fish_per_bag
+  }
+}
+
 fn Model.food_mg_by_tank(self, fish: [Count]) -> List<F64> {
   var food_mg = List.filled(@store.tanks.size, 0.0)
   for index, stock in @store.stocks {
@@ -127,6 +171,10 @@ fn Model.sell(self, edit fish: List<Count>, date: time.Date) -> List<Count> {
 
   claim result.size == fish.size == (old fish).size
   claim every index in 0..fish.size { fish[index] + result[index] == (old fish)[index] }
+  claim every index, stock in @store.stocks {
+    wanted = daily_demand(stock.sold_per_week, time.days_between(@store.opening_day, date))
+    result[index] == min((old fish)[index], wanted)
+  }
 
   days_open = time.days_between(@store.opening_day, date)
   sold: List<Count> = List.filled_by(fish.size, index => {
@@ -139,6 +187,7 @@ fn Model.sell(self, edit fish: List<Count>, date: time.Date) -> List<Count> {
 
 // Spreads a week's sales over its days in whole fish. `days_open` is 0 on the opening day.
 fn demand(per_week: Count, days_open: Int) -> Count {
+  claim result == daily_demand(per_week, days_open)
   claim if days_open < 0 { result == 0 }
   claim if days_open >= 0 { per_week / 7 <= result <= per_week / 7 + 1 }
 

@@ -1,6 +1,6 @@
 // The deliveries that have been booked, with the forecast that follows from them. `book` is the
 // only way to add one, so the claims here hold however a planner chooses what to try.
-import ./forecast { Booking, Day, Model, State }
+import ./forecast { Booking, Day, Model, State, fish_delivered }
 import ./store { Count, Limits, Store }
 import ./water { Substance }
 
@@ -24,6 +24,10 @@ pub type Schedule {
   // Each day follows from the evening before it and from that day's bookings.
   claim every day in 0..@days.size { follows(@model, @bookings, @days, day) }
 
+  // Each stock's fish are yesterday's, plus its whole bags that arrived, less its sales.
+  claim every today in @days { today.counts(@model.store.stocks.size) }
+  claim every day in 0..@days.size { accounts_for_fish(@model.store, @bookings, @days, day) }
+
 // The first day on which a substance would be over its limit, and the tank that would have most of
 // it.
 pub data Breach { day: Count, tank: Size, substance: Substance }
@@ -36,6 +40,14 @@ pub spec fn follows(model: Model, bookings: [Booking], days: [Day], day: Int) ->
   morning = if day == 0 { model.first_morning() } else { days[day - 1].evening }
   arrivals = bookings.filter(booking => booking.day == day)
   identical(days[day], model.run_day(day, morning, arrivals))
+}
+
+pub spec fn accounts_for_fish(store: Store, bookings: [Booking], days: [Day], day: Int) -> Bool {
+  arrivals = bookings.filter(booking => booking.day == day)
+  every stock in 0..store.stocks.size {
+    yesterday = if day == 0 { 0 } else { days[day - 1].evening.fish[stock] }
+    days[day].sells_from(store, day, stock, yesterday + fish_delivered(store, arrivals, stock))
+  }
 }
 
 // A schedule with no deliveries.
