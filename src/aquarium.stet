@@ -56,6 +56,26 @@ pub fn Aquarium.change_water(edit self, tap: Water, share: F64) {
   @sump = @sump.mixed_with(tap, share)
 }
 
+// These two are for claims, which can't call a method that edits its value.
+pub fn Aquarium.after_change(self, tap: Water, share: F64) -> Aquarium {
+  var changed = copy self
+  changed.change_water(tap, share)
+  changed
+}
+
+pub fn Aquarium.after_step(self, plumbing: Plumbing, waste: [F64]) -> Aquarium? {
+  var stepped = copy self
+  stepped.step(plumbing, waste)
+  stepped
+}
+
+// This is none only if a step would panic.
+pub spec fn Aquarium.after_steps(self, plumbing: Plumbing, waste: [F64], steps: Int) -> Aquarium? {
+  if steps <= 0 { return self }
+  before = @after_steps(plumbing, waste, steps - 1) else return none
+  before.after_step(plumbing, waste)
+}
+
 // `waste` has the mg of ammonia nitrogen that the fish in each tank excrete in this step.
 //
 // Each tank lends its turnover to a pool with the sump's water, the filter works on the pool, and

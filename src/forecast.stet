@@ -4,10 +4,13 @@ import time
 import ./aquarium { Aquarium, Plumbing, nitrogen_per_food }
 import ./colony { steps_per_day }
 import ./store { Count, PositiveCount, Store, weekday_of }
-import ./water { Reading, Substance, Water }
+import ./water { FreeShare, Reading, Substance, Water }
 
 // A store, with the figures that every day of its forecast needs.
-pub type Model { pub readonly store: Store, plumbing: Plumbing, tap: Water, free_share: F64 }
+pub type Model { pub readonly store: Store, plumbing: Plumbing, tap: Water, free_share: FreeShare }
+  claim identical(@tap, water.from_tap(@store.tap_water))
+  claim identical(@free_share, water.free_ammonia_share(@store.conditions))
+  claim identical(@plumbing, Plumbing(@store))
 
 // Whole bags of one order, which is a position in the store's orders, and the day that they arrive.
 pub data Booking { day: Count, order: Size, bags: PositiveCount }
@@ -55,6 +58,33 @@ pub spec fn daily_demand(per_week: Int, days_open: Int) -> Int {
   if days_open < 0 { 0 } else { (days_open + 1) * per_week / 7 - days_open * per_week / 7 }
 }
 
+pub spec fn Model.after_any_change(self, morning: Aquarium, today: Day) -> Aquarium {
+  share = F64(@store.water_changes.percent) / 100.0
+  if today.changes_water { morning.after_change(@tap, share) } else { morning }
+}
+
+// What each tank gets in each step, from the morning's fish and those that arrive.
+pub spec fn Model.waste_of_day(self, morning: State, arrivals: [Booking]) -> [F64] {
+  @waste_per_step(@food_mg_by_tank(@with_arrivals(morning.fish, arrivals)))
+}
+
+// A tank reads no more than the limit at the start, or after any of this many steps.
+spec fn Model.stays_at_most(
+  self,
+  start: Aquarium,
+  waste: [F64],
+  steps: Int,
+  tank: Int,
+  substance: Substance,
+  limit: F64,
+) -> Bool {
+  every step in 0..steps + 1 {
+    start.after_steps(@plumbing, waste, step) is some(now)
+      and now.tanks.get(tank) is some(sample)
+      and sample.reads_at_most(@free_share, substance, limit)
+  }
+}
+
 pub fn Model.new(store: Store) -> Model {
   claim identical(result.store, store)
 
@@ -82,8 +112,27 @@ pub fn Model.run_day(self, day: Count, morning: State, arrivals: [Booking]) -> D
     result.sells_from(@store, day, stock, fish + fish_delivered(@store, arrivals, stock))
   }
 
+  // The tests are the morning's water, and the evening's is a day of steps after any change.
+  spec start = @after_any_change(morning.aquarium, result)
+  spec day_waste = @waste_of_day(morning, arrivals)
+  claim every tank, sample in morning.aquarium.tanks {
+    identical(result.tests[tank], sample.reading(@free_share))
+  }
+
+  claim identical(
+    some(result.evening.aquarium),
+    start.after_steps(@plumbing, day_waste, steps_per_day),
+  )
+
+  // Each peak is the highest of the test, the level after any change, and that after each step.
+  claim every tank in 0..result.peaks.size, substance: Substance, limit: F64 {
+    (result.peaks[tank].level(substance) <= limit)
+      == (result.tests[tank].level(substance) <= limit
+        and @stays_at_most(start, day_waste, steps_per_day, tank, substance, limit))
+  }
+
   date = @store.date(day)
-  var aquarium = morning.aquarium, fish = morning.fish
+  var aquarium = morning.aquarium
 
   tests = @readings(aquarium.tanks)
   changes_water = @is_change_due(date, tests)
@@ -91,15 +140,23 @@ pub fn Model.run_day(self, day: Count, morning: State, arrivals: [Booking]) -> D
     aquarium.change_water(@tap, F64(@store.water_changes.percent) / 100.0)
   }
 
-  @unpack(edit fish, arrivals)
-
+  var fish = @with_arrivals(morning.fish, arrivals)
   food_mg = @food_mg_by_tank(fish)
-  waste = food_mg.map(mg => mg * nitrogen_per_food(@store) / F64(steps_per_day))
-  var peaks = copy morning.aquarium.tanks
-  raise_peaks(edit peaks, aquarium.tanks)
-  for _ in 0..steps_per_day {
-    aquarium.step(@plumbing, waste)
-    raise_peaks(edit peaks, aquarium.tanks)
+  var peaks = @run_steps(edit aquarium, @waste_per_step(food_mg))
+  spec after_test = peaks
+  raise_peaks(edit peaks, morning.aquarium.tanks)
+  prove every tank in 0..peaks.size, substance: Substance, limit: F64 {
+    peaks[tank].reads_at_most(@free_share, substance, limit)
+      == (after_test[tank].reads_at_most(@free_share, substance, limit)
+        and morning.aquarium.tanks[tank].reads_at_most(@free_share, substance, limit))
+  } by {
+    water.worst_reads_highest(
+      after_test[tank],
+      morning.aquarium.tanks[tank],
+      @free_share,
+      substance,
+      limit,
+    )
   }
 
   sold = @sell(edit fish, date)
@@ -123,7 +180,49 @@ fn Model.readings(self, tanks: [Water]) -> List<Reading> {
   tanks.map(tank => tank.reading(@free_share))
 }
 
+// Steps the water through 24 hours, and returns the worst that each tank has from start to end.
+fn Model.run_steps(self, edit aquarium: Aquarium, waste: [F64]) -> List<Water> {
+  claim identical(some(aquarium), (old aquarium).after_steps(@plumbing, waste, steps_per_day))
+  claim result.size == aquarium.tanks.size == (old aquarium).tanks.size
+  claim every tank in 0..result.size, substance: Substance, limit: F64 {
+    result[tank].reads_at_most(@free_share, substance, limit)
+      == @stays_at_most(old aquarium, waste, steps_per_day, tank, substance, limit)
+  }
+
+  var peaks = copy aquarium.tanks
+  for step in 0..steps_per_day {
+    invariant identical(some(aquarium), (old aquarium).after_steps(@plumbing, waste, step))
+    invariant peaks.size == aquarium.tanks.size == (old aquarium).tanks.size
+    invariant every tank in 0..peaks.size, substance: Substance, limit: F64 {
+      peaks[tank].reads_at_most(@free_share, substance, limit)
+        == @stays_at_most(old aquarium, waste, step, tank, substance, limit)
+    }
+
+    spec before = peaks
+    aquarium.step(@plumbing, waste)
+    raise_peaks(edit peaks, aquarium.tanks)
+    prove identical(some(aquarium), (old aquarium).after_steps(@plumbing, waste, step + 1))
+    prove every tank in 0..peaks.size, substance: Substance, limit: F64 {
+      peaks[tank].reads_at_most(@free_share, substance, limit)
+        == @stays_at_most(old aquarium, waste, step + 1, tank, substance, limit)
+    } by {
+      water.worst_reads_highest(before[tank], aquarium.tanks[tank], @free_share, substance, limit)
+      prove before[tank].reads_at_most(@free_share, substance, limit)
+        == @stays_at_most(old aquarium, waste, step, tank, substance, limit)
+      prove @stays_at_most(old aquarium, waste, step + 1, tank, substance, limit)
+        == (@stays_at_most(old aquarium, waste, step, tank, substance, limit)
+          and aquarium.tanks[tank].reads_at_most(@free_share, substance, limit))
+    }
+  }
+
+  peaks
+}
+
 fn raise_peaks(edit peaks: List<Water>, tanks: [Water]) {
+  require peaks.size == tanks.size
+  claim peaks.size == tanks.size
+  claim every index, tank in tanks { identical(peaks[index], (old peaks)[index].worst_with(tank)) }
+
   for index, tank in tanks { peaks[index] = peaks[index].worst_with(tank) }
 }
 
@@ -144,16 +243,19 @@ fn Model.is_change_due(self, date: time.Date, tests: [Reading]) -> Bool {
   })
 }
 
-fn Model.unpack(self, edit fish: List<Count>, arrivals: [Booking]) {
-  claim fish.size == (old fish).size
-  claim every stock in 0..fish.size {
-    fish[stock] == (old fish)[stock] + fish_delivered(@store, arrivals, stock)
+fn Model.with_arrivals(self, morning: [Count], arrivals: [Booking]) -> List<Count> {
+  claim result.size == morning.size
+  claim every stock, count in morning {
+    result[stock] == count + fish_delivered(@store, arrivals, stock)
   }
 
+  var fish = copy morning
   for arrival in arrivals {
     order = @store.orders[arrival.order]
     fish[order.stock] += arrival.bags * order.fish_per_bag
   }
+
+  fish
 }
 
 fn Model.food_mg_by_tank(self, fish: [Count]) -> List<F64> {
@@ -163,6 +265,10 @@ fn Model.food_mg_by_tank(self, fish: [Count]) -> List<F64> {
   }
 
   food_mg
+}
+
+fn Model.waste_per_step(self, food_mg: [F64]) -> List<F64> {
+  food_mg.map(mg => mg * nitrogen_per_food(@store) / F64(steps_per_day))
 }
 
 // Takes the day's sales out of `fish`, and returns them. A sale that finds the tank empty is lost.

@@ -17,6 +17,9 @@ pub table Substance | label: Str     | heading: Str | places: Int {
   nitrate           | "nitrate"      | "Nitrate"    | 1
 }
 
+// The part of the total ammonia that's free.
+pub type FreeShare = F64 where 0.0 < it <= 1.0
+
 // The mass of each compound, for one unit of the nitrogen in it.
 const ammonia_per_nitrogen = 17.031 / 14.007
 const nitrite_per_nitrogen = 46.006 / 14.007
@@ -50,7 +53,7 @@ pub fn Water.worst_with(self, other: Water) -> Water {
 }
 
 // The share of ammonia that's free, by the formula of Emerson and others (1975).
-pub fn free_ammonia_share(conditions: Conditions) -> F64 {
+pub fn free_ammonia_share(conditions: Conditions) -> FreeShare {
   pka = 0.09018 + 2729.92 / (F64(conditions.temperature_c) + 273.15)
   1.0 / (1.0 + F64(10).pow(pka - F64(conditions.ph)))
 }
@@ -63,6 +66,43 @@ pub fn Water.reading(self, free_share: F64) -> Reading {
     nitrite: @nitrite * nitrite_per_nitrogen,
     nitrate: @nitrate * nitrate_per_nitrogen,
   }
+}
+
+pub spec fn Water.reads_at_most(
+  self,
+  free_share: FreeShare,
+  substance: Substance,
+  limit: F64,
+) -> Bool {
+  opaque
+  @reading(free_share).level(substance) <= limit
+}
+
+// A kit's reading of the worst of two waters is the higher of their two readings.
+pub proof fn worst_reads_highest(
+  a: Water,
+  b: Water,
+  free_share: FreeShare,
+  substance: Substance,
+  limit: F64,
+) {
+  claim a.worst_with(b).reads_at_most(free_share, substance, limit)
+      == (a.reads_at_most(free_share, substance, limit)
+        and b.reads_at_most(free_share, substance, limit)) by {
+    cases substance
+  }
+
+  more_never_reads_lower(a, b, free_share)
+  more_never_reads_lower(b, a, free_share)
+}
+
+proof fn more_never_reads_lower(a: Water, b: Water, free_share: FreeShare) {
+  spec less = a.reading(free_share)
+  spec more = b.reading(free_share)
+  claim if a.ammonia <= b.ammonia { less.ammonia <= more.ammonia }
+  claim if less.ammonia <= more.ammonia { less.free_ammonia <= more.free_ammonia }
+  claim if a.nitrite <= b.nitrite { less.nitrite <= more.nitrite }
+  claim if a.nitrate <= b.nitrate { less.nitrate <= more.nitrate }
 }
 
 pub fn Reading.level(self, substance: Substance) -> F64 {
