@@ -1,5 +1,7 @@
 // One day in the store. Staff test the water, change some if it's due, and unpack the deliveries.
 // The fish are then fed for 24 hours, and the day's sales leave at the end of it.
+part proofs/forecast
+
 import time
 import ./aquarium { Aquarium, Plumbing, nitrogen_per_food }
 import ./colony { steps_per_day }
@@ -68,6 +70,41 @@ pub spec fn Model.waste_of_day(self, morning: State, arrivals: [Booking]) -> [F6
   @waste_per_step(@food_mg_by_tank(@with_arrivals(morning.fish, arrivals)))
 }
 
+// The tests are the morning's water, and the evening's is a day of steps after any change. Each
+// peak is the highest of the test, the level after any change, and that after each step.
+pub spec fn Model.tracks_water(self, morning: State, arrivals: [Booking], today: Day) -> Bool {
+  start = @after_any_change(morning.aquarium, today)
+  waste = @waste_of_day(morning, arrivals)
+  today.covers(morning.aquarium.tanks.size)
+    and identical(some(today.evening.aquarium), start.after_steps(@plumbing, waste, steps_per_day))
+    and (every tank, sample in morning.aquarium.tanks {
+      identical(today.tests[tank], sample.reading(@free_share))
+    })
+    and every tank in 0..today.peaks.size, substance: Substance, limit: F64 {
+      (today.peaks[tank].level(substance) <= limit)
+        == (today.tests[tank].level(substance) <= limit
+          and @stays_at_most(start, waste, steps_per_day, tank, substance, limit))
+    }
+}
+
+// Every tank is within the limits at the morning's test, after any change, and after each step.
+pub spec fn Model.is_safe_all_day(self, morning: State, arrivals: [Booking], today: Day) -> Bool {
+  opaque
+  start = @after_any_change(morning.aquarium, today)
+  waste = @waste_of_day(morning, arrivals)
+  every tank, sample in morning.aquarium.tanks {
+    water.is_within(sample.reading(@free_share), @store.limits) and @stays_safe(start, waste, tank)
+  }
+}
+
+spec fn Model.stays_safe(self, start: Aquarium, waste: [F64], tank: Int) -> Bool {
+  every step in 0..steps_per_day + 1 {
+    start.after_steps(@plumbing, waste, step) is some(now)
+      and now.tanks.get(tank) is some(sample)
+      and water.is_within(sample.reading(@free_share), @store.limits)
+  }
+}
+
 // A tank reads no more than the limit at the start, or after any of this many steps.
 spec fn Model.stays_at_most(
   self,
@@ -112,23 +149,12 @@ pub fn Model.run_day(self, day: Count, morning: State, arrivals: [Booking]) -> D
     result.sells_from(@store, day, stock, fish + fish_delivered(@store, arrivals, stock))
   }
 
-  // The tests are the morning's water, and the evening's is a day of steps after any change.
-  spec start = @after_any_change(morning.aquarium, result)
-  spec day_waste = @waste_of_day(morning, arrivals)
-  claim every tank, sample in morning.aquarium.tanks {
-    identical(result.tests[tank], sample.reading(@free_share))
-  }
+  // The tests, the peaks and the evening are all those of the same water.
+  claim @tracks_water(morning, arrivals, result)
 
-  claim identical(
-    some(result.evening.aquarium),
-    start.after_steps(@plumbing, day_waste, steps_per_day),
-  )
-
-  // Each peak is the highest of the test, the level after any change, and that after each step.
-  claim every tank in 0..result.peaks.size, substance: Substance, limit: F64 {
-    (result.peaks[tank].level(substance) <= limit)
-      == (result.tests[tank].level(substance) <= limit
-        and @stays_at_most(start, day_waste, steps_per_day, tank, substance, limit))
+  // So peaks that are within the limits can't hide water that isn't.
+  claim if (every peak in result.peaks { water.is_within(peak, @store.limits) }) {
+    @is_safe_all_day(morning, arrivals, result)
   }
 
   date = @store.date(day)
@@ -160,7 +186,7 @@ pub fn Model.run_day(self, day: Count, morning: State, arrivals: [Booking]) -> D
   }
 
   sold = @sell(edit fish, date)
-  Day {
+  today = Day {
     tests,
     changes_water,
     peaks: @readings(peaks),
@@ -168,6 +194,9 @@ pub fn Model.run_day(self, day: Count, morning: State, arrivals: [Booking]) -> D
     sold,
     evening: State { aquarium, fish },
   }
+
+  proof @safe_peaks_mean_safe_water(morning, arrivals, today)
+  today
 }
 
 // How far the ammonia and the nitrite colonies have grown toward the filter's rating.

@@ -18,6 +18,11 @@ pub type Schedule {
     every day in booking.day..@days.size { is_safe(@days[day], @model.store.limits) }
   }
 
+  // That's true of the water itself at every step, and not only of the peaks that are recorded.
+  claim every booking in @bookings {
+    every day in booking.day..@days.size { has_safe_water(@model, @bookings, @days, day) }
+  }
+
   // No tank is left out of that.
   claim every today in @days { today.covers(@model.store.tanks.size) }
 
@@ -40,6 +45,11 @@ pub spec fn follows(model: Model, bookings: [Booking], days: [Day], day: Int) ->
   morning = if day == 0 { model.first_morning() } else { days[day - 1].evening }
   arrivals = bookings.filter(booking => booking.day == day)
   identical(days[day], model.run_day(day, morning, arrivals))
+}
+
+pub spec fn has_safe_water(model: Model, bookings: [Booking], days: [Day], day: Int) -> Bool {
+  morning = if day == 0 { model.first_morning() } else { days[day - 1].evening }
+  model.is_safe_all_day(morning, bookings.filter(booking => booking.day == day), days[day])
 }
 
 pub spec fn accounts_for_fish(store: Store, bookings: [Booking], days: [Day], day: Int) -> Bool {

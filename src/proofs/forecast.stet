@@ -1,0 +1,46 @@
+// The lemmas that forecast.stet's claims need.
+part of forecast
+
+proof fn Model.safe_peaks_mean_safe_water(self, morning: State, arrivals: [Booking], today: Day) {
+  require @tracks_water(morning, arrivals, today)
+  claim if (every peak in today.peaks { water.is_within(peak, @store.limits) }) {
+    @is_safe_all_day(morning, arrivals, today)
+  }
+
+  spec start = @after_any_change(morning.aquarium, today)
+  spec waste = @waste_of_day(morning, arrivals)
+  prove every tank, peak in today.peaks {
+    if water.is_within(peak, @store.limits) {
+      water.is_within(today.tests[tank], @store.limits) and @stays_safe(start, waste, tank)
+    }
+  } by {
+    prove today.tests[tank].level(:ammonia) <= F64(@store.limits.ammonia)
+    prove today.tests[tank].level(:free_ammonia) <= F64(@store.limits.free_ammonia)
+    prove today.tests[tank].level(:nitrite) <= F64(@store.limits.nitrite)
+    prove today.tests[tank].level(:nitrate) <= F64(@store.limits.nitrate)
+    @safe_peak_is_safe_water(start, waste, tank, peak)
+  }
+}
+
+proof fn Model.safe_peak_is_safe_water(
+  self,
+  start: Aquarium,
+  waste: [F64],
+  tank: Int,
+  peak: Reading,
+) {
+  require every substance: Substance, limit: F64 {
+    if peak.level(substance) <= limit {
+      @stays_at_most(start, waste, steps_per_day, tank, substance, limit)
+    }
+  }
+
+  require water.is_within(peak, @store.limits)
+  claim @stays_safe(start, waste, tank)
+
+  spec limits = @store.limits
+  prove @stays_at_most(start, waste, steps_per_day, tank, :ammonia, F64(limits.ammonia))
+  prove @stays_at_most(start, waste, steps_per_day, tank, :free_ammonia, F64(limits.free_ammonia))
+  prove @stays_at_most(start, waste, steps_per_day, tank, :nitrite, F64(limits.nitrite))
+  prove @stays_at_most(start, waste, steps_per_day, tank, :nitrate, F64(limits.nitrate))
+}
