@@ -9,9 +9,10 @@ pub type Schedule {
   pub readonly bookings: List<Booking>,
   pub readonly days: List<Day>,
 }
-  // The forecast covers the calendar, and each delivery's look-ahead period.
+  // The forecast covers the calendar, and each delivery's look-ahead period, and no more.
   claim @days.size >= @model.store.calendar_days
   claim every booking in @bookings { booking.day + @model.store.look_ahead_days < @days.size }
+  claim is_watched(@model.store, @bookings, @days.size - 1)
 
   // From any delivery to the end of the forecast, every tank is within the limits.
   claim every booking in @bookings {
@@ -60,6 +61,39 @@ pub spec fn accounts_for_fish(store: Store, bookings: [Booking], days: [Day], da
   }
 }
 
+// The named tank has too much of the named substance on this day, and no other tank has more.
+pub spec fn Breach.is_worst_of(self, today: Day, limits: Limits) -> Bool {
+  today.peaks.get(@tank) is some(named)
+    and water.is_over(named, limits, @substance)
+    and every peak in today.peaks { not (peak.level(@substance) > named.level(@substance)) }
+}
+
+// The day is in the calendar, or in some delivery's look-ahead period.
+pub spec fn is_watched(store: Store, bookings: [Booking], day: Int) -> Bool {
+  day < store.calendar_days
+    or any booking in bookings { day <= booking.day + store.look_ahead_days }
+}
+
+// Any number of days, for a claim that some forecast exists.
+pub spec data Forecast { days: List<Day> }
+
+// With this booking added to the others, the breach is the first that would come from its day on.
+pub spec fn Breach.is_caused_by(self, model: Model, others: [Booking], booking: Booking) -> Bool {
+  opaque
+  bookings = others + [booking]
+  booking.day <= @day
+    and is_watched(model.store, bookings, @day)
+    and any forecast: Forecast { @ends(forecast.days, model, bookings, booking.day) }
+}
+
+// These days are the forecast for the bookings, and are safe from `since` until the breach.
+spec fn Breach.ends(self, days: [Day], model: Model, bookings: [Booking], since: Count) -> Bool {
+  days.size == @day + 1
+    and (every day in 0..days.size { follows(model, bookings, days, day) })
+    and (every day in since..@day { is_safe(days[day], model.store.limits) })
+    and @is_worst_of(days[@day], model.store.limits)
+}
+
 // A schedule with no deliveries.
 pub fn Schedule.new(store: Store) -> Schedule {
   claim identical(result.model.store, store) and result.bookings.is_empty()
@@ -88,6 +122,9 @@ pub fn Schedule.book(edit self, booking: Booking) -> Breach? {
     identical(self, old self)
   }
 
+  // It's only refused for a real breach, on the day, in the tank and of the substance that's named.
+  claim if result is some(breach) { breach.is_caused_by(@model, @bookings, booking) }
+
   bookings = @bookings + [booking]
   end = max(@days.size, booking.day + @model.store.look_ahead_days + 1)
   var rest = List<Day>(), morning = morning_after(@model, @days[..booking.day])
@@ -97,7 +134,16 @@ pub fn Schedule.book(edit self, booking: Booking) -> Breach? {
     invariant identical(morning, if rest.size == 0 { start } else { rest[rest.size - 1].evening })
 
     today = @model.run_day(day, morning, arrivals_on(bookings, day))
-    if find_breach(today, day, @model.store.limits) is some(breach) { return breach }
+    if find_breach(today, day, @model.store.limits) is some(breach) {
+      spec forecast = Forecast { days: @days[..booking.day] + rest + [today] }
+      prove is_watched(@model.store, bookings, day)
+      prove every at in 0..booking.day { follows(@model, bookings, forecast.days, at) }
+      prove every at in booking.day..day { follows(@model, bookings, forecast.days, at) }
+      prove follows(@model, bookings, forecast.days, day)
+      prove breach.ends(forecast.days, @model, bookings, booking.day)
+      return breach
+    }
+
     morning = today.evening
     rest.push(today)
   }
@@ -118,10 +164,15 @@ fn morning_after(model: Model, days: [Day]) -> State {
 
 fn find_breach(today: Day, day: Count, limits: Limits) -> Breach? {
   claim (result is none) == is_safe(today, limits)
+  claim if result is some(breach) { breach.day == day and breach.is_worst_of(today, limits) }
 
-  for peak in today.peaks {
+  for first, peak in today.peaks {
     substance = peak.over_limit(limits) else continue
-    tank = today.peaks.find_max_by(other => other.level(substance)) else panic("there's a peak")
+    var tank = first
+    for index, other in today.peaks {
+      if other.level(substance) > today.peaks[tank].level(substance) { tank = index }
+    }
+
     return Breach { day, tank, substance }
   }
 

@@ -71,3 +71,19 @@ test "a breach that no morning's test would show still refuses a delivery" {
   schedule = Schedule(at_midday)
   expect schedule.book(danios(1, 1)) is some(Breach { day: 3, substance: :nitrite, .. })
 }
+
+test "the worst tank is the one with most of the substance that's named" {
+  limits = small_store().limits
+  clean = water.Reading { ammonia: 0.0, free_ammonia: 0.0, nitrite: 0.0, nitrate: 0.0 }
+  today = Day {
+    ..Schedule(small_store()).days[0],
+    peaks: [
+      water.Reading { ..clean, ammonia: 0.4, nitrite: 0.6 },
+      water.Reading { ..clean, nitrite: 0.8 },
+      water.Reading { ..clean, nitrite: 0.7 },
+      water.Reading { ..clean, nitrite: 0.8 },
+    ],
+  }
+
+  expect find_breach(today, 5, limits) == Breach { day: 5, tank: 1, substance: :nitrite }
+}

@@ -130,9 +130,20 @@ pub spec fn is_within(reading: Reading, limits: Limits) -> Bool {
     and reading.nitrate <= F64(limits.nitrate)
 }
 
+// A level that isn't a number counts as over.
+pub spec fn is_over(reading: Reading, limits: Limits, substance: Substance) -> Bool {
+  not match substance {
+    :ammonia => reading.ammonia <= F64(limits.ammonia)
+    :free_ammonia => reading.free_ammonia <= F64(limits.free_ammonia)
+    :nitrite => reading.nitrite <= F64(limits.nitrite)
+    :nitrate => reading.nitrate <= F64(limits.nitrate)
+  }
+}
+
 // Returns the first substance that's over its limit. One that's exactly at its limit is within it.
 pub fn Reading.over_limit(self, limits: Limits) -> Substance? {
   claim (result is none) == is_within(self, limits)
+  claim if result is some(substance) { is_over(self, limits, substance) }
 
   for substance in Substance.all {
     if not (@level(substance) <= F64(limit_of(limits, substance))) { return substance }
