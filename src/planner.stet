@@ -1,5 +1,7 @@
 // Decides which bags to try on which day. It walks through the calendar, and on each delivery day
 // books as many bags of each order as the water can take, in the order that staff listed them.
+part proofs/planner
+
 import ./forecast { Booking }
 import ./schedule { Breach, Schedule }
 import ./store { Count, Store }
@@ -18,6 +20,51 @@ pub spec fn bags_booked(bookings: [Booking], order: Int) -> Int {
   bookings.sum(booking => if booking.order == order { booking.bags } else { 0 })
 }
 
+// What's booked by the end of this order's turn on this day.
+pub spec fn booked_by(bookings: [Booking], day: Int, order: Int) -> [Booking] {
+  bookings.filter(booking => booking.day < day or booking.day == day and booking.order <= order)
+}
+
+// One more bag, at the end of this order's turn on this day, would have caused this breach.
+pub spec fn stops_next_bag(breach: Breach, schedule: Schedule, day: Count, order: Size) -> Bool {
+  so_far = booked_by(schedule.bookings, day, order)
+  breach.is_caused_by(schedule.model, so_far, Booking { day, order, bags: 1 })
+}
+
+// On each of the first `days` that the order may come, either all of its bags are booked by then or
+// the water can't take another.
+pub spec fn never_waits_needlessly(schedule: Schedule, order: Size, days: Count) -> Bool {
+  opaque
+  store = schedule.model.store
+  wanted = store.orders.get(order) else return false
+  every day in 0..days {
+    if store.is_allowed_day(wanted, day) {
+      bags_booked(booked_by(schedule.bookings, day, order), order) == wanted.bags
+        or any breach: Breach { stops_next_bag(breach, schedule, day, order) }
+    }
+  }
+}
+
+// Any bags that are left were refused on the last of the first `days` that the order may come. They
+// have no refusal only if there's no such day.
+pub spec fn has_true_reason(
+  leftover: Leftover,
+  schedule: Schedule,
+  order: Size,
+  days: Count,
+) -> Bool {
+  opaque
+  store = schedule.model.store
+  wanted = store.orders.get(order) else return false
+  leftover.bags == 0 or match leftover.refusal {
+    none => every day in 0..days { not store.is_allowed_day(wanted, day) }
+    some(Refusal { tried_on, breach }) => tried_on < days
+      and store.is_allowed_day(wanted, tried_on)
+      and (every day in tried_on + 1..days { not store.is_allowed_day(wanted, day) })
+      and stops_next_bag(breach, schedule, tried_on, order)
+  }
+}
+
 pub fn make_plan(store: Store) -> Plan {
   // The limits that the schedule keeps are this store's.
   claim identical(result.schedule.model.store, store)
@@ -34,13 +81,26 @@ pub fn make_plan(store: Store) -> Plan {
       and store.is_allowed_day(store.orders[booking.order], booking.day)
   }
 
+  // No bag is held back without a reason, and a deferred bag's reason is true.
+  claim every index, leftover in result.leftovers {
+    never_waits_needlessly(result.schedule, index, store.calendar_days)
+      and has_true_reason(leftover, result.schedule, index, store.calendar_days)
+  }
+
   var schedule = Schedule(store)
   var leftovers = store.orders.map(order => Leftover { bags: order.bags, refusal: none })
   for day in 0..store.calendar_days {
+    invariant is_fair_until(schedule, leftovers, day, 0)
+
     for index, order in store.orders {
+      invariant is_fair_until(schedule, leftovers, day, index)
+
+      spec before = Plan { schedule, leftovers }
       if store.may_deliver(order, day) {
         book_what_fits(edit schedule, edit leftovers[index], index, day)
       }
+
+      proof a_turn_is_fair(before, Plan { schedule, leftovers }, day, index)
     }
   }
 
@@ -51,6 +111,7 @@ pub fn make_plan(store: Store) -> Plan {
 // batch doubles after a success and halves after a refusal, which keeps a large order quick.
 fn book_what_fits(edit schedule: Schedule, edit leftover: Leftover, order: Size, day: Count) {
   claim only_adds(old schedule, schedule, order, day, old leftover.bags - leftover.bags)
+  claim is_booked_or_refused(leftover, schedule, order, day)
 
   var batch = 1
   while leftover.bags > 0 {
@@ -68,12 +129,31 @@ fn book_what_fits(edit schedule: Schedule, edit leftover: Leftover, order: Size,
   }
 }
 
+// No bag is left, or the water can't take one more on this day.
+spec fn is_booked_or_refused(
+  leftover: Leftover,
+  schedule: Schedule,
+  order: Size,
+  day: Count,
+) -> Bool {
+  next = Booking { day, order, bags: 1 }
+  leftover.bags == 0
+    or leftover.refusal is some(refusal)
+      and refusal.tried_on == day
+      and refusal.breach.is_caused_by(schedule.model, schedule.bookings, next)
+}
+
 // The only new bookings are for this order on this day, and they come to this many bags.
 spec fn only_adds(before: Schedule, after: Schedule, order: Int, day: Int, bags: Int) -> Bool {
   identical(after.model, before.model)
     and (every other: Int {
       bags_booked(after.bookings, other)
         == bags_booked(before.bookings, other) + if other == order { bags } else { 0 }
+    })
+    and (every earlier: Int, other: Int {
+      if earlier < day or earlier == day and other < order {
+        booked_by(after.bookings, earlier, other) == booked_by(before.bookings, earlier, other)
+      }
     })
     and every booking in after.bookings {
       before.bookings.has(booking) or booking.order == order and booking.day == day

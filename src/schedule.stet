@@ -45,7 +45,9 @@ pub spec fn is_safe(today: Day, limits: Limits) -> Bool {
 pub spec fn follows(model: Model, bookings: [Booking], days: [Day], day: Int) -> Bool {
   morning = if day == 0 { model.first_morning() } else { days[day - 1].evening }
   arrivals = bookings.filter(booking => booking.day == day)
-  identical(days[day], model.run_day(day, morning, arrivals))
+  arrivals.size <= Size.max_items()
+    and model.run_day(day, morning, arrivals) returns _
+    and identical(days[day], model.run_day(day, morning, arrivals))
 }
 
 pub spec fn has_safe_water(model: Model, bookings: [Booking], days: [Day], day: Int) -> Bool {
