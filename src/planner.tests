@@ -1,4 +1,5 @@
 import ./generated_stores { Recipe }
+import ./reference { Reference, step_error }
 import ./samples { small_store }
 import ./store { Order, TapWater }
 
@@ -41,6 +42,13 @@ test "an order's dates include both ends, and one with no delivery day is deferr
   plan = make_plan(corner)
   expect arrival_days(plan, 0) == [8, 8, 8, 8]
   expect plan.leftovers[1] == Leftover { bags: 2, refusal: none }
+}
+
+test "fish may come on any of the delivery days, including the calendar's first and last" {
+  var corner = Store { ..with_mature_filter(), delivery_days: [:sunday, :monday] }
+  corner.orders[1].earliest = corner.date(22)
+  plan = make_plan(corner)
+  expect arrival_days(plan, 0) == [0, 0, 0, 0] and arrival_days(plan, 1) == [27, 27]
 }
 
 test "of two equal orders the first goes first, and one that can't fit doesn't block the rest" {
@@ -89,4 +97,44 @@ test "a bag only waits if the water can't take it, and its reason is the last re
   }
 
   expect leftovers == plan.leftovers
+}
+
+// This doesn't ask the schedule. Only the days of the water changes come from the real forecast.
+test "a deferred bag would have caused its breach in the minute-by-minute model too" (
+  recipe: Recipe,
+) {
+  shop = recipe.store()
+  plan = make_plan(shop)
+  model = plan.schedule.model
+  for order, leftover in plan.leftovers {
+    some(Refusal { tried_on, breach }) = leftover.refusal else continue
+    if leftover.bags == 0 { continue }
+    bookings = plan.schedule.bookings.filter(
+      booking => (booking.day, booking.order) <= (tried_on, order)
+    ) + [Booking { day: tried_on, order, bags: 1 }]
+
+    var plain = Reference(shop), morning = model.first_morning()
+    for day in 0..=breach.day {
+      arrivals = bookings.filter(booking => booking.day == day)
+      today = model.run_day(day, morning, arrivals)
+      morning = today.evening
+
+      tests = List.filled_by(shop.tanks.size, tank => plain.test_kit(tank))
+      if today.changes_water { plain.change_water(F64(shop.water_changes.percent) / 100.0) }
+      for arrival in arrivals {
+        bag = shop.orders[arrival.order]
+        plain.fish[bag.stock] += arrival.bags * bag.fish_per_bag
+      }
+
+      peaks = plain.run_day(shop.date(day))
+      if day == breach.day {
+        substance = Int(breach.substance)
+        named = max(tests[breach.tank][substance], peaks[breach.tank][substance])
+        expect named > plain.limits()[substance] * (1.0 - step_error)
+        expect (tests + peaks).all(levels => levels[substance] <= named * (1.0 + step_error))
+      } else if day >= tried_on {
+        expect plain.share_of_limits(tests + peaks) <= 1.0 + step_error
+      }
+    }
+  }
 }

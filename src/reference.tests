@@ -9,6 +9,12 @@ type Vessel = [F64; 3]
 const kit_factors = [1.2159, 3.2845, 4.4266]
 const minutes_per_day = 1440
 
+// The two models take steps of different lengths, so their answers differ a little.
+pub const step_error = 0.03
+
+// In a colony's size the difference compounds, most of all if the water is all changed every day.
+pub const growth_error = 0.06
+
 pub type Reference {
   store: Store,
   vessels: List<Vessel>,  // the tanks, and then the sump

@@ -1,6 +1,6 @@
 import ./store_file
 import ./generated_stores { Recipe }
-import ./reference { Reference }
+import ./reference { Reference, growth_error, step_error }
 import ./samples { small_store, store_with_ammonia_on_tap }
 
 fn corner_plan() -> Plan { planner.make_plan(small_store()) }
@@ -187,12 +187,6 @@ test "every bag is printed once and whole, and on a day that it may come" (recip
   expect output.lines()[2]
     == "Bags: {bags.sum()} wanted, {scheduled} scheduled ({fish} fish), {bags.sum() - scheduled} deferred"
 }
-
-// The two models take steps of different lengths, so their answers differ a little.
-const step_error = 0.03
-
-// In a colony's size the difference compounds, most of all if the water is all changed every day.
-const growth_error = 0.06
 
 test "staff who follow the printed plan see its readings, and their fish are safe" (
   recipe: Recipe,
