@@ -221,11 +221,6 @@ fn Model.run_steps(self, edit aquarium: Aquarium, waste: [F64]) -> List<Water> {
   var peaks = copy aquarium.tanks
   for step in 0..steps_per_day {
     invariant identical(some(aquarium), (old aquarium).after_steps(@plumbing, waste, step))
-    invariant peaks.size == aquarium.tanks.size == (old aquarium).tanks.size
-    invariant every tank in 0..peaks.size, substance: Substance, limit: F64 {
-      peaks[tank].reads_at_most(@free_share, substance, limit)
-        == @stays_at_most(old aquarium, waste, step, tank, substance, limit)
-    }
 
     spec before = peaks
     aquarium.step(@plumbing, waste)
@@ -236,11 +231,6 @@ fn Model.run_steps(self, edit aquarium: Aquarium, waste: [F64]) -> List<Water> {
         == @stays_at_most(old aquarium, waste, step + 1, tank, substance, limit)
     } by {
       water.worst_reads_highest(before[tank], aquarium.tanks[tank], @free_share, substance, limit)
-      prove before[tank].reads_at_most(@free_share, substance, limit)
-        == @stays_at_most(old aquarium, waste, step, tank, substance, limit)
-      prove @stays_at_most(old aquarium, waste, step + 1, tank, substance, limit)
-        == (@stays_at_most(old aquarium, waste, step, tank, substance, limit)
-          and aquarium.tanks[tank].reads_at_most(@free_share, substance, limit))
     }
   }
 

@@ -93,6 +93,7 @@ pub fn make_plan(store: Store) -> Plan {
     invariant is_fair_until(schedule, leftovers, day, 0)
 
     for index, order in store.orders {
+      // The orders above this one have had their turn today, and the rest haven't.
       invariant is_fair_until(schedule, leftovers, day, index)
 
       spec before = Plan { schedule, leftovers }

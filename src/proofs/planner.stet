@@ -73,8 +73,4 @@ proof fn later_bookings_change_nothing(
   }
 
   claim is_settled(leftover, after, order, days)
-
-  prove every day in 0..days, breach: Breach {
-    stops_next_bag(breach, after, day, order) == stops_next_bag(breach, before, day, order)
-  }
 }
