@@ -18,13 +18,13 @@
 ## Other rules
 - A level that's exactly at its limit is within it. Limits are compared before readings are rounded for printing.
 - Limits apply to empty tanks too, and to the whole day, including the test before a water change. The sump has none.
-- Tap water may be over a limit. Those days are marked OVER A LIMIT, and no fish come until it has cleared.
+- Tap water may be over a limit. A day on which any tank is over one at any time is marked OVER A LIMIT, even if its morning's readings aren't, and no fish come until it has cleared.
 - If tap water is over a limit, that substance only calls for a water change when a tank has more of it than the tap.
 - A test has to be more than a millionth of a mg/L past its trigger to call for a water change, so that rounding can't cause one.
 - The readings and water changes run past the calendar, to the end of the last delivery's look-ahead period.
 - A week's sales are spread over all seven days. A sale that finds the tank empty is lost, and not made up later.
 - `earliest` and `latest` both count as allowed days. If they leave no delivery day in the calendar, the bags are deferred, and it isn't an error.
-- A deferred bag's reason comes from the last day on which it was tried, and names the tank that would have been worst.
+- A deferred bag's reason comes from the last day on which it was tried, and names the first day that would have been over a limit, and the tank that would have had most of that substance.
 - Names of tanks and species ignore case and outer spaces. Two tanks can't share a name, and a tank can't list a species twice.
 - An unknown field in the file is a mistake, so that a misspelled one can't take its default.
 - A bag only goes to the tank that it names. Fish never die or grow, and their bag water adds no waste.

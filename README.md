@@ -79,24 +79,40 @@ at usual limits it clears about half as much. Work and growth gain 7% for each d
 
 Proved of every plan that the planner returns:
 
-- From any delivery to the end of the forecast, each tank's forecast peaks are within all four
-  limits. The forecast covers the calendar and every delivery's look-ahead period.
-- That forecast is the one for the booked deliveries: each day is the model's result for the evening
-  before and that day's bags.
-- For each wanted delivery, the whole bags that are booked and those that are deferred add up to the
-  number wanted.
-- Every booking has passed the check of its weekday and dates. That check itself is only tested.
+- **The limits.** From any delivery to the end of the forecast, every tank is within all four limits
+  at the morning's test, just after any water change, and after each 15-minute step. The forecast
+  covers the calendar and every delivery's look-ahead period, and goes no further.
+- **The forecast** is the one for the booked deliveries: each day is the model's result for the
+  evening before and that day's bags. A day's tests are its morning's water, and its peaks are the
+  highest readings of those same moments.
+- **The bags.** For each wanted delivery, the whole bags that are booked and those that are deferred
+  add up to the number wanted.
+- **The dates.** Fish come only on a day of the calendar that's one of the `delivery_days`, and is
+  between their `earliest` and `latest` dates.
+- **Waiting.** If a bag is still waiting after a day on which it may come, one more bag in its turn
+  would have taken the forecast over a limit. That counts what was booked on earlier days, and for
+  deliveries down to its own in the list. It doesn't say that no other plan has more fish.
+- **A deferred bag's reason** is from the last day on which it may come. It names the first day from
+  then on that would be over a limit, a substance that would be, and a tank that would have most of
+  it. A bag is only deferred untried if its dates have no delivery day.
+- **The fish.** Each day, a species' count in a tank is yesterday's, plus its whole bags that
+  arrived, less its sales. The sales are that day's demand, or all of the fish if there are fewer.
+  There's no demand before opening, and each week's from then on adds up to the weekly figure.
 
-Proved of the step that sells fish: the whole fish that it sells and those that it leaves add up to
-those that it was given, and each week's demand adds up to the weekly figure.
+These proofs are about the model's water. They take as given how the tanks start, how much waste a
+day's fish make, what a step or a water change does, and how a kit reads the result. They say nothing
+of the time between two steps, of a run that crashes, or of the file and the printed text.
 
-Checked at run time: no count of fish or bags is ever negative.
+Checked at run time: no count of fish or bags is ever negative, and the share of ammonia that's free
+is above 0 and at most 1.
 
 Only tested:
 
-- The chemistry, including finding each day's peaks. Nitrogen is conserved in generated systems, and
-  printed plans are followed in a separate minute-by-minute model, where the readings and the limits
-  hold to within 3%, plus a reading's last printed digit.
-- That a bag only waits when the water can't take it, and when water is changed.
-- That each day's step is given the right fish to feed and to sell.
-- Reading the file, and printing the plan.
+- The chemistry, including the food that each tank gets and the waste that its protein makes.
+  Nitrogen is conserved in generated systems. Printed plans are followed in a separate
+  minute-by-minute model, where the readings and the limits hold to within 3% and the filter's two
+  stages to within 6%, plus the last printed digit. Deferred bags' reasons hold there to within 3%.
+- When water is changed, by examples and against a separate statement of the rule.
+- Reading the file, with an example that has every field.
+- Printing the plan. In generated stores, the main table is compared with each tank's table, the
+  calendar, the water changes and the minute-by-minute model.
