@@ -65,6 +65,13 @@ test "no fish go into tap water that's already over a limit" {
   expect plan.leftovers.all(leftover => leftover.refusal?.breach.substance == :nitrate)
 }
 
+test "an idle tank of tap water that's exactly at a limit holds no fish back" {
+  var corner = Store { ..with_mature_filter(), tap_water: TapWater { ammonia: 0.44 } }
+  corner.limits.ammonia = 0.44
+  corner.tanks.push(store.Tank { name: "Idle", liters: 100, flow_liters_per_hour: 0 })
+  expect make_plan(corner).leftovers.map(leftover => leftover.bags) == [0, 0]
+}
+
 test "a trillion bags take few tries" {
   var corner = with_mature_filter()
   corner.stocks[0].food_mg_per_fish = 0.0001

@@ -119,6 +119,12 @@ test "tap water that's over a limit is marked" {
   expect not readings(corner_plan().schedule).contains("OVER")
 }
 
+test "tap water that's exactly at a limit isn't marked" {
+  var corner = Store { ..small_store(), tap_water: store.TapWater { nitrate: 50 }, orders: [] }
+  corner.limits.nitrate = 50
+  expect readings(planner.make_plan(corner).schedule).count("OVER") == 0
+}
+
 test "a day is marked if any tank is over a limit at any time, whatever the morning's tests say" {
   var corner = Store { ..store_with_ammonia_on_tap(), orders: [] }
   rows = readings(planner.make_plan(corner).schedule).lines()
