@@ -1,7 +1,7 @@
 import ./generated_stores { Recipe }
 import ./reference { Reference }
 import ./samples { small_store, store_with_ammonia_on_tap }
-import ./store { Decimal4, TapWater, Weekday }
+import ./store { Amount, Decimal4, Filter, Limits, PositiveAmount, TapWater, Weekday }
 
 fn run_days(store: Store, bookings: [Booking], count: Int) -> List<Day> {
   model = Model(store)
@@ -31,6 +31,29 @@ test "with no fish, the water stays as it came from the tap, and isn't changed" 
   days = run_days(corner, [], 28)
   expect change_days(days) == []
   expect days[27].tests.all(reading => reading.nitrate.is_near(F64(corner.tap_water.nitrate), 1e-9))
+}
+
+type TapLevel = Decimal4 where 0.0002 <= it <= 1000
+
+test "with no fish, a substance is over its limit only if the tap water's is" (
+  level: TapLevel,
+  liters: PositiveAmount,
+  flow_liters_per_hour: Amount,
+  filter: Filter,
+) {
+  for limit in [level, level - 0.0001] {
+    loose = Limits { ammonia: 9999, free_ammonia: 9999, nitrite: 9999, nitrate: 9999 }
+    for (tap_water, limits) in [
+      (TapWater { ammonia: level }, Limits { ..loose, ammonia: limit }),
+      (TapWater { nitrite: level }, Limits { ..loose, nitrite: limit }),
+      (TapWater { nitrate: level }, Limits { ..loose, nitrate: limit }),
+    ] {
+      var corner = Store { ..small_store(), tap_water, limits, filter }
+      corner.tanks[0] = store.Tank { name: "Any", liters, flow_liters_per_hour }
+      peaks = run_days(corner, [], 7).flat_map(day => day.peaks)
+      expect peaks.any(peak => peak.over_limit(limits) is not none) == (level > limit)
+    }
+  }
 }
 
 test "fish are fed from the day that they arrive, which the next morning's test shows" {
