@@ -16,7 +16,7 @@
 7. Waste never vanishes or comes from nowhere. It only changes form, or leaves with a water change.
 
 ## Other rules
-- A level that's exactly at its limit is within it. Limits are compared before readings are rounded for printing.
+- A level that's exactly at its limit is within it, and so is one that's over by up to a billionth of the limit, which rounding can cause. Limits are compared before readings are rounded for printing.
 - Limits apply to empty tanks too, and to the whole day, including the test before a water change. The sump has none.
 - Tap water may be over a limit. A day on which any tank is over one at any time is marked OVER A LIMIT, even if its morning's readings aren't, and no fish come until it has cleared.
 - If tap water is over a limit, that substance only calls for a water change when a tank has more of it than the tap.

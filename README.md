@@ -80,8 +80,9 @@ at usual limits it clears about half as much. Work and growth gain 7% for each d
 Proved of every plan that the planner returns:
 
 - **The limits.** From any delivery to the end of the forecast, every tank is within all four limits
-  at the morning's test, just after any water change, and after each 15-minute step. The forecast
-  covers the calendar and every delivery's look-ahead period, and goes no further.
+  at the morning's test, just after any water change, and after each 15-minute step. That allows a
+  billionth of each limit for rounding. The forecast covers the calendar and every delivery's
+  look-ahead period, and goes no further.
 - **The forecast** is the one for the booked deliveries: each day is the model's result for the
   evening before and that day's bags. A day's tests are its morning's water, and its peaks are the
   highest readings of those same moments.

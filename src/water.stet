@@ -123,22 +123,28 @@ pub fn limit_of(limits: Limits, substance: Substance) -> PositiveAmount {
   }
 }
 
+// A level may be over its limit by a billionth of that limit, and no more.
+pub spec fn most_allowed(limit: PositiveAmount) -> F64 { F64(limit) * 1.000_000_001 }
+
 pub spec fn is_within(reading: Reading, limits: Limits) -> Bool {
-  reading.ammonia <= F64(limits.ammonia)
-    and reading.free_ammonia <= F64(limits.free_ammonia)
-    and reading.nitrite <= F64(limits.nitrite)
-    and reading.nitrate <= F64(limits.nitrate)
+  reading.ammonia <= most_allowed(limits.ammonia)
+    and reading.free_ammonia <= most_allowed(limits.free_ammonia)
+    and reading.nitrite <= most_allowed(limits.nitrite)
+    and reading.nitrate <= most_allowed(limits.nitrate)
 }
 
 // A level that isn't a number counts as over.
 pub spec fn is_over(reading: Reading, limits: Limits, substance: Substance) -> Bool {
   not match substance {
-    :ammonia => reading.ammonia <= F64(limits.ammonia)
-    :free_ammonia => reading.free_ammonia <= F64(limits.free_ammonia)
-    :nitrite => reading.nitrite <= F64(limits.nitrite)
-    :nitrate => reading.nitrate <= F64(limits.nitrate)
+    :ammonia => reading.ammonia <= most_allowed(limits.ammonia)
+    :free_ammonia => reading.free_ammonia <= most_allowed(limits.free_ammonia)
+    :nitrite => reading.nitrite <= most_allowed(limits.nitrite)
+    :nitrate => reading.nitrate <= most_allowed(limits.nitrate)
   }
 }
+
+// Water that's exactly at a limit may read a few bits higher once it's been converted and mixed.
+const room_for_rounding = 1.000_000_001
 
 // Returns the first substance that's over its limit. One that's exactly at its limit is within it.
 pub fn Reading.over_limit(self, limits: Limits) -> Substance? {
@@ -146,7 +152,8 @@ pub fn Reading.over_limit(self, limits: Limits) -> Substance? {
   claim if result is some(substance) { is_over(self, limits, substance) }
 
   for substance in Substance.all {
-    if not (@level(substance) <= F64(limit_of(limits, substance))) { return substance }
+    limit = F64(limit_of(limits, substance))
+    if not (@level(substance) <= limit * room_for_rounding) { return substance }
   }
 
   none

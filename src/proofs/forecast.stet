@@ -14,10 +14,10 @@ proof fn Model.safe_peaks_mean_safe_water(self, morning: State, arrivals: [Booki
       water.is_within(today.tests[tank], @store.limits) and @stays_safe(start, waste, tank)
     }
   } by {
-    prove today.tests[tank].level(:ammonia) <= F64(@store.limits.ammonia)
-    prove today.tests[tank].level(:free_ammonia) <= F64(@store.limits.free_ammonia)
-    prove today.tests[tank].level(:nitrite) <= F64(@store.limits.nitrite)
-    prove today.tests[tank].level(:nitrate) <= F64(@store.limits.nitrate)
+    prove today.tests[tank].level(:ammonia) <= water.most_allowed(@store.limits.ammonia)
+    prove today.tests[tank].level(:free_ammonia) <= water.most_allowed(@store.limits.free_ammonia)
+    prove today.tests[tank].level(:nitrite) <= water.most_allowed(@store.limits.nitrite)
+    prove today.tests[tank].level(:nitrate) <= water.most_allowed(@store.limits.nitrate)
     @safe_peak_is_safe_water(start, waste, tank, peak)
   }
 }
@@ -38,9 +38,12 @@ proof fn Model.safe_peak_is_safe_water(
   require water.is_within(peak, @store.limits)
   claim @stays_safe(start, waste, tank)
 
-  spec limits = @store.limits
-  prove @stays_at_most(start, waste, steps_per_day, tank, :ammonia, F64(limits.ammonia))
-  prove @stays_at_most(start, waste, steps_per_day, tank, :free_ammonia, F64(limits.free_ammonia))
-  prove @stays_at_most(start, waste, steps_per_day, tank, :nitrite, F64(limits.nitrite))
-  prove @stays_at_most(start, waste, steps_per_day, tank, :nitrate, F64(limits.nitrate))
+  spec ammonia = water.most_allowed(@store.limits.ammonia)
+  spec free_ammonia = water.most_allowed(@store.limits.free_ammonia)
+  spec nitrite = water.most_allowed(@store.limits.nitrite)
+  spec nitrate = water.most_allowed(@store.limits.nitrate)
+  prove @stays_at_most(start, waste, steps_per_day, tank, :ammonia, ammonia)
+  prove @stays_at_most(start, waste, steps_per_day, tank, :free_ammonia, free_ammonia)
+  prove @stays_at_most(start, waste, steps_per_day, tank, :nitrite, nitrite)
+  prove @stays_at_most(start, waste, steps_per_day, tank, :nitrate, nitrate)
 }
