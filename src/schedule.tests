@@ -1,3 +1,4 @@
+import ./reference { Reference }
 import ./samples { small_store, store_with_ammonia_on_tap }
 
 fn danios(day: Int, bags: Int) -> Booking { Booking { day, order: 0, bags } }
@@ -70,6 +71,22 @@ test "a breach that no morning's test would show still refuses a delivery" {
   at_midday.limits.nitrite = 0.3
   schedule = Schedule(at_midday)
   expect schedule.book(danios(1, 1)) is some(Breach { day: 3, substance: :nitrite, .. })
+}
+
+test "a spike in the hour after a water change refuses a delivery" {
+  var corner = Store { ..store_with_ammonia_on_tap(), calendar_days: 7, look_ahead_days: 0 }
+  corner.filter.rated_food_grams_per_day = 160
+  corner.water_changes.percent = 35
+  corner.limits.nitrite = 0.1
+
+  // Even with no fish, Thursday's change takes the nitrite more than 10% over its limit.
+  var plain = Reference(corner)
+  for day in 0..3 { _ = plain.run_day(corner.date(day)) }
+  plain.change_water(0.35)
+  expect plain.share_of_limits(plain.run_day(corner.date(3))) > 1.1
+
+  var schedule = Schedule(corner)
+  expect schedule.book(danios(1, 1)) == Breach { day: 3, tank: 0, substance: :nitrite }
 }
 
 test "the worst tank is the one with most of the substance that's named" {
