@@ -1,5 +1,5 @@
 import ./generated_stores { Recipe }
-import ./reference { Reference }
+import ./reference { Reference, step_error }
 import ./samples { small_store, store_with_ammonia_on_tap }
 import ./store { Amount, Decimal4, Filter, Limits, PositiveAmount, TapWater, Weekday }
 
@@ -196,6 +196,30 @@ test "each peak is the highest level that its tank has at any step" (recipe: Rec
     }
 
     morning = today.evening
+  }
+}
+
+test "the peaks are those of a model with 2-second steps, however fast the water changes" (
+  recipe: Recipe,
+) {
+  shop = recipe.brisk_store()
+  bookings = List.filled_by(4, order => Booking { day: order / 2, order, bags: 5 })
+  var plain = Reference(shop)
+  for day, today in run_days(shop, bookings, 2) {
+    tests = List.filled_by(shop.tanks.size, tank => plain.test_kit(tank))
+    if today.changes_water { plain.change_water(F64(shop.water_changes.percent) / 100.0) }
+    for arrival in bookings.filter(booking => booking.day == day) {
+      bag = shop.orders[arrival.order]
+      plain.fish[bag.stock] += arrival.bags * bag.fish_per_bag
+    }
+
+    for tank, highest in plain.run_day(shop.date(day), steps_per_minute: 30) {
+      for index, substance in Substance.all {
+        // The file can't give a limit more finely than 0.0001 mg/L.
+        peak = max(tests[tank][index], highest[index])
+        expect today.peaks[tank].level(substance).is_near(peak, peak * step_error + 0.0001)
+      }
+    }
   }
 }
 

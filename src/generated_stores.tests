@@ -90,6 +90,24 @@ pub fn Recipe.store(self) -> Store {
   made
 }
 
+// A store whose water changes within minutes: it has a mature filter that may be far too large,
+// fast pumps, a water change every morning, and fish that sell out on the day that they come.
+pub fn Recipe.brisk_store(self) -> Store {
+  var made = @store()
+  made.opening_day = made.first_day
+  made.filter.seeded_percent = 100
+  made.filter.rated_food_grams_per_day = pick(@rating, [80, 40, 160, 320, 640])
+  made.water_changes.days = copy Weekday.all
+  made.water_changes.trigger_percent = 0
+  for edit stock in made.stocks { stock.sold_per_week = 7000 }
+  for index, recipe in @tanks {
+    edit tank = made.tanks[index]
+    tank.flow_liters_per_hour = tank.liters * [4, 1, 2, 6, 10][recipe.flow]
+  }
+
+  made
+}
+
 // Every order arrives whole in the first week, whatever that does to the water.
 pub fn Recipe.unchecked_bookings(self) -> List<Booking> {
   List.filled_by(4, order => Booking { day: 2 * order, order, bags: @orders[order].bags + 1 })

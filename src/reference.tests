@@ -139,14 +139,15 @@ pub fn Reference.past_trigger(self, readings: [F64; 4]) -> F64 {
 }
 
 // Feeds the fish for a day, and then sells some. Returns each tank's highest readings, from now
-// until the last minute of the day.
-pub fn Reference.run_day(edit self, date: time.Date) -> List<[F64; 4]> {
+// until the last minute of the day. Very fast plumbing needs more than one step a minute.
+pub fn Reference.run_day(edit self, date: time.Date, steps_per_minute: Int = 1) -> List<[F64; 4]> {
   ph = F64(@store.conditions.ph)
   degrees_over_25 = min(F64(@store.conditions.temperature_c) - 25.0, 5.0)
   speed = F64(1.07).pow(degrees_over_25) / (1.0 + F64(10).pow(6.5 - ph) + F64(10).pow(ph - 9.5))
   var highest = List.filled_by(@store.tanks.size, tank => @levels(tank))
-  for _ in 0..minutes_per_day {
-    @run_minute(speed)
+  steps = minutes_per_day * steps_per_minute
+  for _ in 0..steps {
+    @run_step(speed, 1.0 / F64(steps))
     for tank in 0..highest.size {
       for form, level in @levels(tank) { highest[tank][form] = max(highest[tank][form], level) }
     }
@@ -165,9 +166,8 @@ fn Reference.sell(edit self, date: time.Date) {
   }
 }
 
-// Every rate comes from the levels at the start of the minute.
-fn Reference.run_minute(edit self, speed: F64) {
-  step = 1.0 / F64(minutes_per_day)
+// Every rate comes from the levels at the start of the step, whose length is in days.
+fn Reference.run_step(edit self, speed: F64, step: F64) {
   sump = @store.tanks.size
   levels = List.filled_by(sump + 1, vessel => @levels(vessel))
   for index, stock in @store.stocks {
@@ -177,7 +177,7 @@ fn Reference.run_minute(edit self, speed: F64) {
   for index, tank in @store.tanks {
     for form in 0..3 {
       difference = levels[index][form] - levels[sump][form]
-      moved = difference * F64(tank.flow_liters_per_hour) / 60.0
+      moved = difference * F64(tank.flow_liters_per_hour) * 24.0 * step
       @vessels[index][form] -= moved
       @vessels[sump][form] += moved
     }
