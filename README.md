@@ -23,7 +23,7 @@ Tue 2027-03-16  A1    Zebra danio          1    25
 
 The file may be `-` for standard input. The exit code is 0 for a plan, even with deferred bags, 2
 for a mistake in the input, and 3 if the plan couldn't be written. A store with 60 tanks and 12 weeks
-takes about a second, and one with 200 tanks and a year takes about half a minute.
+takes a few seconds, and one with 200 tanks and a year takes about a minute.
 
 The rates are typical ones, and haven't been fitted to a real store. Keep testing the water, and
 hold deliveries back if it's worse than the forecast.
@@ -64,8 +64,9 @@ nitrogen**. Numbers may have four decimal places. A field is required unless it 
 
 ## The model
 
-Each day is a test, any water change, the deliveries, 24 hours of feeding in 15-minute steps, and
-then the sales. Fish excrete 9.2% of the protein that they're fed as ammonia nitrogen, evenly through
+Each day is a test, any water change, the deliveries, 24 hours of feeding, and then the sales. Its
+steps lengthen from 5 seconds in the morning, when the water changes fastest, to 15 minutes after
+five hours. Fish excrete 9.2% of the protein that they're fed as ammonia nitrogen, evenly through
 the day. Each tank is well mixed, and trades water with the sump.
 
 In the sump, one colony turns ammonia into nitrite and another turns that into nitrate. They work at
@@ -80,9 +81,9 @@ at usual limits it clears about half as much. Work and growth gain 7% for each d
 Proved of every plan that the planner returns:
 
 - **The limits.** From any delivery to the end of the forecast, every tank is within all four limits
-  at the morning's test, just after any water change, and after each 15-minute step. That allows a
-  billionth of each limit for rounding. The forecast covers the calendar and every delivery's
-  look-ahead period, and goes no further.
+  at the morning's test, just after any water change, and after each step. That allows a billionth
+  of each limit for rounding. The forecast covers the calendar and every delivery's look-ahead
+  period, and goes no further.
 - **The forecast** is the one for the booked deliveries: each day is the model's result for the
   evening before and that day's bags. A day's tests are its morning's water, and its peaks are the
   highest readings of those same moments.
@@ -113,6 +114,8 @@ Only tested:
   Nitrogen is conserved in generated systems. Printed plans are followed in a separate
   minute-by-minute model, where the readings and the limits hold to within 3% and the filter's two
   stages to within 6%, plus the last printed digit. Deferred bags' reasons hold there to within 3%.
+- The time between two steps. In generated stores with oversized filters and fast pumps, no peak is
+  more than 3% and 0.0001 mg/L below that model's, when it takes 2-second steps.
 - When water is changed, by examples and against a separate statement of the rule.
 - Reading the file, with an example that has every field.
 - Printing the plan. In generated stores, the main table is compared with each tank's table, the

@@ -1,6 +1,7 @@
 // Steps the water in the linked tanks, a few minutes at a time. Each tank drains into one sump,
 // which holds the filter, and is refilled from it.
-import ./colony { Habitat, steps_per_day }
+import ./colony { Habitat }
+import ./steps { step_lengths }
 import ./store { Store }
 import ./water { Water }
 
@@ -8,7 +9,10 @@ import ./water { Water }
 pub data Aquarium { tanks: List<Water>, sump: Water, ammonia_capacity: F64, nitrite_capacity: F64 }
 
 // The part that's fixed, which is worked out once from the store.
-pub type Plumbing { links: List<Link>, sump_liters: F64, pub readonly habitat: Habitat }
+pub type Plumbing { steps: List<Step>, sump_liters: F64, pub readonly habitat: Habitat }
+
+// One of a day's steps, with its length and a link for each tank.
+data Step { days: F64, links: List<Link> }
 
 // `turnover` is the share of a tank's water that goes through the sump in a step. It's always
 // under 1, since some of the water that drains has only just come in.
@@ -17,15 +21,20 @@ data Link { liters: F64, turnover: F64 }
 // The mg of nitrogen that fish excrete for each mg that they're fed (Timmons and Ebeling).
 pub fn nitrogen_per_food(store: Store) -> F64 { 0.092 * F64(store.food_protein_percent) / 100.0 }
 
-pub fn Plumbing.new(store: Store) -> Plumbing {
+fn Step.new(store: Store, days: F64) -> Step {
   links = store.tanks.map(tank => {
     liters = F64(tank.liters)
-    flow = F64(tank.flow_liters_per_hour) * 24.0 / F64(steps_per_day)
+    flow = F64(tank.flow_liters_per_hour) * 24.0 * days
     Link { liters, turnover: flow / (liters + flow) }
   })
 
+  Step { days, links }
+}
+
+pub fn Plumbing.new(store: Store) -> Plumbing {
   sump_liters = F64(store.filter.liters)
-  wild_capacity = colony.wild_capacity_per_liter * (sump_liters + links.sum(link => link.liters))
+  all_liters = sump_liters + store.tanks.sum(tank => F64(tank.liters))
+  wild_capacity = colony.wild_capacity_per_liter * all_liters
   rated_food_mg = F64(store.filter.rated_food_grams_per_day) * 1000.0
   most_capacity = rated_food_mg * nitrogen_per_food(store)
   habitat = Habitat {
@@ -34,7 +43,7 @@ pub fn Plumbing.new(store: Store) -> Plumbing {
     most_capacity,
   }
 
-  Plumbing { links, sump_liters, habitat }
+  Plumbing { steps: step_lengths.map(days => Step(store, days)), sump_liters, habitat }
 }
 
 // The system on its first morning, full of tap water.
@@ -63,9 +72,9 @@ pub fn Aquarium.after_change(self, tap: Water, share: F64) -> Aquarium {
   changed
 }
 
-pub fn Aquarium.after_step(self, plumbing: Plumbing, waste: [F64]) -> Aquarium? {
+pub fn Aquarium.after_step(self, plumbing: Plumbing, waste: [F64], step: Int) -> Aquarium? {
   var stepped = copy self
-  stepped.step(plumbing, waste)
+  stepped.step(plumbing, waste, step)
   stepped
 }
 
@@ -73,21 +82,23 @@ pub fn Aquarium.after_step(self, plumbing: Plumbing, waste: [F64]) -> Aquarium? 
 pub spec fn Aquarium.after_steps(self, plumbing: Plumbing, waste: [F64], steps: Int) -> Aquarium? {
   if steps <= 0 { return self }
   before = @after_steps(plumbing, waste, steps - 1) else return none
-  before.after_step(plumbing, waste)
+  before.after_step(plumbing, waste, steps - 1)
 }
 
-// `waste` has the mg of ammonia nitrogen that the fish in each tank excrete in this step.
+// Takes one of a day's steps, which count from 0. `waste` has the mg of ammonia nitrogen that the
+// fish in each tank excrete in the whole day.
 //
 // Each tank lends its turnover to a pool with the sump's water, the filter works on the pool, and
 // each tank gets its share back. That's an implicit Euler step, so it's stable at any flow.
-pub fn Aquarium.step(edit self, plumbing: Plumbing, waste: [F64]) {
+pub fn Aquarium.step(edit self, plumbing: Plumbing, waste: [F64], step: Int) {
+  Step { days, links } = plumbing.steps[step]
   var liters = plumbing.sump_liters
   var ammonia_mg = @sump.ammonia * liters
   var nitrite_mg = @sump.nitrite * liters
   var nitrate_mg = @sump.nitrate * liters
-  for index, link in plumbing.links {
+  for index, link in links {
     edit tank = @tanks[index]
-    tank.ammonia += waste[index] / link.liters
+    tank.ammonia += waste[index] * days / link.liters
     lent = link.liters * link.turnover
     liters += lent
     ammonia_mg += tank.ammonia * lent
@@ -95,8 +106,9 @@ pub fn Aquarium.step(edit self, plumbing: Plumbing, waste: [F64]) {
     nitrate_mg += tank.nitrate * lent
   }
 
-  first = plumbing.habitat.feed(:ammonia, @ammonia_capacity, ammonia_mg, liters)
-  second = plumbing.habitat.feed(:nitrite, @nitrite_capacity, nitrite_mg + first.converted, liters)
+  first = plumbing.habitat.feed(:ammonia, @ammonia_capacity, ammonia_mg, liters, days)
+  nitrite_mg += first.converted
+  second = plumbing.habitat.feed(:nitrite, @nitrite_capacity, nitrite_mg, liters, days)
   @ammonia_capacity = first.capacity
   @nitrite_capacity = second.capacity
   @sump = Water {
@@ -105,7 +117,7 @@ pub fn Aquarium.step(edit self, plumbing: Plumbing, waste: [F64]) {
     nitrate: (nitrate_mg + second.converted) / liters,
   }
 
-  for index, link in plumbing.links {
+  for index, link in links {
     @tanks[index] = @tanks[index].mixed_with(@sump, link.turnover)
   }
 }

@@ -1,4 +1,5 @@
 import ./samples { small_store }
+import ./steps { steps_per_day }
 import ./store { Tank }
 
 fn nitrogen_mg(store: Store, aquarium: Aquarium) -> F64 {
@@ -15,8 +16,8 @@ fn in_a_liter(sample: Water) -> F64 { sample.ammonia + sample.nitrite + sample.n
 fn after_days(store: Store, mg_per_hour: [F64], days: Int) -> Aquarium {
   plumbing = Plumbing(store)
   var aquarium = Aquarium(store, plumbing)
-  waste = mg_per_hour.map(mg => mg * 24.0 / F64(steps_per_day))
-  for _ in 0..days * steps_per_day { aquarium.step(plumbing, waste) }
+  waste = mg_per_hour.map(mg => mg * 24.0)
+  for step in 0..days * steps_per_day { aquarium.step(plumbing, waste, step % steps_per_day) }
   aquarium
 }
 
@@ -76,9 +77,9 @@ test "waste reaches a linked tank, but stays in one that has no flow" {
 fn peak_days(store: Store) -> (Int, Int) {
   plumbing = Plumbing(store)
   var aquarium = Aquarium(store, plumbing), evenings = List<Water>()
-  waste = [60.0 / F64(steps_per_day); 2]
+  waste = [60.0; 2]
   for _ in 0..90 {
-    for _ in 0..steps_per_day { aquarium.step(plumbing, waste) }
+    for step in 0..steps_per_day { aquarium.step(plumbing, waste, step) }
     evenings.push(aquarium.sump)
   }
 

@@ -10,10 +10,6 @@ pub table Stage | growth_per_day: F64 | half_speed_level: F64 {
   nitrite       | 0.45                | 0.2
 }
 
-// Each step is a quarter of an hour. With hourly steps, a fast change in the water could be
-// misjudged by 8% of a usual limit.
-pub const steps_per_day = 96
-
 const death_per_day = 0.02
 
 // Bacteria drift in by themselves, so a colony is never smaller than this for each liter of water.
@@ -33,12 +29,12 @@ pub data Habitat { activity: F64, least_capacity: F64, most_capacity: F64 }
 // The result of a step's work: the mg/L that's left, the mg converted, and the colony's new size.
 pub data Meal { level: F64, converted: F64, capacity: F64 }
 
-// Lets a colony feed for one step on `mg` of nitrogen that's dissolved in `liters`.
+// Lets a colony feed for a step of `days` on `mg` of nitrogen that's dissolved in `liters`.
 //
 // It works at the speed that suits the level at the end of the step (Monod kinetics, by an implicit
 // method). So however strong it is, it never converts more than there is.
-pub fn Habitat.feed(self, stage: Stage, capacity: F64, mg: F64, liters: F64) -> Meal {
-  top_speed = capacity * @activity / F64(steps_per_day)
+pub fn Habitat.feed(self, stage: Stage, capacity: F64, mg: F64, liters: F64, days: F64) -> Meal {
+  top_speed = capacity * @activity * days
   half = stage.half_speed_level
 
   // This solves liters * level + top_speed * level / (half + level) == mg. Each branch avoids
@@ -48,7 +44,7 @@ pub fn Habitat.feed(self, stage: Stage, capacity: F64, mg: F64, liters: F64) -> 
   level = if b > 0.0 { 2.0 * mg * half / (b + root) } else { (root - b) / (2.0 * liters) }
 
   saturation = level / (half + level)
-  growth = (stage.growth_per_day * @activity * saturation - death_per_day) / F64(steps_per_day)
+  growth = (stage.growth_per_day * @activity * saturation - death_per_day) * days
   Meal {
     level,
     converted: top_speed * saturation,

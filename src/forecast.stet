@@ -4,7 +4,7 @@ part proofs/forecast
 
 import time
 import ./aquarium { Aquarium, Plumbing, nitrogen_per_food }
-import ./colony { steps_per_day }
+import ./steps { steps_per_day }
 import ./store { Count, PositiveCount, Store, weekday_of }
 import ./water { FreeShare, Reading, Substance, Water }
 
@@ -65,9 +65,9 @@ pub spec fn Model.after_any_change(self, morning: Aquarium, today: Day) -> Aquar
   if today.changes_water { morning.after_change(@tap, share) } else { morning }
 }
 
-// What each tank gets in each step, from the morning's fish and those that arrive.
+// What each tank gets in a day, from the morning's fish and those that arrive.
 pub spec fn Model.waste_of_day(self, morning: State, arrivals: [Booking]) -> [F64] {
-  @waste_per_step(@food_mg_by_tank(@with_arrivals(morning.fish, arrivals)))
+  @waste_mg_by_tank(@food_mg_by_tank(@with_arrivals(morning.fish, arrivals)))
 }
 
 // The tests are the morning's water, and the evening's is a day of steps after any change. Each
@@ -168,7 +168,7 @@ pub fn Model.run_day(self, day: Count, morning: State, arrivals: [Booking]) -> D
 
   var fish = @with_arrivals(morning.fish, arrivals)
   food_mg = @food_mg_by_tank(fish)
-  var peaks = @run_steps(edit aquarium, @waste_per_step(food_mg))
+  var peaks = @run_steps(edit aquarium, @waste_mg_by_tank(food_mg))
   spec after_test = peaks
   raise_peaks(edit peaks, morning.aquarium.tanks)
   prove every tank in 0..peaks.size, substance: Substance, limit: F64 {
@@ -223,7 +223,7 @@ fn Model.run_steps(self, edit aquarium: Aquarium, waste: [F64]) -> List<Water> {
     invariant identical(some(aquarium), (old aquarium).after_steps(@plumbing, waste, step))
 
     spec before = peaks
-    aquarium.step(@plumbing, waste)
+    aquarium.step(@plumbing, waste, step)
     raise_peaks(edit peaks, aquarium.tanks)
     prove identical(some(aquarium), (old aquarium).after_steps(@plumbing, waste, step + 1))
     prove every tank in 0..peaks.size, substance: Substance, limit: F64 {
@@ -286,8 +286,8 @@ fn Model.food_mg_by_tank(self, fish: [Count]) -> List<F64> {
   food_mg
 }
 
-fn Model.waste_per_step(self, food_mg: [F64]) -> List<F64> {
-  food_mg.map(mg => mg * nitrogen_per_food(@store) / F64(steps_per_day))
+fn Model.waste_mg_by_tank(self, food_mg: [F64]) -> List<F64> {
+  food_mg.map(mg => mg * nitrogen_per_food(@store))
 }
 
 // Takes the day's sales out of `fish`, and returns them. A sale that finds the tank empty is lost.

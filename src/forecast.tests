@@ -181,9 +181,9 @@ test "each peak is the highest level that its tank has at any step" (recipe: Rec
     }
 
     fish: List<Count> = List.filled_by(5, stock => today.evening.fish[stock] + today.sold[stock])
-    waste = model.food_mg_by_tank(fish).map(mg => mg * nitrogen_per_food(shop) / 96.0)
-    for _ in 0..96 {
-      aquarium.step(model.plumbing, waste)
+    waste = model.food_mg_by_tank(fish).map(mg => mg * nitrogen_per_food(shop))
+    for step in 0..steps_per_day {
+      aquarium.step(model.plumbing, waste, step)
       moments.push(aquarium)
     }
 
@@ -215,9 +215,14 @@ test "the peaks are those of a model with 2-second steps, however fast the water
 
     for tank, highest in plain.run_day(shop.date(day), steps_per_minute: 30) {
       for index, substance in Substance.all {
-        // The file can't give a limit more finely than 0.0001 mg/L.
         peak = max(tests[tank][index], highest[index])
-        expect today.peaks[tank].level(substance).is_near(peak, peak * step_error + 0.0001)
+        forecast = today.peaks[tank].level(substance)
+
+        // The file can't give a limit more finely than 0.0001 mg/L.
+        expect forecast >= peak * (1.0 - step_error) - 0.0001
+
+        // What's left of yesterday's spike reads a little high, since steps lag a falling level.
+        expect forecast <= peak * (1.0 + step_error) + [0.01, 0.001, 0.01, 0.1][index]
       }
     }
   }
