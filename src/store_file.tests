@@ -110,6 +110,7 @@ test complaint {
   `"nitrite": 0.5, `, ""                       => "limits.nitrite: line 9: is needed"
   "sold_per_week", "sold"                      => "tanks[0].fish[0].sold: line 14: the name at column 60 isn't allowed here. Did you mean sold_per_week?"
   `"Corner",`, `"Corner"`                      => "the file must be JSON, but has a syntax error at line 3, column 1"
+  `"2027-03-01"`, "3/1/2027"                   => "the file has a stray '/', or a comment that isn't closed, at line 3, column 15"
   `"Corner"`, `" "`                            => "store: line 2: can't be blank"
   `: 7,`, `: 7, "food_protein_percent": 0,`    => "food_protein_percent: line 6: must be above 0"
   "2027-03-28", "2027-02-28"                   => "last_day: is before first_day"
