@@ -125,6 +125,22 @@ test complaint {
   `"bags": 2`, `"bags": 614891469123651720`    => "deliveries[1]: that's too many fish to count"
 }
 
+test "a comment may stand at any space, and a broken one is reported there" (choice: u16) {
+  spaces = List.filled_by(small_file.size, at => at).filter(at => small_file[at].is_space())
+  at = spaces[Int(choice) % spaces.size]
+  (before, after) = (small_file[..at], small_file[at..])
+  for comment in ["/* note */", "// note\n"] {
+    expect read("{before}{comment}{after}") == small_store()
+  }
+
+  line = before.count("\n") + 1
+  column = at - (before.find_last('\n') else -1)
+  for broken in ["/* note", "/ note\n"] {
+    expect complaint(small_file, "{before}{broken}{after}")
+      == "the file has a stray '/', or a comment that isn't closed, at line {line}, column {column}"
+  }
+}
+
 test "a store needs a tank" {
   expect list_tanks_and_stocks([]) fails Mistake { message: "tanks: needs at least one tank" }
 }
