@@ -80,6 +80,13 @@ fn mistake(field: Str, problem: Str) -> Mistake { Mistake { message: "{field}: {
 fn decode(contents: [u8]) -> StoreFile {
   strict = json.make_strict(contents, :text)
   json.decode_strict<StoreFile>(strict) catch e {
+    // The strict reader would say that comments aren't allowed.
+    if e.cause == :not_json and e.offset is some(offset) and strict.get(offset) == '/' {
+      at = scan.position(strict.utf8_lossy(), offset)
+      problem = "a stray '/', or a comment that isn't closed"
+      fail Mistake { message: "the file has {problem}, at line {at.line}, column {at.column}" }
+    }
+
     if e.path.is_empty() { fail Mistake { message: "the file {e.reason}" } }
 
     // The reason for an unknown field already has its line.
