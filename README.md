@@ -87,6 +87,7 @@ Proved of every plan that the planner returns:
 - **The forecast** is the one for the booked deliveries: each day is the model's result for the
   evening before and that day's bags. A day's tests are its morning's water, and its peaks are the
   highest readings of those same moments.
+- **Water changes.** A plan only counts on one on the weekdays that staff gave.
 - **The bags.** For each wanted delivery, the whole bags that are booked and those that are deferred
   add up to the number wanted.
 - **The dates.** Fish come only on a day of the calendar that's one of the `delivery_days`, and is
@@ -116,7 +117,7 @@ Only tested:
   stages to within 6%, plus the last printed digit. Deferred bags' reasons hold there to within 3%.
 - The time between two steps. In generated stores with oversized filters and fast pumps, no peak is
   more than 3% and 0.0001 mg/L below that model's, when it takes 2-second steps.
-- When water is changed, by examples and against a separate statement of the rule.
+- Which of those weekdays need a water change, by examples and against a separate statement of the rule.
 - Reading the file, with an example that has every field.
 - Printing the plan. In generated stores, the main table is compared with each tank's table, the
   calendar, the water changes and the minute-by-minute model.

@@ -149,6 +149,9 @@ pub fn Model.run_day(self, day: Count, morning: State, arrivals: [Booking]) -> D
     result.sells_from(@store, day, stock, fish + fish_delivered(@store, arrivals, stock))
   }
 
+  // No plan counts on a water change that staff aren't free to do.
+  claim if result.changes_water { @store.falls_on(day, @store.water_changes.days) }
+
   // The tests, the peaks and the evening are all those of the same water.
   claim @tracks_water(morning, arrivals, result)
 

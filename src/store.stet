@@ -101,12 +101,16 @@ pub spec fn Weekday.iso_number(self) -> Int {
   }
 }
 
+pub spec fn Store.falls_on(self, day: Int, weekdays: [Weekday]) -> Bool {
+  weekday = (time.weekday_of(@first_day) - 1 + day) % 7 + 1
+  any listed in weekdays { listed.iso_number() == weekday }
+}
+
 // The rule for deliveries, in days from the calendar's first.
 pub spec fn Store.is_allowed_day(self, order: Order, day: Int) -> Bool {
   first = time.epoch_day(@first_day)
-  weekday = (time.weekday_of(@first_day) - 1 + day) % 7 + 1
   0 <= day < @calendar_days
-    and (any listed in @delivery_days { listed.iso_number() == weekday })
+    and @falls_on(day, @delivery_days)
     and (if order.earliest is some(earliest) { time.epoch_day(earliest) <= first + day })
     and (if order.latest is some(latest) { first + day <= time.epoch_day(latest) })
 }
