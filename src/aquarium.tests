@@ -111,3 +111,11 @@ test "a filter is rated for the store's own food" {
   expect lean.habitat.most_capacity.is_near(460.0, 1e-9)
   expect rich.habitat.most_capacity.is_near(1104.0, 1e-9)
 }
+
+test "wild bacteria don't take a tiny filter past its rating" {
+  var corner = small_store()
+  corner.filter.rated_food_grams_per_day = 0.01
+  aquarium = after_days(corner, [1.0, 1.0], each(0, 1))
+  expect aquarium.ammonia_capacity.is_near(0.368, 1e-9)
+  expect aquarium.nitrite_capacity <= aquarium.ammonia_capacity
+}

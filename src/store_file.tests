@@ -90,6 +90,10 @@ test "a species that's in two tanks is two stocks, and names ignore case" {
   expect read(file).orders.map(order => order.stock) == [0, 1]
 }
 
+test "a delivery's species ignores case and outer spaces" {
+  expect read(small_file.replace(`"Danio", "bags"`, `" DANIO", "bags"`)) == small_store()
+}
+
 test "comments, trailing commas and a byte-order mark are allowed" {
   file = "\u{feff}// A comment\n" + small_file.replace(`"tuesday"`, `"tuesday",`)
   expect read(file) == small_store()

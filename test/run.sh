@@ -36,5 +36,8 @@ expect_text err 'is needed'
 expect_exit 2 "$PROGRAM" missing
 expect_text err 'no such file or folder'
 
+expect_exit 3 sh -c '"$0" "$1" >&-' "$PROGRAM" "$example"
+expect_text err 'the output is incomplete'
+
 expect_exit 0 "$PROGRAM" --help
 expect_text out usage
