@@ -1,10 +1,13 @@
 # Notes
 
 ## Open questions
-1. **What if the water goes bad just after the look-ahead period?** Nitrite peaks weeks after the fish that caused it arrive, so a delivery can pass a short look-ahead and still poison the tanks later in the same calendar. The program takes the safer side: a delivery has to keep the limits through its look-ahead period *and* through the calendar's last day. So the look-ahead only decides anything for deliveries near the calendar's end. Should a short look-ahead be allowed to let such a delivery in, with a warning?
-2. **How fast does this chain's filter really mature?** The spec gives no rates. The program's are typical for fresh water, and haven't been fitted to any store's test log.
+1. **What if the water goes bad just after the look-ahead period?** Nitrite peaks weeks after the fish that caused it arrive, so a delivery can pass a short look-ahead and still poison the tanks later in the same calendar. The program takes the safer side: a delivery has to keep the limits through its look-ahead period *and* through the calendar's last day. So the look-ahead only decides anything for deliveries near the calendar's end. Should a short look-ahead be allowed to let such a delivery in, with a warning? **Nothing past the forecast's end is checked, and there's no warning.** The example, with no seeded media and a `last_day` of 2027-03-14, books 100 fish whose nitrite reaches 2.3 times its limit on 2027-04-04. A look-ahead of 42 days prevents that. Should the program set a shortest look-ahead, or look further and warn?
+2. **How fast does this chain's filter really mature?** The spec gives no rates. The program's are typical for fresh water, and haven't been fitted to any store's test log. A plan goes right up to the limits, with no reserve. If the example's plan is followed with bacteria that are 18% slower, its nitrite reaches 2.3 times the limit. Should plans keep a reserve?
 3. **Are the stores' test kits read as nitrogen?** The program assumes not: limits and readings are mg/L of NH3, NO2 and NO3, as on hobby kits.
-4. **May a plan count on sales?** It does, since staff enter them. If fish sell more slowly, the water will be worse than forecast.
+4. **May a plan count on sales?** It does, since staff enter them. If fish sell more slowly, the water will be worse than forecast. The example's plan keeps its limits at half the sales, and is 2% over with none.
+5. **Should room be saved for a delivery that has dates?** None is, so bags that could wait may crowd out one that can't, even if it's listed first and has an `earliest` date. The example defers its angelfish, and all 25 bags fit if they're listed first. The alternative is to book the nearest `latest` first, or each delivery in full before the next.
+6. **May the planner choose the water changes?** It only follows the trigger and the percentage that staff gave. It doesn't add a change to make room for a bag, or skip one that does harm because the tap water has ammonia. It defers the bag instead.
+7. **How long may a calendar be?** Any length is planned. A `last_day` that's mistyped as the year 9999 runs for minutes and takes gigabytes. The alternative is to refuse more than a few years.
 
 ## Rules that must always hold
 1. A delivery is scheduled only if every tank stays within my limits through the look-ahead period.
@@ -22,6 +25,7 @@
 - If tap water is over a limit, that substance only calls for a water change when a tank has more of it than the tap.
 - A test has to be more than a millionth of a mg/L past its trigger to call for a water change, so that rounding can't cause one.
 - The readings and water changes run past the calendar, to the end of the last delivery's look-ahead period.
+- In a day's row, Fish and Food g count that day's deliveries and the fish that it sells, and Stage 1 and Stage 2 are the evening's.
 - A week's sales are spread over all seven days. A sale that finds the tank empty is lost, and not made up later.
 - `earliest` and `latest` both count as allowed days. If they leave no delivery day in the calendar, the bags are deferred, and it isn't an error.
 - A deferred bag's reason comes from the last day on which it was tried, and names the first day that would have been over a limit, and the tank that would have had most of that substance.

@@ -22,8 +22,9 @@ Tue 2027-03-16  A1    Zebra danio          1    25
 ```
 
 The file may be `-` for standard input. The exit code is 0 for a plan, even with deferred bags, 2
-for a mistake in the input, and 3 if the plan couldn't be written. A store with 60 tanks and 12 weeks
-takes a few seconds, and one with 200 tanks and a year takes about a minute.
+for a mistake in the input, and 3 if the plan couldn't be written, or 141 if a pipe was closed. A
+store with 60 tanks and 12 weeks takes a few seconds, and one with 200 tanks and a year takes about a
+minute.
 
 The rates are typical ones, and haven't been fitted to a real store. Keep testing the water, and
 hold deliveries back if it's worse than the forecast.
@@ -55,9 +56,11 @@ nitrogen**. Numbers may have four decimal places. A field is required unless it 
 
 - On each delivery day it goes down `deliveries`, and books as many bags of each as fit. So list the
   most wanted first. A bag that doesn't fit is tried again on the next delivery day, and doesn't
-  hold up the ones below it. This doesn't search for the plan with the most fish.
+  hold up the ones below it, and no room is saved for one whose `earliest` date is still to come.
+  This doesn't search for the plan with the most fish.
 - A bag fits if every tank stays within every limit from that morning until its look-ahead period
   ends **and** until `last_day`, since nitrite peaks weeks after the fish that caused it arrive.
+  Nothing later is checked, so give a short calendar a look-ahead of six weeks or more.
 - Water is changed on one of its weekdays if that morning's test, in any tank, is more than
   `trigger_percent` of the way from tap water to a limit. The plan counts on those changes, and on
   the expected sales.
