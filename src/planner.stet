@@ -90,8 +90,6 @@ pub fn make_plan(store: Store) -> Plan {
   var schedule = Schedule(store)
   var leftovers = store.orders.map(order => Leftover { bags: order.bags, refusal: none })
   for day in 0..store.calendar_days {
-    invariant is_fair_until(schedule, leftovers, day, 0)
-
     for index, order in store.orders {
       // The orders above this one have had their turn today, and the rest haven't.
       invariant is_fair_until(schedule, leftovers, day, index)
