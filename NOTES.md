@@ -25,7 +25,7 @@ None.
 - The 90 days start on the day after the last printed reading, and stop early at 9999-12-31. They add no readings and no water changes to the output. A plan that schedules no bag has no warning, however bad its water is.
 - A warning has a row for each substance that goes over, in this order: ammonia, free ammonia, nitrite, nitrate. "Over" means what it does for a delivery, so a Peak that's barely over may be printed as equal to its Limit.
 - A warning's Tank is chosen before rounding. On a tie it's the first listed, even if another tank reaches that peak on an earlier day.
-- A calendar of more than 731 days, or a `look_ahead_days` over 365, is refused before any planning. If `last_day` is too late or too early and the look-ahead is too long as well, the mistake names `last_day`.
+- A calendar of more than 731 days, or a `look_ahead_days` over 365, is refused before any planning. If `last_day` is too late or too early and the look-ahead is too long as well, the mistake names `last_day`. A value that can't be read at all, such as a negative or 20-digit look-ahead, is reported before either.
 - In a day's row, Fish and Food g count that day's deliveries and the fish that it sells, and Stage 1 and Stage 2 are the evening's.
 - A week's sales are spread over all seven days. A sale that finds the tank empty is lost, and not made up later.
 - `earliest` and `latest` both count as allowed days. If they leave no delivery day in the calendar, the bags are deferred, and it isn't an error.

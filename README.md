@@ -38,9 +38,9 @@ nitrogen**. Numbers may have four decimal places. A field is required unless it 
 | Field | Meaning |
 |-|-|
 | `store` | The store's name |
-| `first_day`, `last_day` | The calendar, in which fish may arrive. It starts with tap water and no fish |
+| `first_day`, `last_day` | The calendar, in which fish may arrive. It starts with tap water and no fish, and has at most 731 days, counting both ends |
 | `opening_day` | The first day of sales |
-| `look_ahead_days` | How many days after a delivery's own day the limits have to hold, at least |
+| `look_ahead_days` | How many days after a delivery's own day the limits have to hold, at least (0 to 365) |
 | `delivery_days` | The weekdays on which fish can come, such as `["tuesday"]` |
 | `water` | `temperature_c` (0 to 40) and `ph` |
 | `tap_water` | Its `ammonia`, `nitrite` and `nitrate`, each 0 by default |

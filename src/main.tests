@@ -28,6 +28,18 @@ test "bad input ends with 2, and prints no plan" with scenarios {
   })
 }
 
+test "a calendar or a look-ahead that's too long ends with 2, and isn't planned" with scenarios {
+  with_tool(() => {
+    for (from, to, message) in [
+      ("2027-03-28", "2029-03-01", "last_day: makes a calendar of 732 days, and the most is 731"),
+      (": 7,", ": 366,", "look_ahead_days: must be at most 365"),
+    ] {
+      expect run_command("-", input: small_file.replace(from, to))
+        == CommandResult { exit_code: 2, stderr: "stocking-pace: {message}\n" }
+    }
+  })
+}
+
 test "a reader that goes away ends the tool with 141" with scenarios {
   with_tool(() => {
     process = start_command("corner.json")

@@ -8,6 +8,10 @@ import ./store {
   Stock, Store, Tank, TapWater, WaterChanges, Weekday,
 }
 
+// The calendar counts both of its ends, so this is two years with a leap day.
+const max_calendar_days = 731
+const max_look_ahead_days = 365
+
 // Says where the mistake is, and what's wrong.
 pub data Mistake { message: Text }
 
@@ -51,6 +55,7 @@ data DeliveryEntry {
 pub fn read(contents: [u8]) -> Store {
   file = decode(contents)
   calendar_days = count_calendar_days(file)
+  check_look_ahead(file)  // This comes second, so that last_day is named if both are wrong.
   (tanks, stocks) = list_tanks_and_stocks(file.tanks)
   orders = list_orders(file.deliveries, tanks, stocks)
 
@@ -100,12 +105,22 @@ fn decode(contents: [u8]) -> StoreFile {
 }
 
 fn count_calendar_days(file: StoreFile) -> PositiveCount {
+  days = time.days_between(file.first_day, file.last_day) + 1
+  if days > max_calendar_days {
+    fail mistake("last_day", "makes a calendar of {days} days, and the most is {max_calendar_days}")
+  }
+
+  PositiveCount.of(days) else fail mistake("last_day", "is before first_day")
+}
+
+fn check_look_ahead(file: StoreFile) {
+  if file.look_ahead_days > max_look_ahead_days {
+    fail mistake("look_ahead_days", "must be at most {max_look_ahead_days}")
+  }
+
   if file.last_day.plus_days(file.look_ahead_days) is none {
     fail mistake("look_ahead_days", "runs past the year 9999")
   }
-
-  PositiveCount.of(time.days_between(file.first_day, file.last_day) + 1)
-    else fail mistake("last_day", "is before first_day")
 }
 
 fn list_tanks_and_stocks(entries: [TankEntry]) -> (List<Tank>, List<Stock>) {

@@ -119,7 +119,12 @@ test complaint {
   `: 7,`, `: 7, "food_protein_percent": 0,`    => "food_protein_percent: line 6: must be above 0"
   "2027-03-28", "2027-02-28"                   => "last_day: is before first_day"
   "2027-03-28", "2027-03-01"                   => "accepted"
-  `: 7,`, `: 9223372036854775807,`             => "look_ahead_days: runs past the year 9999"
+  "2027-03-28", "2029-02-28"                   => "accepted"
+  "2027-03-28", "2029-03-01"                   => "last_day: makes a calendar of 732 days, and the most is 731"
+  "2027-03-28", "2072-03-28"                   => "last_day: makes a calendar of 16465 days, and the most is 731"
+  `: 7,`, `: 365,`                             => "accepted"
+  `: 7,`, `: 366,`                             => "look_ahead_days: must be at most 365"
+  `: 7,`, `: 9223372036854775807,`             => "look_ahead_days: must be at most 365"
   `"name": "Low"`, `"name": "TOP"`             => "tanks[1].name: there's already a tank named TOP"
   `300 }]`, `300 }, { "species": "goldfish", "food_mg_per_fish": 1 }]` => "tanks[1].fish[1].species: goldfish is listed twice"
   `"tank": "Low"`, `"tank": "Side"`            => "deliveries[1].tank: there's no tank named Side"
@@ -127,6 +132,20 @@ test complaint {
   `"bags": 2`, `"bags": 2, "earliest": "2027-03-09", "latest": "2027-03-08"` => "deliveries[1].latest: is before earliest"
   `"bags": 2`, `"bags": 2, "earliest": "2027-03-09", "latest": "2027-03-09"` => "accepted"
   `"bags": 2`, `"bags": 614891469123651720`    => "deliveries[1]: that's too many fish to count"
+}
+
+test "last_day is named if the look-ahead is too long as well" {
+  file = small_file
+    .replace("2027-03-28", each("2027-02-28", "2029-03-01", "9999-12-31"))
+    .replace(": 7,", each(": 366,", ": 9223372036854775807,"))
+  expect complaint(small_file, file).starts_with("last_day: ")
+}
+
+test "a look-ahead past the year 9999 is only blamed if the calendar is short enough" {
+  file = small_file.replace("2027-03-28", "9999-12-25")
+  expect complaint(small_file, file).starts_with("last_day: ")
+  expect complaint(small_file, file.replace("2027-03", "9999-12"))
+    == "look_ahead_days: runs past the year 9999"
 }
 
 test "a comment may stand at any space, and a broken one is reported there" (choice: u16) {
