@@ -160,7 +160,7 @@ fn arrivals_on(bookings: [Booking], day: Int) -> List<Booking> {
   bookings.filter(booking => booking.day == day)
 }
 
-fn morning_after(model: Model, days: [Day]) -> State {
+pub fn morning_after(model: Model, days: [Day]) -> State {
   if days.last() is some(yesterday) { yesterday.evening } else { model.first_morning() }
 }
 
