@@ -146,14 +146,20 @@ pub spec fn is_over(reading: Reading, limits: Limits, substance: Substance) -> B
 // Water that's exactly at a limit may read a few bits higher once it's been converted and mixed.
 const room_for_rounding = 1.000_000_001
 
-// Returns the first substance that's over its limit. One that's exactly at its limit is within it.
+// A level that's exactly at its limit is within it.
+pub fn Reading.has_too_much(self, substance: Substance, limits: Limits) -> Bool {
+  claim result == is_over(self, limits, substance)
+
+  not (@level(substance) <= F64(limit_of(limits, substance)) * room_for_rounding)
+}
+
+// Returns the first substance that's over its limit.
 pub fn Reading.over_limit(self, limits: Limits) -> Substance? {
   claim (result is none) == is_within(self, limits)
   claim if result is some(substance) { is_over(self, limits, substance) }
 
   for substance in Substance.all {
-    limit = F64(limit_of(limits, substance))
-    if not (@level(substance) <= limit * room_for_rounding) { return substance }
+    if @has_too_much(substance, limits) { return substance }
   }
 
   none
