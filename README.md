@@ -3,7 +3,7 @@
 A new store's display tanks share one filter, which takes weeks to grow. This command forecasts the
 tanks' ammonia, nitrite and nitrate, and spreads the fish deliveries so that the filter keeps up. It
 prints a stocking calendar, the bags that had to be deferred and why, the water change days, and
-the test readings to expect each morning.
+the test readings to expect each morning. It warns if the water would go bad after the plan ends.
 
     stet build                                     # writes tmp/main
     tmp/main examples/riverside.json
@@ -21,10 +21,10 @@ Tue 2027-03-16  A1    Zebra danio          1    25
 ...
 ```
 
-The file may be `-` for standard input. The exit code is 0 for a plan, even with deferred bags, 2
-for a mistake in the input, and 3 if the plan couldn't be written, or 141 if a pipe was closed. A
-store with 60 tanks and 12 weeks takes a few seconds, and one with 200 tanks and a year takes about a
-minute.
+The file may be `-` for standard input. The exit code is 0 for a plan, even with deferred bags or a
+warning, 2 for a mistake in the input, and 3 if the plan couldn't be written, or 141 if a pipe was
+closed. A store with 60 tanks and 12 weeks takes a few seconds, and one with 200 tanks and a year
+takes about a minute.
 
 The rates are typical ones, and haven't been fitted to a real store. Keep testing the water, and
 hold deliveries back if it's worse than the forecast.
@@ -60,10 +60,28 @@ nitrogen**. Numbers may have four decimal places. A field is required unless it 
   This doesn't search for the plan with the most fish.
 - A bag fits if every tank stays within every limit from that morning until its look-ahead period
   ends **and** until `last_day`, since nitrite peaks weeks after the fish that caused it arrive.
-  Nothing later is checked, so give a short calendar a look-ahead of six weeks or more.
+  Nothing later holds a bag back, so give a short calendar a look-ahead of six weeks or more.
 - Water is changed on one of its weekdays if that morning's test, in any tank, is more than
   `trigger_percent` of the way from tap water to a limit. The plan counts on those changes, and on
   the expected sales.
+
+## After the plan ends
+
+If a plan schedules any bag, its water is followed for 90 more days after the last printed reading,
+though never past the year 9999. No fish arrive, and feeding, sales and water changes go on by the
+usual rules. Those changes aren't listed, so keep testing and changing the water. If any tank would
+be over a limit at any time in those days, this comes just before the calendar:
+
+```text
+WARNING: OVER A LIMIT AFTER THIS PLAN ENDS
+Substance  From            Days  Peak  Limit  Tank
+nitrite    Wed 2027-03-24    20  1.13    0.5  A1
+Before ordering, plan again with a longer look-ahead or more water changes.
+```
+
+From is the first day on which the substance is over in any tank, and Days counts all such days, in
+a row or not. Peak is its highest level, and Tank is the one that has it. A warning doesn't change
+what's booked. **Nothing past the 90 days is checked.**
 
 ## The model
 

@@ -1,6 +1,7 @@
 // Lays a plan out for the staff to read.
 import time
 import unicode { Align }
+import ./aftermath { Warning }
 import ./forecast { Booking, Day }
 import ./planner { Leftover, Plan }
 import ./schedule { Schedule }
@@ -9,13 +10,13 @@ import ./water { Reading, Substance }
 
 pub fn format_plan(plan: Plan, shows_each_tank: Bool = false) -> Text {
   schedule = plan.schedule
-  var sections: List<Text> = [
-    summary(plan),
-    calendar(schedule),
-    deferred_bags(plan),
-    water_changes(schedule),
-    readings(schedule),
-  ]
+  var sections: List<Text> = [summary(plan)]
+  warnings = aftermath.find_warnings(schedule)
+  if not warnings.is_empty() {
+    sections.push(warning_section(schedule.model.store, warnings))
+  }
+
+  sections += [calendar(schedule), deferred_bags(plan), water_changes(schedule), readings(schedule)]
   if shows_each_tank {
     for tank in 0..schedule.model.store.tanks.size { sections.push(tank_readings(schedule, tank)) }
   }
@@ -35,6 +36,25 @@ fn summary(plan: Plan) -> Text {
     "{day_name(store, 0)} to {day_name(store, store.calendar_days - 1)}, opening on {date_name(store.opening_day)}",
     "Bags: {wanted} wanted, {scheduled} scheduled ({fish} fish), {deferred} deferred",
   ])
+}
+
+fn warning_section(store: Store, warnings: [Warning]) -> Text {
+  var rows = List<List<Text>>()
+  for Warning { substance, from, days, peak } in warnings {
+    rows.push([
+      Text(substance.label),
+      day_name(store, from),
+      "{days}",
+      peak.level.to_fixed(substance.places),
+      limit_cell(store, substance),
+      store.tanks[peak.tank].name,
+    ])
+  }
+
+  header: List<Text> = ["Substance", "From", "Days", "Peak", "Limit", "Tank"]
+  alignments: List<Align> = [:left, :left, :right, :right, :right]
+  section("WARNING: OVER A LIMIT AFTER THIS PLAN ENDS", header, rows, alignments)
+    + lines(["Before ordering, plan again with a longer look-ahead or more water changes."])
 }
 
 fn calendar(schedule: Schedule) -> Text {
@@ -95,10 +115,8 @@ fn water_changes(schedule: Schedule) -> Text {
 
 fn readings(schedule: Schedule) -> Text {
   store = schedule.model.store
-  limits = Substance.all.map(substance => water.limit_of(store.limits, substance))
-  var rows: List<List<Text>> = [
-    ["Limit"] + limits.map(limit => limit.text().without_trailing_zeros()),
-  ]
+  limits = Substance.all.map(substance => limit_cell(store, substance))
+  var rows: List<List<Text>> = [["Limit"] + limits]
   for day, today in schedule.days {
     (stage_1, stage_2) = schedule.model.filter_percents(today.evening)
     load: List<Text> = [
@@ -149,6 +167,10 @@ fn tank_readings(schedule: Schedule, tank: Size) -> Text {
 
   header: List<Text> = ["Date"] + substance_headings() + ["Fish"]
   section("TANK {store.tanks[tank].name}", header, rows, [:left] + List.filled(5, Align.right))
+}
+
+fn limit_cell(store: Store, substance: Substance) -> Text {
+  water.limit_of(store.limits, substance).text().without_trailing_zeros()
 }
 
 fn highest_levels(tests: [Reading]) -> List<Text> {
