@@ -327,3 +327,110 @@ test "a calendar may run to the last date that there is" {
     .replace(`"bags": 4`, `"bags": 4, "earliest": "9999-12-24"`)
   expect format_plan(planner.make_plan(store_file.read(file))).contains("Fri 9999-12-31")
 }
+
+const warning_title = "WARNING: OVER A LIMIT AFTER THIS PLAN ENDS"
+
+// A bag of danios comes on the calendar's only day. Its tank has no flow, sales or water changes,
+// so it gains 0.0537 mg/L of ammonia a day, and is over the limit from the tenth.
+fn stagnant_store(first_day: time.Date) -> Store {
+  var corner = Store { ..small_store(), first_day, calendar_days: 1, look_ahead_days: 0 }
+  corner.delivery_days = [weekday_of(first_day)]
+  corner.orders = [Order { ..corner.orders[0], bags: 1 }]
+  corner.tanks[0].flow_liters_per_hour = 0
+  corner.stocks[0].sold_per_week = 0
+  corner.water_changes.days = []
+  corner
+}
+
+test "a warning may be for the last date that there is, and for none after it" {
+  day = each(22, 23, 31)
+  first_day = time.Date.of(9999, 12, day) else panic("not a date")
+  output = format_plan(planner.make_plan(stagnant_store(first_day)))
+  expect output.contains("1 scheduled") and output.contains(warning_title) == (day == 22)
+  if day == 22 {
+    expect output.lines()[6] == "ammonia    Fri 9999-12-31     1  0.54    0.5  Top"
+  }
+}
+
+test "a tank's name can't add a line or a control code to a warning" {
+  var corner = stagnant_store(small_store().first_day)
+  plain = format_plan(planner.make_plan(corner))
+  corner.tanks[0].name = "c\nd\u{1b}"
+  output = format_plan(planner.make_plan(corner))
+  expect output.contains(warning_title) and not output.contains("\u{1b}")
+  expect output.lines().size == plain.lines().size
+}
+
+// Each tank's peaks on the 90 days after a printed plan's readings, in the minute-by-minute model.
+// The later water changes aren't printed, so their days come from the real forecast.
+fn later_peaks(shop: Store, output: Str) -> List<List<[F64; 4]>> {
+  deliveries = printed_rows(output, "STOCKING CALENDAR")
+  model = forecast.Model(shop)
+  var plain = Reference(shop), morning = model.first_morning(), days = List<List<[F64; 4]>>()
+  for day in 0..main_table(output).size + 90 {
+    arrivals = deliveries
+      .filter(row => row[1] == "{shop.date(day)}")
+      .map(row => Booking { day, order: order_in(shop, row[2..]), bags: whole(row[4]) })
+    today = model.run_day(day, morning, arrivals)
+    morning = today.evening
+
+    var peaks = List.filled_by(shop.tanks.size, tank => plain.test_kit(tank))
+    if today.changes_water { plain.change_water(F64(shop.water_changes.percent) / 100.0) }
+    for arrival in arrivals {
+      bag = shop.orders[arrival.order]
+      plain.fish[bag.stock] += arrival.bags * bag.fish_per_bag
+    }
+
+    for tank, levels in plain.run_day(shop.date(day)) {
+      for index, level in levels { peaks[tank][index] = max(peaks[tank][index], level) }
+    }
+
+    days.push(peaks)
+  }
+
+  copy days.last_items(90)
+}
+
+test "staff who carry on for 90 days see what the warning says, and nothing worse" (
+  recipe: Recipe,
+) {
+  shop = recipe.store()
+  output = format_plan(planner.make_plan(shop))
+  if printed_rows(output, "STOCKING CALENDAR").is_empty() {
+    expect not output.contains(warning_title)
+    return
+  }
+
+  rows: List<List<Text>> = if output.contains(warning_title) {
+    printed_rows(output, warning_title)
+  } else {
+    []
+  }
+
+  days = later_peaks(shop, output)
+  for index, limit in Reference(shop).limits() {
+    highest = days.map(tanks => tanks.map(levels => levels[index]).max() else panic("no tanks"))
+    surely_over = highest.map(level => level > limit * (1.0 + step_error))
+    maybe_over = highest.map(level => level > limit * (1.0 - step_error))
+    row = rows.first_where(
+      cells => cells[0] == ["ammonia", "free", "nitrite", "nitrate"][index]
+    ) else {
+      expect not surely_over.has(true)
+      continue
+    }
+
+    [date, count, peak, printed_limit, name] = row.last_items(5) else panic("a short row")
+    from = time.days_between(shop.first_day, time.Date.read(date) else panic("not a date"))
+      - main_table(output).size
+    expect maybe_over[from] and not surely_over[..from].has(true)
+    expect surely_over.count(is_over => is_over)
+      <= whole(count)
+      <= maybe_over.count(is_over => is_over)
+    expect number(printed_limit) == limit
+
+    most = highest.max() else panic("no days")
+    expect number(peak).is_near(most, most * step_error + [0.01, 0.001, 0.01, 0.1][index])
+    named = shop.tanks.find_where(tank => tank.name == name) else panic("no such tank")
+    expect days.any(tanks => tanks[named][index] >= most * (1.0 - step_error))
+  }
+}
