@@ -123,9 +123,25 @@ Proved of every plan that the planner returns:
   arrived, less its sales. The sales are that day's demand, or all of the fish if there are fewer.
   There's no demand before opening, and each week's from then on adds up to the weekly figure.
 
-These proofs are about the model's water. They take as given how the tanks start, how much waste a
-day's fish make, what a step or a water change does, and how a kit reads the result. They say nothing
-of the time between two steps, of a run that crashes, or of the file and the printed text.
+Proved of the warnings that are found for a plan:
+
+- **The 90 days** carry on that plan's forecast from its last evening, with no more bags. There are
+  fewer only if the year 9999 ends first.
+- **With no warning,** every tank is within all four limits from any delivery to the end of those
+  days, at the same moments and with the same billionth as above.
+- **A warning is true.** From is the first of those days on which its substance is over in any tank,
+  and Days counts them all. Its tank reaches its peak, no tank has more, and none that's listed
+  earlier has as much.
+- **None is missing.** A plan with fish has one for each substance that goes over, and a plan with no
+  fish has none.
+
+Looking further can't change a booking, since it's only given the finished plan to read. It's also
+proved that no file is accepted with a calendar of over 731 days or a look-ahead of over 365.
+
+The proofs of plans and warnings are about the model's water. They take as given how the tanks
+start, how much waste a day's fish make, what a step or a water change does, and how a kit reads the
+result. They say nothing of the time between two steps, of a run that crashes, or of the file and
+the printed text.
 
 Checked at run time: no count of fish or bags is ever negative, and the share of ammonia that's free
 is above 0 and at most 1.
@@ -139,6 +155,10 @@ Only tested:
 - The time between two steps. In generated stores with oversized filters and fast pumps, no peak is
   more than 3% and 0.0001 mg/L below that model's, when it takes 2-second steps.
 - Which of those weekdays need a water change, by examples and against a separate statement of the rule.
-- Reading the file, with an example that has every field.
+- Reading the file, with an example that has every field. That includes accepting exactly 731 and
+  365 days, and which field a refusal names.
 - Printing the plan. In generated stores, the main table is compared with each tank's table, the
   calendar, the water changes and the minute-by-minute model.
+- Printing the warning, and the order of its rows. Generated stores are followed for the 90 days in
+  the minute-by-minute model, where each row, or the lack of one, holds to within 3%, plus the peak's
+  last printed digit. That model is told the days of the water changes.

@@ -53,6 +53,10 @@ data DeliveryEntry {
 }
 
 pub fn read(contents: [u8]) -> Store {
+  claim if succeeds {
+    result.calendar_days <= 731 and result.look_ahead_days <= 365
+  }
+
   file = decode(contents)
   calendar_days = count_calendar_days(file)
   check_look_ahead(file)  // This comes second, so that last_day is named if both are wrong.
