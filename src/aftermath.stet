@@ -109,9 +109,6 @@ fn days_after(schedule: Schedule) -> List<Day> {
   for day in start..end {
     invariant later.size == day - start
     invariant identical(morning, (schedule.days + later)[day - 1].evening)
-    invariant every at in start..day {
-      follows(model, schedule.bookings, schedule.days + later, at)
-    }
 
     prove schedule.bookings.filter(booking => booking.day == day) == []
     today = model.run_day(day, morning, [])

@@ -44,6 +44,8 @@ proof fn Model.safe_peak_is_safe_water(
   spec nitrate = water.most_allowed(@store.limits.nitrate)
   prove @stays_at_most(start, waste, steps_per_day, tank, :ammonia, ammonia)
   prove @stays_at_most(start, waste, steps_per_day, tank, :free_ammonia, free_ammonia)
+
+  // The prover can do without this step, but it's the same argument.
   prove @stays_at_most(start, waste, steps_per_day, tank, :nitrite, nitrite)
 
   // The prover finds the last of the four by itself, but it's the same argument.
