@@ -27,7 +27,8 @@ closed. A store with 60 tanks and 12 weeks takes a few seconds, and one with 200
 takes about a minute.
 
 The rates are typical ones, and haven't been fitted to a real store. Keep testing the water, and
-hold deliveries back if it's worse than the forecast.
+hold deliveries back if it's worse than the forecast. A plan goes right up to the limits, so enter
+lower ones if you want a reserve.
 
 ## Describing a store
 
@@ -57,13 +58,14 @@ nitrogen**. Numbers may have four decimal places. A field is required unless it 
 - On each delivery day it goes down `deliveries`, and books as many bags of each as fit. So list the
   most wanted first. A bag that doesn't fit is tried again on the next delivery day, and doesn't
   hold up the ones below it, and no room is saved for one whose `earliest` date is still to come.
-  This doesn't search for the plan with the most fish.
+  **List a delivery that has a `latest` date near the top,** or bags that could wait may crowd it
+  out. This doesn't search for the plan with the most fish.
 - A bag fits if every tank stays within every limit from that morning until its look-ahead period
   ends **and** until `last_day`, since nitrite peaks weeks after the fish that caused it arrive.
   Nothing later holds a bag back, so give a short calendar a look-ahead of six weeks or more.
 - Water is changed on one of its weekdays if that morning's test, in any tank, is more than
   `trigger_percent` of the way from tap water to a limit. The plan counts on those changes, and on
-  the expected sales.
+  the expected sales. It neither adds nor skips a change to make a bag fit.
 
 ## After the plan ends
 
