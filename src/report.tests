@@ -352,6 +352,14 @@ test "a warning may be for the last date that there is, and for none after it" {
   }
 }
 
+test "a warning lists the substances in their usual order, and not by date" {
+  var corner = stagnant_store(small_store().first_day)
+  corner.tanks[0].flow_liters_per_hour = 400
+  corner.limits = store.Limits { ammonia: 0.1, free_ammonia: 0.001, nitrite: 0.1, nitrate: 0.001 }
+  rows = printed_rows(format_plan(planner.make_plan(corner)), warning_title)
+  expect rows.map(row => row[0]) == ["ammonia", "free", "nitrite", "nitrate", "Before"]
+}
+
 test "a tank's name can't add a line or a control code to a warning" {
   var corner = stagnant_store(small_store().first_day)
   plain = format_plan(planner.make_plan(corner))
