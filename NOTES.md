@@ -5,15 +5,16 @@ None.
 
 ## Rules that must always hold
 1. A delivery is scheduled only if every tank stays within my limits through the look-ahead period.
-2. Once fish have arrived, no day of my calendar has water over a limit.
+2. Once fish have arrived, no day of my calendar has water over a limit, whatever dosing left behind.
 3. Each bag that I asked for is scheduled once or listed as deferred. None is split, lost or doubled.
 4. Fish come only on a delivery day, between the dates that I gave, and a bag isn't held back without a reason.
 5. Fish counts are whole, and we never sell fish that we don't have.
-6. The readings are those of the calendar and the water changes that are printed with them.
-7. Waste never vanishes or comes from nowhere. It only changes form, or leaves with a water change.
+6. The readings are those of the printed doses, water changes and calendar. A dose adds exactly the ammonia in its mL.
+7. Waste never vanishes or comes from nowhere. It comes from fish, the tap or a dose, and only changes form, or leaves with a water change.
 8. If a plan with fish has no warning, every tank stays within my limits from the first delivery until 90 days after the readings end.
 9. Each warning is true of the plan that's printed with it.
 10. Looking further never changes which bags are booked, or when.
+11. Ammonia is never dosed on or after the day that the first fish arrive.
 
 ## Other rules
 - A level that's exactly at its limit is within it, and so is one that's over by up to a billionth of the limit, which rounding can cause. Limits are compared before readings are rounded for printing.
@@ -26,6 +27,12 @@ None.
 - A warning has a row for each substance that goes over, in this order: ammonia, free ammonia, nitrite, nitrate. "Over" means what it does for a delivery, so a Peak that's barely over may be printed as equal to its Limit.
 - A warning's Tank is chosen before rounding. On a tie it's the first listed, even if another tank reaches that peak on an earlier day.
 - A calendar of more than 731 days, or a `look_ahead_days` over 365, is refused before any planning. If `last_day` is too late or too early and the look-ahead is too long as well, the mistake names `last_day`. A value that can't be read at all, such as a negative or 20-digit look-ahead, is reported before either.
+- A dose that comes to a whole number of mL isn't cut by 1 mL because of the computer's own rounding.
+- Only the morning straight after a dose can find the filter ready, and nitrate has no say in it. Dosing is over on that morning, so it has no dose, and may have the final change and a delivery.
+- The final change is made even if no dose was ever poured. If it falls after `last_day`, no bag is tried and it isn't listed.
+- Bags are tried on the day of the final change, but that day's test comes before the change, and has to be within the limits too.
+- Bags whose dates have no delivery day at all keep that reason. Those whose delivery days all come before the final change get the fishless cycling one, even if dosing itself is over by then.
+- An `ammonia_dosing` of `null` is the same as none. Mistakes in how it agrees with the rest of the file are reported after those in `last_day` and `look_ahead_days`.
 - In a day's row, Fish and Food g count that day's deliveries and the fish that it sells, and Stage 1 and Stage 2 are the evening's.
 - A week's sales are spread over all seven days. A sale that finds the tank empty is lost, and not made up later.
 - `earliest` and `latest` both count as allowed days. If they leave no delivery day in the calendar, the bags are deferred, and it isn't an error.
