@@ -32,6 +32,16 @@ pub fn small_store() -> Store {
   store_file.read(small_file) catch _ { panic("the sample has no mistakes") }
 }
 
+// The small file, with doses of up to 20 mL on two days a week for its first two weeks.
+pub const dosed_file = small_file.replace(
+  `"tanks": [`,
+  `"ammonia_dosing": { "level": 2, "mg_per_ml": 40, "days": ["monday", "friday"], "until": "2027-03-12" }, "tanks": [`,
+)
+
+pub fn dosed_store() -> Store {
+  store_file.read(dosed_file) catch _ { panic("the sample has no mistakes") }
+}
+
 // The tap water has 0.6 mg/L of ammonia, which a mature filter clears within hours. All of the
 // water is changed on a Thursday that has any nitrate. So that day starts and ends with clean
 // water, and in between the ammonia and then the nitrite peak.

@@ -45,6 +45,20 @@ pub data WaterChanges is Json {
   trigger_percent: Percent = 50,
 }
 
+// Bottled ammonia, to grow the filter on before any fish come. Levels are in mg/L as a kit reads
+// them.
+pub data Dosing is Json {
+  level: DoseLevel,           // the total ammonia to top up to
+  mg_per_ml: PositiveAmount,  // the NH3 in the bottle
+  days: DoseDays,
+  until: time.Date,                   // the last date for a dose
+  pause_nitrite: PositiveAmount = 5,  // there's no dose while a tank has more than this
+  final_change_percent: Percent = 75,
+}
+
+pub type DoseLevel = PositiveAmount where it <= 5, "must be at most 5"
+pub type DoseDays = List<Weekday> where not it.is_empty(), "needs at least one weekday"
+
 pub data Tank { name: Text, liters: PositiveAmount, flow_liters_per_hour: Amount }
 
 // One species in one tank. `tank` is a position in the store's tanks.
@@ -71,6 +85,7 @@ pub data Store {
   limits: Limits,
   filter: Filter,
   water_changes: WaterChanges,
+  dosing: Dosing?,
   food_protein_percent: PositivePercent,
   tanks: List<Tank>,
   stocks: List<Stock>,

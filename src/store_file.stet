@@ -4,8 +4,8 @@ import scan
 import time
 import unicode
 import ./store {
-  Amount, Conditions, Count, Filter, Limits, Order, PositivePercent, PositiveAmount, PositiveCount,
-  Stock, Store, Tank, TapWater, WaterChanges, Weekday,
+  Amount, Conditions, Count, Dosing, Filter, Limits, Order, PositivePercent, PositiveAmount,
+  PositiveCount, Stock, Store, Tank, TapWater, WaterChanges, Weekday,
 }
 
 // The calendar counts both of its ends, so this is two years with a leap day.
@@ -29,6 +29,7 @@ data StoreFile is Json {
   limits: Limits,
   filter: Filter,
   water_changes: WaterChanges,
+  ammonia_dosing: Dosing?,
   food_protein_percent: PositivePercent = 40,
   tanks: List<TankEntry>,
   deliveries: List<DeliveryEntry>,
@@ -60,6 +61,7 @@ pub fn read(contents: [u8]) -> Store {
   file = decode(contents)
   calendar_days = count_calendar_days(file)
   check_look_ahead(file)  // This comes second, so that last_day is named if both are wrong.
+  check_dosing(file)
   (tanks, stocks) = list_tanks_and_stocks(file.tanks)
   orders = list_orders(file.deliveries, tanks, stocks)
 
@@ -75,6 +77,7 @@ pub fn read(contents: [u8]) -> Store {
     limits: file.limits,
     filter: file.filter,
     water_changes: file.water_changes,
+    dosing: file.ammonia_dosing,
     food_protein_percent: file.food_protein_percent,
     tanks,
     stocks,
@@ -124,6 +127,22 @@ fn check_look_ahead(file: StoreFile) {
 
   if file.last_day.plus_days(file.look_ahead_days) is none {
     fail mistake("look_ahead_days", "runs past the year 9999")
+  }
+}
+
+fn check_dosing(file: StoreFile) {
+  dosing = file.ammonia_dosing else return
+  if dosing.level <= file.limits.ammonia {
+    fail mistake("ammonia_dosing.level", "must be above limits.ammonia")
+  }
+
+  if dosing.until < file.first_day { fail mistake("ammonia_dosing.until", "is before first_day") }
+  if dosing.until >= file.last_day {
+    fail mistake("ammonia_dosing.until", "must be before last_day")
+  }
+
+  if dosing.final_change_percent > 0 and file.water_changes.days.is_empty() {
+    fail mistake("ammonia_dosing.final_change_percent", "must be 0 if water_changes.days is empty")
   }
 }
 

@@ -1,5 +1,5 @@
 import tasks
-import ./samples { small_file, small_store }
+import ./samples { dosed_file, dosed_store, small_file, small_store }
 
 test "names become positions, and the calendar includes both of its ends" {
   corner = small_store()
@@ -22,6 +22,8 @@ const full_file = """
   "limits": \{ "ammonia": 0.75, "free_ammonia": 0.0125, "nitrite": 0.3, "nitrate": 55 },
   "filter": \{ "liters": 140, "rated_food_grams_per_day": 35, "seeded_percent": 4 },
   "water_changes": \{ "percent": 30, "days": ["wednesday"], "trigger_percent": 65 },
+  "ammonia_dosing": \{ "level": 2.5, "mg_per_ml": 45, "days": ["tuesday", "saturday"],
+    "until": "2028-02-29", "pause_nitrite": 3.5, "final_change_percent": 70 },
   "food_protein_percent": 47.5,
   "tanks": [
     \{ "name": "Spare", "liters": 60, "flow_liters_per_hour": 90 },
@@ -55,6 +57,14 @@ test "every field of the file reaches the store" {
     limits: Limits { ammonia: 0.75, free_ammonia: 0.0125, nitrite: 0.3, nitrate: 55 },
     filter: Filter { liters: 140, rated_food_grams_per_day: 35, seeded_percent: 4 },
     water_changes: WaterChanges { percent: 30, days: [:wednesday], trigger_percent: 65 },
+    dosing: Dosing {
+      level: 2.5,
+      mg_per_ml: 45,
+      days: [:tuesday, :saturday],
+      until: date_in_2028(2, 29),
+      pause_nitrite: 3.5,
+      final_change_percent: 70,
+    },
     food_protein_percent: 47.5,
     tanks: [
       Tank { name: "Spare", liters: 60, flow_liters_per_hour: 90 },
@@ -83,6 +93,10 @@ test "a field that's left out takes the default in README.md" {
   expect corner.water_changes.trigger_percent == 50
   expect corner.filter.seeded_percent == 0
   expect corner.tap_water == TapWater { ammonia: 0, nitrite: 0, nitrate: 0 }
+  expect corner.dosing is none
+  expect dosed_store().dosing is some(dosing)
+    and dosing.pause_nitrite == 5
+    and dosing.final_change_percent == 75
 }
 
 test "a species that's in two tanks is two stocks, and names ignore case" {
@@ -132,6 +146,45 @@ test complaint {
   `"bags": 2`, `"bags": 2, "earliest": "2027-03-09", "latest": "2027-03-08"` => "deliveries[1].latest: is before earliest"
   `"bags": 2`, `"bags": 2, "earliest": "2027-03-09", "latest": "2027-03-09"` => "accepted"
   `"bags": 2`, `"bags": 614891469123651720`    => "deliveries[1]: that's too many fish to count"
+}
+
+// The message for the dosed file with one change.
+fn dosing_complaint(from: Str, to: Str) -> Text {
+  expect dosed_file.contains(from)
+  complaint(small_file, dosed_file.replace(from, to))
+}
+
+test dosing_complaint {
+  `"level": 2`, `"level": 0`                  => "ammonia_dosing.level: line 12: must be above 0"
+  `"level": 2`, `"level": 0.5`                => "ammonia_dosing.level: must be above limits.ammonia"
+  `"level": 2`, `"level": 0.5001`             => "accepted"
+  `"level": 2`, `"level": 5`                  => "accepted"
+  `"level": 2`, `"level": 5.0001`             => "ammonia_dosing.level: line 12: must be at most 5"
+  `"level": 2,`, ""                           => "ammonia_dosing.level: line 12: is needed"
+  `_ml": 40`, `_ml": 0`                       => "ammonia_dosing.mg_per_ml: line 12: must be above 0"
+  `"monday", "friday"`, ""                    => "ammonia_dosing.days: line 12: needs at least one weekday"
+  "2027-03-12", "2027-02-28"                  => "ammonia_dosing.until: is before first_day"
+  "2027-03-12", "2027-03-01"                  => "accepted"
+  "2027-03-12", "2027-03-27"                  => "accepted"
+  "2027-03-12", "2027-03-28"                  => "ammonia_dosing.until: must be before last_day"
+  `-12"`, `-12", "pause_nitrite": 0`          => "ammonia_dosing.pause_nitrite: line 12: must be above 0"
+  `-12"`, `-12", "final_change_percent": 100` => "accepted"
+  `-12"`, `-12", "final_change_percent": 101` => "ammonia_dosing.final_change_percent: line 12: must be 0 to 100"
+  `"monday", "thursday"`, ""                  => "ammonia_dosing.final_change_percent: must be 0 if water_changes.days is empty"
+}
+
+test "a misspelled field or weekday of the dosing is named in full" {
+  expect dosing_complaint(`-12"`, `-12", "pause": 3`).starts_with("ammonia_dosing.pause: ")
+  expect dosing_complaint("friday", "fri").starts_with("ammonia_dosing.days[1]: ")
+}
+
+test "dosing with no final change needs no water change days" {
+  file = dosed_file.replace(`"monday", "thursday"`, "")
+  expect read(file.replace(`-12"`, `-12", "final_change_percent": 0`)).dosing is not none
+}
+
+test "a dosing of null is the same as none" {
+  expect read(small_file.replace(`"tanks"`, `"ammonia_dosing": null, "tanks"`)) == small_store()
 }
 
 test "last_day is named if the look-ahead is too long as well" {
