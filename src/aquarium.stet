@@ -33,8 +33,7 @@ fn Step.new(store: Store, days: F64) -> Step {
 
 pub fn Plumbing.new(store: Store) -> Plumbing {
   sump_liters = F64(store.filter.liters)
-  all_liters = sump_liters + store.tanks.sum(tank => F64(tank.liters))
-  wild_capacity = colony.wild_capacity_per_liter * all_liters
+  wild_capacity = colony.wild_capacity_per_liter * store.all_liters()
   rated_food_mg = F64(store.filter.rated_food_grams_per_day) * 1000.0
   most_capacity = rated_food_mg * nitrogen_per_food(store)
   habitat = Habitat {

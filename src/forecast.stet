@@ -5,7 +5,7 @@ part proofs/forecast
 import time
 import ./aquarium { Aquarium, Plumbing, nitrogen_per_food }
 import ./steps { steps_per_day }
-import ./store { Count, PositiveCount, Store, weekday_of }
+import ./store { Count, Percent, PositiveCount, Store, weekday_of }
 import ./water { FreeShare, Reading, Substance, Water }
 
 // A store, with the figures that every day of its forecast needs.
@@ -21,13 +21,15 @@ pub data Booking { day: Count, order: Size, bags: PositiveCount }
 pub data State { aquarium: Aquarium, fish: List<Count> }
 
 pub data Day {
-  tests: List<Reading>,  // for each tank, in the morning and before any water change
-  changes_water: Bool,
-  peaks: List<Reading>,  // for each tank, the highest of the day, including its test
+  tests: List<Reading>,     // for each tank, in the morning and before any water change
+  change_percent: Percent,  // 0 if no water is changed
+  peaks: List<Reading>,     // for each tank, the highest of the day, including its test
   food_mg: F64,
   sold: List<Count>,  // for each stock
   evening: State,
 }
+
+pub fn Day.changes_water(self) -> Bool { @change_percent > 0 }
 
 pub spec fn Day.covers(self, tanks: Int) -> Bool {
   @tests.size == tanks and @peaks.size == tanks and @evening.aquarium.tanks.size == tanks
@@ -61,8 +63,8 @@ pub spec fn daily_demand(per_week: Int, days_open: Int) -> Int {
 }
 
 pub spec fn Model.after_any_change(self, morning: Aquarium, today: Day) -> Aquarium {
-  share = F64(@store.water_changes.percent) / 100.0
-  if today.changes_water { morning.after_change(@tap, share) } else { morning }
+  share = F64(today.change_percent) / 100.0
+  if today.changes_water() { morning.after_change(@tap, share) } else { morning }
 }
 
 // What each tank gets in a day, from the morning's fish and those that arrive.
@@ -150,7 +152,7 @@ pub fn Model.run_day(self, day: Count, morning: State, arrivals: [Booking]) -> D
   }
 
   // No plan counts on a water change that staff aren't free to do.
-  claim if result.changes_water { @store.falls_on(day, @store.water_changes.days) }
+  claim if result.changes_water() { @store.falls_on(day, @store.water_changes.days) }
 
   // The tests, the peaks and the evening are all those of the same water.
   claim @tracks_water(morning, arrivals, result)
@@ -164,10 +166,13 @@ pub fn Model.run_day(self, day: Count, morning: State, arrivals: [Booking]) -> D
   var aquarium = morning.aquarium
 
   tests = @readings(aquarium.tanks)
-  changes_water = @is_change_due(date, tests)
-  if changes_water {
-    aquarium.change_water(@tap, F64(@store.water_changes.percent) / 100.0)
+  change_percent: Percent = if @is_change_due(date, tests) {
+    @store.water_changes.percent
+  } else {
+    0
   }
+
+  if change_percent > 0 { aquarium.change_water(@tap, F64(change_percent) / 100.0) }
 
   var fish = @with_arrivals(morning.fish, arrivals)
   food_mg = @food_mg_by_tank(fish)
@@ -191,7 +196,7 @@ pub fn Model.run_day(self, day: Count, morning: State, arrivals: [Booking]) -> D
   sold = @sell(edit fish, date)
   today = Day {
     tests,
-    changes_water,
+    change_percent,
     peaks: @readings(peaks),
     food_mg: food_mg.sum(),
     sold,

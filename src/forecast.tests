@@ -16,7 +16,7 @@ fn run_days(store: Store, bookings: [Booking], count: Int) -> List<Day> {
 }
 
 fn change_days(days: [Day]) -> List<Int> {
-  List.filled_by(days.size, day => day).filter(day => days[day].changes_water)
+  List.filled_by(days.size, day => day).filter(day => days[day].changes_water())
 }
 
 const goldfish_on_day_1 = [Booking { day: 1, order: 1, bags: 1 }]
@@ -141,9 +141,9 @@ test "water is changed on just the days that README.md describes" (recipe: Recip
 
     // A level counts as past its trigger from a millionth of a mg/L on.
     if not is_free_day or changes.percent == 0 or excesses.all(excess => excess < 0.9e-6) {
-      expect not today.changes_water
+      expect not today.changes_water()
     } else if excesses.any(excess => excess > 1.1e-6) {
-      expect today.changes_water
+      expect today.changes_water()
     }
   }
 }
@@ -175,7 +175,7 @@ test "each peak is the highest level that its tank has at any step" (recipe: Rec
   for today in run_days(shop, recipe.unchecked_bookings(), shop.calendar_days) {
     var aquarium = copy morning.aquarium
     var moments: List<Aquarium> = [aquarium]
-    if today.changes_water {
+    if today.changes_water() {
       aquarium.change_water(model.tap, F64(shop.water_changes.percent) / 100.0)
       moments.push(aquarium)
     }
@@ -207,7 +207,7 @@ test "the peaks are those of a model with 2-second steps, however fast the water
   var plain = Reference(shop)
   for day, today in run_days(shop, bookings, 2) {
     tests = List.filled_by(shop.tanks.size, tank => plain.test_kit(tank))
-    if today.changes_water { plain.change_water(F64(shop.water_changes.percent) / 100.0) }
+    if today.changes_water() { plain.change_water(F64(shop.water_changes.percent) / 100.0) }
     for arrival in bookings.filter(booking => booking.day == day) {
       bag = shop.orders[arrival.order]
       plain.fish[bag.stock] += arrival.bags * bag.fish_per_bag

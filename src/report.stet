@@ -98,15 +98,12 @@ fn reason(store: Store, leftover: Leftover) -> Text {
 
 fn water_changes(schedule: Schedule) -> Text {
   store = schedule.model.store
-  percent = store.water_changes.percent
-  all_liters = F64(store.filter.liters) + store.tanks.sum(tank => F64(tank.liters))
-  liters = (all_liters * F64(percent) / 100.0).to_fixed(0)
-
   var rows = List<List<Text>>()
   for day, today in schedule.days {
-    if today.changes_water {
-      rows.push([day_name(store, day), "{percent.text().without_trailing_zeros()}%", liters])
-    }
+    if not today.changes_water() { continue }
+    percent = today.change_percent
+    liters = (store.all_liters() * F64(percent) / 100.0).to_fixed(0)
+    rows.push([day_name(store, day), "{percent.text().without_trailing_zeros()}%", liters])
   }
 
   header: List<Text> = ["Date", "Change", "Liters"]
@@ -150,7 +147,7 @@ fn notes(schedule: Schedule, day: Int) -> List<Text> {
     said.push("OVER A LIMIT")
   }
 
-  if today.changes_water { said.push("change water") }
+  if today.changes_water() { said.push("change water") }
   if schedule.bookings.any(booking => booking.day == day) { said.push("delivery") }
   if store.date(day) == store.opening_day { said.push("opening") }
   if day >= store.calendar_days { said.push("look-ahead") }

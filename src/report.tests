@@ -383,7 +383,7 @@ fn later_peaks(shop: Store, output: Str) -> List<List<[F64; 4]>> {
     morning = today.evening
 
     var peaks = List.filled_by(shop.tanks.size, tank => plain.test_kit(tank))
-    if today.changes_water { plain.change_water(F64(shop.water_changes.percent) / 100.0) }
+    if today.changes_water() { plain.change_water(F64(shop.water_changes.percent) / 100.0) }
     for arrival in arrivals {
       bag = shop.orders[arrival.order]
       plain.fish[bag.stock] += arrival.bags * bag.fish_per_bag

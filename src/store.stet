@@ -98,6 +98,9 @@ pub fn Store.date(self, day: Int) -> time.Date {
   @first_day.plus_days(day) else panic("the reader checked that the last look-ahead day has a date")
 }
 
+// The water in every tank and in the sump.
+pub fn Store.all_liters(self) -> F64 { F64(@filter.liters) + @tanks.sum(tank => F64(tank.liters)) }
+
 pub fn weekday_of(date: time.Date) -> Weekday {
   claim result.iso_number() == date.weekday()
 
