@@ -147,10 +147,14 @@ pub spec fn is_over(reading: Reading, limits: Limits, substance: Substance) -> B
 const room_for_rounding = 1.000_000_001
 
 // A level that's exactly at its limit is within it.
+pub fn exceeds(level: F64, limit: PositiveAmount) -> Bool {
+  not (level <= F64(limit) * room_for_rounding)
+}
+
 pub fn Reading.has_too_much(self, substance: Substance, limits: Limits) -> Bool {
   claim result == is_over(self, limits, substance)
 
-  not (@level(substance) <= F64(limit_of(limits, substance)) * room_for_rounding)
+  exceeds(@level(substance), limit_of(limits, substance))
 }
 
 // Returns the first substance that's over its limit.

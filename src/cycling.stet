@@ -1,0 +1,62 @@
+// Fishless cycling: staff feed the filter bottled ammonia until it's ready or time is up, and then
+// do one large water change. This decides what they do on a morning, from that morning's tests.
+import time
+import ./store { Dosing, Percent, Store, weekday_of }
+import ./water { Reading }
+
+// How far cycling has got. Fish and the usual water changes wait until it's finished.
+pub type Phase = dosing | just_dosed | awaiting_change | finished
+
+// `ml` is a whole number. It's a float because a file's liters can ask for more than an Int holds.
+pub data Dose { ml: F64, ammonia_mg: F64 }
+
+// What cycling has staff find and do on one morning, and the phase that this leaves it in.
+pub data Chores {
+  finds_filter_ready: Bool = false,
+  dose: Dose? = none,
+  final_change_percent: Percent = 0,
+  phase: Phase,
+}
+
+pub fn first_phase(store: Store) -> Phase {
+  if store.dosing is none { :finished } else { :dosing }
+}
+
+// `phase` is yesterday's, and `tests` has this morning's for each tank.
+pub fn chores_for(store: Store, date: time.Date, phase: Phase, tests: [Reading]) -> Chores {
+  if phase == :finished { return Chores { phase } }
+  dosing = store.dosing else panic("cycling is finished from the start in a store with no dosing")
+
+  finds_filter_ready = phase == :just_dosed and tests.all(reading => is_cleared(reading, store))
+  if phase != :awaiting_change and not finds_filter_ready and date <= dosing.until {
+    dose = dose_for(store, dosing, date, tests)
+    return Chores { dose, phase: if dose is none { :dosing } else { :just_dosed } }
+  }
+
+  if dosing.final_change_percent > 0 and not store.water_changes.days.has(weekday_of(date)) {
+    return Chores { finds_filter_ready, phase: :awaiting_change }
+  }
+
+  Chores { finds_filter_ready, final_change_percent: dosing.final_change_percent, phase: :finished }
+}
+
+// Nitrate has no say, since the filter doesn't clear it.
+fn is_cleared(reading: Reading, store: Store) -> Bool {
+  not (reading.has_too_much(:ammonia, store.limits)
+    or reading.has_too_much(:free_ammonia, store.limits)
+    or reading.has_too_much(:nitrite, store.limits))
+}
+
+// A dose that's exactly a whole number of mL may come out a few bits short of it. This is far less
+// than a limit's room, so that a real trace of ammonia still rounds the dose down.
+const room_for_rounding = 1.0 + 1e-14
+
+fn dose_for(store: Store, dosing: Dosing, date: time.Date, tests: [Reading]) -> Dose? {
+  if not dosing.days.has(weekday_of(date)) { return none }
+  if tests.any(reading => water.exceeds(reading.nitrite, dosing.pause_nitrite)) { return none }
+
+  highest = tests.map(reading => reading.ammonia).max() else panic("a store has a tank")
+  shortfall = F64(dosing.level) * room_for_rounding - highest
+  ml = (shortfall * store.all_liters() / F64(dosing.mg_per_ml)).floor()
+  if ml >= 1.0 { Dose { ml, ammonia_mg: ml * F64(dosing.mg_per_ml) } } else { none }
+}
