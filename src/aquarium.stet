@@ -64,11 +64,22 @@ pub fn Aquarium.change_water(edit self, tap: Water, share: F64) {
   @sump = @sump.mixed_with(tap, share)
 }
 
-// These two are for claims, which can't call a method that edits its value.
+// Pours this many mg of NH3 into the sump.
+pub fn Aquarium.pour(edit self, plumbing: Plumbing, ammonia_mg: F64) {
+  @sump.ammonia += water.nitrogen_in_ammonia(ammonia_mg) / plumbing.sump_liters
+}
+
+// These three are for claims, which can't call a method that edits its value.
 pub fn Aquarium.after_change(self, tap: Water, share: F64) -> Aquarium {
   var changed = copy self
   changed.change_water(tap, share)
   changed
+}
+
+pub fn Aquarium.after_pouring(self, plumbing: Plumbing, ammonia_mg: F64) -> Aquarium {
+  var dosed = copy self
+  dosed.pour(plumbing, ammonia_mg)
+  dosed
 }
 
 pub fn Aquarium.after_step(self, plumbing: Plumbing, waste: [F64], step: Int) -> Aquarium? {

@@ -1,4 +1,4 @@
-import ./samples { dosed_store, small_store }
+import ./samples { dosed_store, small_store, with_dosing }
 import ./store { Decimal4, TapWater }
 
 const clean = Reading { ammonia: 0.0, free_ammonia: 0.0, nitrite: 0.0, nitrate: 0.0 }
@@ -7,12 +7,6 @@ const clean = Reading { ammonia: 0.0, free_ammonia: 0.0, nitrite: 0.0, nitrate: 
 // Thursdays. Day 0 is a Monday.
 fn chores_on(day: Int, phase: Phase, tests: [Reading] = [clean, clean]) -> Chores {
   chores_for(dosed_store(), dosed_store().date(day), phase, tests)
-}
-
-fn with_dosing(change: fn(edit Dosing)) -> Store {
-  var dosing = dosed_store().dosing else panic("the sample has dosing")
-  change(edit dosing)
-  Store { ..dosed_store(), dosing }
 }
 
 // Each mL adds 0.1 mg/L to the sample's 400 liters, and its level is 2.

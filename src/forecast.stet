@@ -1,9 +1,10 @@
-// One day in the store. Staff test the water, change some if it's due, and unpack the deliveries.
-// The fish are then fed for 24 hours, and the day's sales leave at the end of it.
+// One day in the store. Staff test the water, change some or pour a dose if that's due, and unpack
+// the deliveries. The fish are then fed for 24 hours, and the day's sales leave at the end of it.
 part proofs/forecast
 
 import time
 import ./aquarium { Aquarium, Plumbing, nitrogen_per_food }
+import ./cycling { Chores, Dose, Phase }
 import ./steps { steps_per_day }
 import ./store { Count, Percent, PositiveCount, Store, weekday_of }
 import ./water { FreeShare, Reading, Substance, Water }
@@ -18,10 +19,12 @@ pub type Model { pub readonly store: Store, plumbing: Plumbing, tap: Water, free
 pub data Booking { day: Count, order: Size, bags: PositiveCount }
 
 // What one day hands on to the next. `fish` has a count for each of the store's stocks.
-pub data State { aquarium: Aquarium, fish: List<Count> }
+pub data State { aquarium: Aquarium, fish: List<Count>, cycling: Phase }
 
 pub data Day {
-  tests: List<Reading>,     // for each tank, in the morning and before any water change
+  tests: List<Reading>,  // for each tank, in the morning and before any water change
+  finds_filter_ready: Bool,
+  dose: Dose?,
   change_percent: Percent,  // 0 if no water is changed
   peaks: List<Reading>,     // for each tank, the highest of the day, including its test
   food_mg: F64,
@@ -62,9 +65,10 @@ pub spec fn daily_demand(per_week: Int, days_open: Int) -> Int {
   if days_open < 0 { 0 } else { (days_open + 1) * per_week / 7 - days_open * per_week / 7 }
 }
 
-pub spec fn Model.after_any_change(self, morning: Aquarium, today: Day) -> Aquarium {
+pub spec fn Model.after_chores(self, morning: Aquarium, today: Day) -> Aquarium {
   share = F64(today.change_percent) / 100.0
-  if today.changes_water() { morning.after_change(@tap, share) } else { morning }
+  changed = if today.changes_water() { morning.after_change(@tap, share) } else { morning }
+  if today.dose is some(dose) { changed.after_pouring(@plumbing, dose.ammonia_mg) } else { changed }
 }
 
 // What each tank gets in a day, from the morning's fish and those that arrive.
@@ -72,10 +76,10 @@ pub spec fn Model.waste_of_day(self, morning: State, arrivals: [Booking]) -> [F6
   @waste_mg_by_tank(@food_mg_by_tank(@with_arrivals(morning.fish, arrivals)))
 }
 
-// The tests are the morning's water, and the evening's is a day of steps after any change. Each
-// peak is the highest of the test, the level after any change, and that after each step.
+// The tests are the morning's water, and the evening's is a day of steps after any change or dose.
+// Each peak is the highest of the test, the level after any change, and that after each step.
 pub spec fn Model.tracks_water(self, morning: State, arrivals: [Booking], today: Day) -> Bool {
-  start = @after_any_change(morning.aquarium, today)
+  start = @after_chores(morning.aquarium, today)
   waste = @waste_of_day(morning, arrivals)
   today.covers(morning.aquarium.tanks.size)
     and identical(some(today.evening.aquarium), start.after_steps(@plumbing, waste, steps_per_day))
@@ -92,7 +96,7 @@ pub spec fn Model.tracks_water(self, morning: State, arrivals: [Booking], today:
 // Every tank is within the limits at the morning's test, after any change, and after each step.
 pub spec fn Model.is_safe_all_day(self, morning: State, arrivals: [Booking], today: Day) -> Bool {
   opaque
-  start = @after_any_change(morning.aquarium, today)
+  start = @after_chores(morning.aquarium, today)
   waste = @waste_of_day(morning, arrivals)
   every tank, sample in morning.aquarium.tanks {
     water.is_within(sample.reading(@free_share), @store.limits) and @stays_safe(start, waste, tank)
@@ -138,7 +142,11 @@ pub fn Model.new(store: Store) -> Model {
 pub fn Model.first_morning(self) -> State {
   claim result.fish.size == @store.stocks.size and every count in result.fish { count == 0 }
 
-  State { aquarium: Aquarium(@store, @plumbing), fish: List.filled(@store.stocks.size, 0) }
+  State {
+    aquarium: Aquarium(@store, @plumbing),
+    fish: List.filled(@store.stocks.size, 0),
+    cycling: cycling.first_phase(@store),
+  }
 }
 
 // `arrivals` are the bookings for this day.
@@ -166,13 +174,10 @@ pub fn Model.run_day(self, day: Count, morning: State, arrivals: [Booking]) -> D
   var aquarium = morning.aquarium
 
   tests = @readings(aquarium.tanks)
-  change_percent: Percent = if @is_change_due(date, tests) {
-    @store.water_changes.percent
-  } else {
-    0
-  }
-
+  chores = cycling.chores_for(@store, date, morning.cycling, tests)
+  change_percent = @percent_to_change(date, tests, chores)
   if change_percent > 0 { aquarium.change_water(@tap, F64(change_percent) / 100.0) }
+  if chores.dose is some(dose) { aquarium.pour(@plumbing, dose.ammonia_mg) }
 
   var fish = @with_arrivals(morning.fish, arrivals)
   food_mg = @food_mg_by_tank(fish)
@@ -196,11 +201,13 @@ pub fn Model.run_day(self, day: Count, morning: State, arrivals: [Booking]) -> D
   sold = @sell(edit fish, date)
   today = Day {
     tests,
+    finds_filter_ready: chores.finds_filter_ready,
+    dose: chores.dose,
     change_percent,
     peaks: @readings(peaks),
     food_mg: food_mg.sum(),
     sold,
-    evening: State { aquarium, fish },
+    evening: State { aquarium, fish, cycling: chores.phase },
   }
 
   proof @safe_peaks_mean_safe_water(morning, arrivals, today)
@@ -251,6 +258,13 @@ fn raise_peaks(edit peaks: List<Water>, tanks: [Water]) {
   claim every index, tank in tanks { identical(peaks[index], (old peaks)[index].worst_with(tank)) }
 
   for index, tank in tanks { peaks[index] = peaks[index].worst_with(tank) }
+}
+
+// No water is changed during fishless cycling, and its final change replaces that day's usual one.
+fn Model.percent_to_change(self, date: time.Date, tests: [Reading], chores: Chores) -> Percent {
+  if chores.phase != :finished { return 0 }
+  if chores.final_change_percent > 0 { return chores.final_change_percent }
+  if @is_change_due(date, tests) { @store.water_changes.percent } else { 0 }
 }
 
 // In mg/L. Without it, plain tap water could seem to be past a trigger that's at its own level.

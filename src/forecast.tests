@@ -1,6 +1,6 @@
 import ./generated_stores { Recipe }
 import ./reference { Reference, step_error }
-import ./samples { small_store, store_with_ammonia_on_tap }
+import ./samples { dosed_store, small_store, store_with_ammonia_on_tap, with_dosing }
 import ./store { Amount, Decimal4, Filter, Limits, PositiveAmount, TapWater, Weekday }
 
 fn run_days(store: Store, bookings: [Booking], count: Int) -> List<Day> {
@@ -236,4 +236,56 @@ test "fish excrete 9.2% of the protein that they're fed, however rich the food i
   // The goldfish eat 4.5 g, and all of their waste stays in their own 200 liters.
   evening = run_days(corner, goldfish_on_day_1, 2)[1].evening
   expect (evening.aquarium.tanks[1].ammonia * 200.0).is_near(nitrogen_mg, 1e-9)
+}
+
+test "a dose comes after the test, and reaches the tanks through the sump" {
+  var corner = dosed_store()
+  days = run_days(corner, [], 2)
+  expect days[0].dose?.ml == 20.0 and days[0].tests.all(reading => reading.ammonia == 0.0)
+  expect days[1].tests.all(reading => reading.ammonia.is_near(2.0, 0.01))
+
+  // The same 800 mg then has only 200 liters to spread through.
+  corner.tanks[1].flow_liters_per_hour = 0
+  tests = run_days(corner, [], 2)[1].tests
+  expect tests[0].ammonia.is_near(4.0, 0.01) and tests[1].ammonia == 0.0
+}
+
+test "the water holds the nitrogen of the doses' mL, until some is changed" (
+  liters: PositiveAmount,
+  flow_liters_per_hour: Amount,
+  filter: Filter,
+  mg_per_ml: PositiveAmount,
+) {
+  var corner = Store { ..with_dosing(dosing => dosing.mg_per_ml = mg_per_ml), filter }
+  corner.tanks[0] = store.Tank { name: "Any", liters, flow_liters_per_hour }
+  corner.water_changes.days = [:saturday]
+
+  var poured_mg = 0.0
+  for today in run_days(corner, [], 5) {
+    poured_mg += (today.dose?.ml else 0.0) * F64(mg_per_ml) * 14.007 / 17.031
+    aquarium = today.evening.aquarium
+    [any_tank, low, sump] = (aquarium.tanks + [aquarium.sump]).map(
+      sample => sample.ammonia + sample.nitrite + sample.nitrate
+    ) else panic("three vessels")
+    held_mg = any_tank * F64(liters) + low * 200.0 + sump * F64(filter.liters)
+    expect held_mg.is_near(poured_mg, poured_mg * 1e-9)
+  }
+}
+
+// Each day that has a water change, with its percent.
+fn changes_in(store: Store) -> List<(Int, F64)> {
+  days = run_days(store, [], 22)
+  change_days(days).map(day => (day, F64(days[day].change_percent)))
+}
+
+test "no water is changed while dosing lasts, and the usual rule follows the final change" {
+  expect changes_in(dosed_store()) == [(14, 75.0), (17, 25.0), (21, 25.0)]
+  expect changes_in(with_dosing(dosing => dosing.final_change_percent = 10))[0] == (14, 10.0)
+  expect changes_in(with_dosing(dosing => dosing.final_change_percent = 0))[0] == (14, 25.0)
+}
+
+test "the final change is made whatever the tests say, even if the usual percent is 0" {
+  var corner = with_dosing(dosing => dosing.mg_per_ml = 9999)  // No dose comes to 1 mL.
+  corner.water_changes.percent = each(0, 25)
+  expect changes_in(corner) == [(14, 75.0)]
 }

@@ -1,5 +1,5 @@
 // A small store that tests start from.
-import ./store { Store, TapWater, WaterChanges }
+import ./store { Dosing, Store, TapWater, WaterChanges }
 import ./store_file
 
 // It runs for four weeks from a Monday. Each field has its own line, so that tests can replace it.
@@ -40,6 +40,12 @@ pub const dosed_file = small_file.replace(
 
 pub fn dosed_store() -> Store {
   store_file.read(dosed_file) catch _ { panic("the sample has no mistakes") }
+}
+
+pub fn with_dosing(change: fn(edit Dosing)) -> Store {
+  var dosing = dosed_store().dosing else panic("the sample has dosing")
+  change(edit dosing)
+  Store { ..dosed_store(), dosing }
 }
 
 // The tap water has 0.6 mg/L of ammonia, which a mature filter clears within hours. All of the

@@ -7,7 +7,7 @@ proof fn Model.safe_peaks_mean_safe_water(self, morning: State, arrivals: [Booki
     @is_safe_all_day(morning, arrivals, today)
   }
 
-  spec start = @after_any_change(morning.aquarium, today)
+  spec start = @after_chores(morning.aquarium, today)
   spec waste = @waste_of_day(morning, arrivals)
   prove every tank, peak in today.peaks {
     if water.is_within(peak, @store.limits) {
