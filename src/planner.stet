@@ -10,8 +10,10 @@ import ./store { Count, Store }
 pub data Plan { schedule: Schedule, leftovers: List<Leftover> }
 
 // The bags of one order that aren't booked. Those that remain in a finished plan are deferred.
-// `refusal` is none if no bag was ever refused, as when the order's dates have no delivery day.
-pub data Leftover { bags: Count, refusal: Refusal? }
+pub data Leftover { bags: Count, reason: Reason }
+
+// What held the bags back on the last day that they could have come.
+pub type Reason = no_delivery_day | fishless_cycling | refused(Refusal)
 
 // What one more bag would have done, on the last day that it was tried.
 pub data Refusal { tried_on: Count, breach: Breach }
@@ -31,14 +33,14 @@ pub spec fn stops_next_bag(breach: Breach, schedule: Schedule, day: Count, order
   breach.is_caused_by(schedule.model, so_far, Booking { day, order, bags: 1 })
 }
 
-// On each of the first `days` that the order may come, either all of its bags are booked by then or
-// the water can't take another.
+// On each of the first `days` that the order may come, once fishless cycling is finished, either
+// all of its bags are booked by then or the water can't take another.
 pub spec fn never_waits_needlessly(schedule: Schedule, order: Size, days: Count) -> Bool {
   opaque
   store = schedule.model.store
   wanted = store.orders.get(order) else return false
   every day in 0..days {
-    if store.is_allowed_day(wanted, day) {
+    if store.is_allowed_day(wanted, day) and day >= schedule.cycling_days {
       bags_booked(booked_by(schedule.bookings, day, order), order) == wanted.bags
         or any breach: Breach { stops_next_bag(breach, schedule, day, order) }
     }
@@ -46,7 +48,7 @@ pub spec fn never_waits_needlessly(schedule: Schedule, order: Size, days: Count)
 }
 
 // Any bags that are left were refused on the last of the first `days` that the order may come. They
-// have no refusal only if there's no such day.
+// go untried only if there's no such day, or if fishless cycling takes up all of them.
 pub spec fn has_true_reason(
   leftover: Leftover,
   schedule: Schedule,
@@ -56,9 +58,11 @@ pub spec fn has_true_reason(
   opaque
   store = schedule.model.store
   wanted = store.orders.get(order) else return false
-  leftover.bags == 0 or match leftover.refusal {
-    none => every day in 0..days { not store.is_allowed_day(wanted, day) }
-    some(Refusal { tried_on, breach }) => tried_on < days
+  leftover.bags == 0 or match leftover.reason {
+    :no_delivery_day => every day in 0..days { not store.is_allowed_day(wanted, day) }
+    :fishless_cycling => (any day in 0..days { store.is_allowed_day(wanted, day) })
+      and every day in schedule.cycling_days..days { not store.is_allowed_day(wanted, day) }
+    :refused(Refusal { tried_on, breach }) => schedule.cycling_days <= tried_on < days
       and store.is_allowed_day(wanted, tried_on)
       and (every day in tried_on + 1..days { not store.is_allowed_day(wanted, day) })
       and stops_next_bag(breach, schedule, tried_on, order)
@@ -88,7 +92,7 @@ pub fn make_plan(store: Store) -> Plan {
   }
 
   var schedule = Schedule(store)
-  var leftovers = store.orders.map(order => Leftover { bags: order.bags, refusal: none })
+  var leftovers = store.orders.map(order => Leftover { bags: order.bags, reason: :no_delivery_day })
   for day in 0..store.calendar_days {
     for index, order in store.orders {
       // The orders above this one have had their turn today, and the rest haven't.
@@ -96,7 +100,11 @@ pub fn make_plan(store: Store) -> Plan {
 
       spec before = Plan { schedule, leftovers }
       if store.may_deliver(order, day) {
-        book_what_fits(edit schedule, edit leftovers[index], index, day)
+        if day < schedule.cycling_days {
+          leftovers[index].reason = :fishless_cycling
+        } else {
+          book_what_fits(edit schedule, edit leftovers[index], index, day)
+        }
       }
 
       proof a_turn_is_fair(before, Plan { schedule, leftovers }, day, index)
@@ -120,7 +128,7 @@ fn book_what_fits(edit schedule: Schedule, edit leftover: Leftover, order: Size,
         batch = if batch <= leftover.bags / 2 { batch * 2 } else { leftover.bags }
       }
       some(breach) if batch == 1 => {
-        leftover.refusal = Refusal { tried_on: day, breach }
+        leftover.reason = :refused(Refusal { tried_on: day, breach })
         return
       }
       some(_) => batch /= 2
@@ -137,7 +145,7 @@ spec fn is_booked_or_refused(
 ) -> Bool {
   next = Booking { day, order, bags: 1 }
   leftover.bags == 0
-    or leftover.refusal is some(refusal)
+    or leftover.reason is :refused(refusal)
       and refusal.tried_on == day
       and refusal.breach.is_caused_by(schedule.model, schedule.bookings, next)
 }

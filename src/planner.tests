@@ -1,6 +1,6 @@
 import ./generated_stores { Recipe }
 import ./reference { Reference, step_error }
-import ./samples { small_store }
+import ./samples { small_store, with_dosing }
 import ./store { Order, TapWater }
 
 // The days on which an order's bags arrive, with an entry for each bag.
@@ -25,7 +25,7 @@ test "a new filter spreads the deliveries out, and a bag that's too heavy is def
   expect arrival_days(plan, 0) == [1, 1, 22]
   expect arrival_days(plan, 1) == []
   expect plan.leftovers.map(leftover => leftover.bags) == [1, 2]
-  expect plan.leftovers[1].refusal?.tried_on == 22
+  expect plan.leftovers[1].reason is :refused(Refusal { tried_on: 22, .. })
 }
 
 test "a mature filter takes everything on the first delivery day" {
@@ -41,7 +41,7 @@ test "an order's dates include both ends, and one with no delivery day is deferr
   corner.orders[1].latest = corner.date(latest)
   plan = make_plan(corner)
   expect arrival_days(plan, 0) == [8, 8, 8, 8]
-  expect plan.leftovers[1] == Leftover { bags: 2, refusal: none }
+  expect plan.leftovers[1] == Leftover { bags: 2, reason: :no_delivery_day }
 }
 
 test "fish may come on any of the delivery days, including the calendar's first and last" {
@@ -62,7 +62,9 @@ test "of two equal orders the first goes first, and one that can't fit doesn't b
 test "no fish go into tap water that's already over a limit" {
   plan = make_plan(Store { ..with_mature_filter(), tap_water: TapWater { nitrate: 401 } })
   expect plan.schedule.bookings == []
-  expect plan.leftovers.all(leftover => leftover.refusal?.breach.substance == :nitrate)
+  expect plan.leftovers.all(
+    leftover => leftover.reason is :refused(refusal) and refusal.breach.substance == :nitrate
+  )
 }
 
 test "an idle tank of tap water that's exactly at a limit holds no fish back" {
@@ -70,6 +72,48 @@ test "an idle tank of tap water that's exactly at a limit holds no fish back" {
   corner.limits.ammonia = 0.44
   corner.tanks.push(store.Tank { name: "Idle", liters: 100, flow_liters_per_hour: 0 })
   expect make_plan(corner).leftovers.map(leftover => leftover.bags) == [0, 0]
+}
+
+// Its filter is ready on day 1, and trucks come every day.
+fn quickly_cycled(final_change_percent: store.Percent) -> Store {
+  dosed = with_dosing(dosing => dosing.final_change_percent = final_change_percent)
+  Store { ..with_mature_filter(), dosing: dosed.dosing, delivery_days: copy store.Weekday.all }
+}
+
+test "fish first come on the day of the final change, or with none, when dosing is over" {
+  expect arrival_days(make_plan(quickly_cycled(75)), 0) == [3, 3, 3, 3]
+  expect arrival_days(make_plan(quickly_cycled(0)), 0) == [1, 1, 1, 1]
+}
+
+test "no bag is tried during dosing, even if the water is clean" {
+  var corner = with_dosing(dosing => dosing.mg_per_ml = 9999)  // No dose comes to 1 mL.
+  corner.orders[0].latest = corner.date(14)
+  expect make_plan(corner).leftovers[0] == Leftover { bags: 4, reason: :fishless_cycling }
+}
+
+test "an order is only put down to cycling if it has delivery days, and none after that" {
+  var corner = quickly_cycled(75)
+  corner.orders[1].fish_per_bag = 9999
+  corner.orders = [-1, 2, 3].map(day => Order { ..corner.orders[1], latest: corner.date(day) })
+  expect make_plan(corner).leftovers.map(leftover => leftover.reason)
+    is [:no_delivery_day, :fishless_cycling, :refused(Refusal { tried_on: 3, .. })]
+}
+
+test "no bag is tried if the final change would come after the calendar" {
+  plan = make_plan(Store { ..quickly_cycled(75), calendar_days: 3 })
+  expect plan.leftovers.all(leftover => leftover.reason == :fishless_cycling)
+  expect plan.schedule.days.map(today => today.changes_water()) == [false, false, false]
+}
+
+test "what dosing left behind refuses a bag, even on the morning that it's all changed" {
+  var corner = Store {
+    ..with_dosing(dosing => dosing.final_change_percent = 100),
+    delivery_days: [:monday],
+  }
+
+  corner.orders[0].latest = corner.date(14)
+  expect make_plan(corner).leftovers[0].reason
+    is :refused(Refusal { tried_on: 14, breach: Breach { day: 14, .. } })
 }
 
 test "a trillion bags take few tries" {
@@ -88,7 +132,7 @@ test "a bag only waits if the water can't take it, and its reason is the last re
   shop = recipe.store()
   plan = make_plan(shop)
   var again = Schedule(shop)
-  var leftovers = shop.orders.map(order => Leftover { bags: order.bags, refusal: none })
+  var leftovers = shop.orders.map(order => Leftover { bags: order.bags, reason: :no_delivery_day })
   for day in 0..shop.calendar_days {
     for index, order in shop.orders {
       for booking in plan.schedule.bookings {
@@ -99,7 +143,7 @@ test "a bag only waits if the water can't take it, and its reason is the last re
 
       if leftovers[index].bags == 0 or not shop.may_deliver(order, day) { continue }
       breach = again.book(Booking { day, order: index, bags: 1 }) else panic("another bag fits")
-      leftovers[index].refusal = Refusal { tried_on: day, breach }
+      leftovers[index].reason = :refused(Refusal { tried_on: day, breach })
     }
   }
 
@@ -114,7 +158,7 @@ test "a deferred bag would have caused its breach in the minute-by-minute model 
   plan = make_plan(shop)
   model = plan.schedule.model
   for order, leftover in plan.leftovers {
-    some(Refusal { tried_on, breach }) = leftover.refusal else continue
+    :refused(Refusal { tried_on, breach }) = leftover.reason else continue
     if leftover.bags == 0 { continue }
     bookings = plan.schedule.bookings.filter(
       booking => (booking.day, booking.order) <= (tried_on, order)

@@ -3,7 +3,7 @@ import time
 import unicode { Align }
 import ./aftermath { Warning }
 import ./forecast { Booking, Day }
-import ./planner { Leftover, Plan }
+import ./planner { Leftover, Plan, Refusal }
 import ./schedule { Schedule }
 import ./store { Order, Store, weekday_of }
 import ./water { Reading, Substance }
@@ -90,10 +90,14 @@ fn bag_cells(store: Store, order: Order, bags: Int) -> List<Text> {
 }
 
 fn reason(store: Store, leftover: Leftover) -> Text {
-  refusal = leftover.refusal else return "the calendar has no delivery day within its dates"
-  breach = refusal.breach
-  "last tried {store.date(refusal.tried_on)}: too much {breach.substance.label}"
-    + " in {store.tanks[breach.tank].name} by {store.date(breach.day)}"
+  match leftover.reason {
+    :no_delivery_day => "the calendar has no delivery day within its dates"
+    :fishless_cycling => "its delivery days all fall during fishless cycling"
+    :refused(Refusal { tried_on, breach }) => {
+      "last tried {store.date(tried_on)}: too much {breach.substance.label}"
+        + " in {store.tanks[breach.tank].name} by {store.date(breach.day)}"
+    }
+  }
 }
 
 fn water_changes(schedule: Schedule) -> Text {

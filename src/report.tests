@@ -43,8 +43,8 @@ test "a reason gives the day of the last try, and the substance, tank and day of
     (Substance.nitrite, "nitrite"),
     (Substance.nitrate, "nitrate"),
   )
-  refusal = planner.Refusal { tried_on: 8, breach: schedule.Breach { day: 30, tank: 0, substance } }
-  expect reason(small_store(), Leftover { bags: 1, refusal })
+  refusal = Refusal { tried_on: 8, breach: schedule.Breach { day: 30, tank: 0, substance } }
+  expect reason(small_store(), Leftover { bags: 1, reason: :refused(refusal) })
     == "last tried 2027-03-09: too much {label} in Top by 2027-03-31"
 }
 

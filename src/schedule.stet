@@ -8,6 +8,7 @@ pub type Schedule {
   pub readonly model: Model,
   pub readonly bookings: List<Booking>,
   pub readonly days: List<Day>,
+  pub readonly cycling_days: Count,  // how many of the first days fishless cycling keeps fish out
 }
   // The forecast covers the calendar, and each delivery's look-ahead period, and no more.
   claim @days.size >= @model.store.calendar_days
@@ -106,7 +107,8 @@ pub fn Schedule.new(store: Store) -> Schedule {
     days.push(model.run_day(day, morning_after(model, days), []))
   }
 
-  Schedule { model, bookings: [], days }
+  cycling_days = days.find_where(today => today.evening.cycling == :finished) else days.size
+  Schedule { model, bookings: [], days, cycling_days }
 }
 
 // Adds the booking if the water can take it. Otherwise it changes nothing, and says what would go
@@ -115,9 +117,9 @@ pub fn Schedule.new(store: Store) -> Schedule {
 // The water is checked to the end of the calendar even if the look-ahead period ends sooner, since
 // nitrite peaks weeks after the fish that caused it arrive.
 pub fn Schedule.book(edit self, booking: Booking) -> Breach? {
-  require booking.day < @model.store.calendar_days
+  require @cycling_days <= booking.day < @model.store.calendar_days
 
-  claim identical(@model, old @model)
+  claim identical(@model, old @model) and @cycling_days == old @cycling_days
   claim if result is none {
     @bookings == old @bookings + [booking]
   } else {

@@ -53,7 +53,7 @@ proof fn a_turn_is_fair(before: Plan, after: Plan, day: Count, order: Size) {
 
   prove booked_by(after.schedule.bookings, day, order) == after.schedule.bookings
   prove if store.is_allowed_day(store.orders[order], day) and left.bags > 0 {
-    left.refusal is some(refusal) and stops_next_bag(refusal.breach, after.schedule, day, order)
+    left.reason is :refused(refusal) and stops_next_bag(refusal.breach, after.schedule, day, order)
   }
 
   prove is_settled(had, after.schedule, order, day)
