@@ -47,16 +47,15 @@ fn is_cleared(reading: Reading, store: Store) -> Bool {
     or reading.has_too_much(:nitrite, store.limits))
 }
 
-// A dose that's exactly a whole number of mL may come out a few bits short of it. This is far less
-// than a limit's room, so that a real trace of ammonia still rounds the dose down.
-const room_for_rounding = 1.0 + 1e-14
-
 fn dose_for(store: Store, dosing: Dosing, date: time.Date, tests: [Reading]) -> Dose? {
   if not dosing.days.has(weekday_of(date)) { return none }
   if tests.any(reading => water.exceeds(reading.nitrite, dosing.pause_nitrite)) { return none }
 
   highest = tests.map(reading => reading.ammonia).max() else panic("a store has a tank")
-  shortfall = F64(dosing.level) * room_for_rounding - highest
+
+  // The level gets the room that a limit does, so that neither rounding nor the last trace of an
+  // old dose takes 1 mL off a dose that's a whole number.
+  shortfall = F64(dosing.level) * water.room_for_rounding - highest
   ml = (shortfall * store.all_liters() / F64(dosing.mg_per_ml)).floor()
   if ml >= 1.0 { Dose { ml, ammonia_mg: ml * F64(dosing.mg_per_ml) } } else { none }
 }

@@ -18,7 +18,7 @@ fn ml_for(ammonia: F64, nitrite: F64) -> F64? {
 }
 
 test "a dose tops the highest tank up, in whole mL and rounded down" {
-  (ammonia, ml) = each((0.0, 20.0), (1e-12, 19.0), (0.51, 14.0), (1.9, 1.0))
+  (ammonia, ml) = each((0.0, 20.0), (1.9e-9, 20.0), (2.1e-9, 19.0), (0.51, 14.0), (1.9, 1.0))
   expect ml_for(ammonia, 0.0) == ml
   expect ml_for(each(1.901, 2.5), 0.0) is none
 }

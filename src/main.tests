@@ -1,6 +1,6 @@
 // These tests run the real main on a simulated machine.
 import server/scenarios { CommandResult, run_command, start_command }
-import ./samples { small_file, small_store }
+import ./samples { dosed_file, small_file, small_store }
 
 fn with_tool(scene: fn()) {
   scenarios.run(main, autostart: false, files: [("corner.json", small_file)], scene)
@@ -36,6 +36,20 @@ test "a calendar or a look-ahead that's too long ends with 2, and isn't planned"
     ] {
       expect run_command("-", input: small_file.replace(from, to))
         == CommandResult { exit_code: 2, stderr: "stocking-pace: {message}\n" }
+    }
+  })
+}
+
+test "a mistake in the dosing ends with 2, and names its field in full" with scenarios {
+  with_tool(() => {
+    for (from, to, field) in [
+      (`"level": 2`, `"level": 0.5`, "level"),
+      ("2027-03-12", "2027-03-28", "until"),
+      (`"monday", "thursday"`, "", "final_change_percent"),
+    ] {
+      result = run_command("-", input: dosed_file.replace(from, to))
+      expect result.exit_code == 2 and result.stdout == ""
+      expect result.stderr.starts_with("stocking-pace: ammonia_dosing.{field}: ")
     }
   })
 }

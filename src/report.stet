@@ -16,7 +16,9 @@ pub fn format_plan(plan: Plan, shows_each_tank: Bool = false) -> Text {
     sections.push(warning_section(schedule.model.store, warnings))
   }
 
-  sections += [calendar(schedule), deferred_bags(plan), water_changes(schedule), readings(schedule)]
+  sections += [calendar(schedule), deferred_bags(plan)]
+  if schedule.model.store.dosing is not none { sections.push(doses(schedule)) }
+  sections += [water_changes(schedule), readings(schedule)]
   if shows_each_tank {
     for tank in 0..schedule.model.store.tanks.size { sections.push(tank_readings(schedule, tank)) }
   }
@@ -100,6 +102,22 @@ fn reason(store: Store, leftover: Leftover) -> Text {
   }
 }
 
+fn doses(schedule: Schedule) -> Text {
+  store = schedule.model.store
+  var rows = List<List<Text>>()
+  for day, today in schedule.days {
+    if today.dose is some(dose) { rows.push([day_name(store, day), dose.ml.to_fixed(0)]) }
+  }
+
+  outcome: Text = match schedule.days.find_where(today => today.finds_filter_ready) {
+    some(day) => "The filter is ready on {day_name(store, day)}."
+    none => "Dosing ends before the filter is ready."
+  }
+
+  header: List<Text> = ["Date", "mL"]
+  section("AMMONIA DOSES", header, rows, [:left, :right]) + lines([outcome])
+}
+
 fn water_changes(schedule: Schedule) -> Text {
   store = schedule.model.store
   var rows = List<List<Text>>()
@@ -146,12 +164,15 @@ fn notes(schedule: Schedule, day: Int) -> List<Text> {
   today = schedule.days[day]
   var said = List<Text>()
 
-  // Tap water can be over a limit, or turn into something that is, before any fish arrive.
+  // Before any fish arrive, tap water or a dose can be over a limit, or turn into something that
+  // is.
   if today.peaks.any(peak => peak.over_limit(store.limits) is not none) {
     said.push("OVER A LIMIT")
   }
 
   if today.changes_water() { said.push("change water") }
+  if today.dose is not none { said.push("dose") }
+  if today.finds_filter_ready { said.push("filter ready") }
   if schedule.bookings.any(booking => booking.day == day) { said.push("delivery") }
   if store.date(day) == store.opening_day { said.push("opening") }
   if day >= store.calendar_days { said.push("look-ahead") }

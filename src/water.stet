@@ -147,7 +147,7 @@ pub spec fn is_over(reading: Reading, limits: Limits, substance: Substance) -> B
 }
 
 // Water that's exactly at a limit may read a few bits higher once it's been converted and mixed.
-const room_for_rounding = 1.000_000_001
+pub const room_for_rounding = 1.000_000_001
 
 // A level that's exactly at its limit is within it.
 pub fn exceeds(level: F64, limit: PositiveAmount) -> Bool {
