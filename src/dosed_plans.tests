@@ -314,3 +314,129 @@ test "the final change is made even if no dose was poured" {
 
   expect printed_plan(hillside_file(fields)) == expected
 }
+
+const example_file: Str = embed "../examples/riverside_fishless.json"
+
+test "the example gets all of its bags by growing an unseeded filter on ammonia" {
+  expected = """
+    Stocking plan for Riverside
+    Mon 2027-03-01 to Sun 2027-05-02, opening on Sat 2027-04-10
+    Bags: 25 wanted, 25 scheduled (586 fish), 0 deferred
+
+    STOCKING CALENDAR
+    Date            Tank  Species           Bags  Fish
+    Fri 2027-04-09  A1    Zebra danio          4   100
+    Fri 2027-04-09  A2    Platy                3    60
+    Fri 2027-04-09  A2    Guppy                4   120
+    Fri 2027-04-09  A3    Neon tetra           4   200
+    Fri 2027-04-09  B1    Bronze cory          3    36
+    Fri 2027-04-09  B2    Angelfish            2    20
+    Fri 2027-04-09  B3    Fantail goldfish     4    40
+    Fri 2027-04-16  B3    Fantail goldfish     1    10
+
+    DEFERRED
+    None
+
+    AMMONIA DOSES
+    Date            mL
+    Mon 2027-03-01  32
+    Mon 2027-03-08   1
+    Wed 2027-03-10   1
+    Thu 2027-03-11   1
+    Fri 2027-03-12   2
+    Mon 2027-03-15   9
+    Tue 2027-03-16   6
+    Wed 2027-03-17   8
+    Thu 2027-03-18  10
+    Fri 2027-03-19  14
+    Mon 2027-03-29  32
+    Tue 2027-03-30  22
+    Wed 2027-03-31  26
+    Thu 2027-04-01  28
+    Fri 2027-04-02  29
+    Mon 2027-04-05  31
+    The filter is ready on Tue 2027-04-06.
+
+    WATER CHANGES
+    Date            Change  Liters
+    Thu 2027-04-08     75%     960
+    Mon 2027-04-12     25%     320
+    Thu 2027-04-15     25%     320
+    Mon 2027-04-19     25%     320
+    Thu 2027-04-22     25%     320
+    Mon 2027-04-26     25%     320
+    Thu 2027-04-29     25%     320
+
+    EXPECTED TEST READINGS
+    Date            Ammonia  Free NH3  Nitrite  Nitrate  Fish  Food g  Stage 1  Stage 2  Notes
+    Limit               0.5      0.02      0.5       40
+    Mon 2027-03-01     0.00     0.000     0.00      5.0     0     0.0     0.2%     0.1%  OVER A LIMIT, dose
+    Tue 2027-03-02     1.00     0.014     0.01      5.0     0     0.0     0.2%     0.1%  OVER A LIMIT
+    Wed 2027-03-03     1.00     0.014     0.01      5.0     0     0.0     0.3%     0.1%  OVER A LIMIT
+    Thu 2027-03-04     0.99     0.014     0.02      5.0     0     0.0     0.4%     0.1%  OVER A LIMIT
+    Fri 2027-03-05     0.99     0.014     0.04      5.0     0     0.0     0.6%     0.1%  OVER A LIMIT
+    Sat 2027-03-06     0.98     0.014     0.05      5.0     0     0.0     0.9%     0.1%  OVER A LIMIT
+    Sun 2027-03-07     0.97     0.014     0.08      5.0     0     0.0     1.2%     0.1%  OVER A LIMIT
+    Mon 2027-03-08     0.96     0.013     0.12      5.0     0     0.0     1.7%     0.1%  OVER A LIMIT, dose
+    Tue 2027-03-09     0.97     0.014     0.17      5.0     0     0.0     2.3%     0.1%  OVER A LIMIT
+    Wed 2027-03-10     0.94     0.013     0.24      5.0     0     0.0     3.2%     0.2%  OVER A LIMIT, dose
+    Thu 2027-03-11     0.94     0.013     0.33      5.0     0     0.0     4.5%     0.2%  OVER A LIMIT, dose
+    Fri 2027-03-12     0.92     0.013     0.47      5.0     0     0.0     6.3%     0.2%  OVER A LIMIT, dose
+    Sat 2027-03-13     0.91     0.013     0.66      5.0     0     0.0     8.6%     0.2%  OVER A LIMIT
+    Sun 2027-03-14     0.82     0.011     0.91      5.0     0     0.0    11.7%     0.3%  OVER A LIMIT
+    Mon 2027-03-15     0.69     0.010     1.24      5.0     0     0.0    16.1%     0.4%  OVER A LIMIT, dose
+    Tue 2027-03-16     0.79     0.011     1.72      5.1     0     0.0    22.2%     0.5%  OVER A LIMIT, dose
+    Wed 2027-03-17     0.74     0.010     2.37      5.1     0     0.0    30.4%     0.7%  OVER A LIMIT, dose
+    Thu 2027-03-18     0.66     0.009     3.24      5.1     0     0.0    41.1%     1.0%  OVER A LIMIT, dose
+    Fri 2027-03-19     0.54     0.008     4.38      5.2     0     0.0    54.9%     1.4%  OVER A LIMIT, dose
+    Sat 2027-03-20     0.42     0.006     5.85      5.2     0     0.0    62.7%     1.9%  OVER A LIMIT
+    Sun 2027-03-21     0.06     0.001     6.70      5.3     0     0.0    62.8%     2.7%  OVER A LIMIT
+    Mon 2027-03-22     0.00     0.000     6.74      5.5     0     0.0    61.7%     3.8%  OVER A LIMIT
+    Tue 2027-03-23     0.00     0.000     6.60      5.7     0     0.0    60.5%     5.4%  OVER A LIMIT
+    Wed 2027-03-24     0.00     0.000     6.40      5.9     0     0.0    59.3%     7.5%  OVER A LIMIT
+    Thu 2027-03-25     0.00     0.000     6.11      6.3     0     0.0    58.1%    10.5%  OVER A LIMIT
+    Fri 2027-03-26     0.00     0.000     5.71      6.9     0     0.0    56.9%    14.7%  OVER A LIMIT
+    Sat 2027-03-27     0.00     0.000     5.17      7.6     0     0.0    55.8%    20.4%  OVER A LIMIT
+    Sun 2027-03-28     0.00     0.000     4.41      8.7     0     0.0    54.7%    28.0%  OVER A LIMIT
+    Mon 2027-03-29     0.00     0.000     3.40     10.0     0     0.0    72.1%    38.5%  OVER A LIMIT, dose
+    Tue 2027-03-30     0.31     0.004     3.88     11.9     0     0.0    92.1%    53.1%  OVER A LIMIT, dose
+    Wed 2027-03-31     0.17     0.002     4.18     14.6     0     0.0   100.0%    73.4%  OVER A LIMIT, dose
+    Thu 2027-04-01     0.10     0.001     3.89     18.2     0     0.0   100.0%   100.0%  OVER A LIMIT, dose
+    Fri 2027-04-02     0.09     0.001     2.68     23.1     0     0.0   100.0%   100.0%  OVER A LIMIT, dose
+    Sat 2027-04-03     0.10     0.001     1.32     28.2     0     0.0    99.2%    99.9%  OVER A LIMIT
+    Sun 2027-04-04     0.00     0.000     0.02     30.1     0     0.0    97.3%    98.1%
+    Mon 2027-04-05     0.00     0.000     0.00     30.1     0     0.0   100.0%   100.0%  OVER A LIMIT, dose
+    Tue 2027-04-06     0.09     0.001     0.38     32.9     0     0.0    99.2%    99.6%  filter ready
+    Wed 2027-04-07     0.00     0.000     0.01     33.7     0     0.0    97.2%    97.7%
+    Thu 2027-04-08     0.00     0.000     0.00     33.7     0     0.0    95.3%    95.7%  change water
+    Fri 2027-04-09     0.00     0.000     0.00     12.2   576    22.6   100.0%   100.0%  delivery
+    Sat 2027-04-10     0.32     0.005     0.35     13.7   576    22.6   100.0%   100.0%  opening
+    Sun 2027-04-11     0.36     0.005     0.46     16.3   566    22.5   100.0%   100.0%
+    Mon 2027-04-12     0.36     0.005     0.48     19.1   551    21.9   100.0%   100.0%  change water
+    Tue 2027-04-13     0.34     0.005     0.42     18.1   536    21.3   100.0%   100.0%
+    Wed 2027-04-14     0.33     0.005     0.44     20.8   523    21.0   100.0%   100.0%
+    Thu 2027-04-15     0.33     0.005     0.44     23.5   508    20.5   100.0%   100.0%  change water
+    Fri 2027-04-16     0.31     0.004     0.38     21.2   503    22.9   100.0%   100.0%  delivery
+    Sat 2027-04-17     0.37     0.005     0.46     23.9   486    22.2   100.0%   100.0%
+    Sun 2027-04-18     0.37     0.005     0.48     26.7   476    22.1   100.0%   100.0%
+    Mon 2027-04-19     0.37     0.005     0.47     29.5   461    21.5   100.0%   100.0%  change water
+    Tue 2027-04-20     0.34     0.005     0.41     25.9   446    21.0   100.0%   100.0%
+    Wed 2027-04-21     0.34     0.005     0.43     28.5   433    20.6   100.0%   100.0%
+    Thu 2027-04-22     0.33     0.005     0.42     31.2   418    20.1   100.0%   100.0%  change water
+    Fri 2027-04-23     0.31     0.004     0.37     26.9   403    19.5   100.0%   100.0%
+    Sat 2027-04-24     0.31     0.004     0.38     29.4   386    18.8   100.0%   100.0%
+    Sun 2027-04-25     0.30     0.004     0.37     31.9   376    18.7   100.0%   100.0%
+    Mon 2027-04-26     0.29     0.004     0.36     34.3   361    18.1   100.0%   100.0%  change water
+    Tue 2027-04-27     0.27     0.004     0.32     29.1   346    17.6   100.0%   100.0%
+    Wed 2027-04-28     0.27     0.004     0.33     31.3   333    17.3   100.0%   100.0%
+    Thu 2027-04-29     0.27     0.004     0.32     33.5   318    16.7   100.0%   100.0%  change water
+    Fri 2027-04-30     0.25     0.004     0.29     28.3   303    16.1   100.0%   100.0%
+    Sat 2027-05-01     0.24     0.003     0.29     30.4   286    15.5   100.0%   100.0%
+    Sun 2027-05-02     0.23     0.003     0.28     32.4   276    15.3   100.0%   100.0%
+    Readings are in mg/L, for the highest tank, in the morning and before any water change.
+    Stage 1 (ammonia) and stage 2 (nitrite) are the filter's capacity, as a share of its rating.
+
+    """
+
+  expect printed_plan(example_file) == expected
+}

@@ -29,6 +29,10 @@ mv out from_file
 expect_exit 0 "$PROGRAM" - < "$example"
 diff from_file out
 
+expect_exit 0 "$PROGRAM" "$(dirname "$0")/../examples/riverside_fishless.json"
+expect_text out 'Bags: 25 wanted, 25 scheduled (586 fish), 0 deferred'
+expect_text out 'The filter is ready on Tue 2027-04-06.'
+
 echo '{}' > empty.json
 expect_exit 2 "$PROGRAM" empty.json
 expect_text err 'is needed'
