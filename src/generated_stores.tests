@@ -1,7 +1,7 @@
 // Realistic stores for tests to generate. Their sizes are small enough to keep the tests quick.
 import ./forecast { Booking }
 import ./samples { small_store }
-import ./store { Conditions, Decimal4, Order, Stock, Store, Tank, TapWater, Weekday }
+import ./store { Conditions, Decimal4, Dosing, Order, Stock, Store, Tank, TapWater, Weekday }
 
 type Few = Int where 0 <= it <= 4
 type Dozen = Int where 0 <= it <= 12
@@ -32,6 +32,15 @@ data OrderRecipe {
   fish_per_bag: Dozen,
   earliest: Dozen?,
   latest_after: Dozen?,
+}
+
+pub data DosingRecipe {
+  level: Few,
+  strength: Few,
+  days: List<Weekday>,
+  days_left: Dozen,
+  pause: Few,
+  final_change: Few,
 }
 
 fn pick(index: Int, choices: [Decimal4]) -> Decimal4 { choices[index] }
@@ -103,6 +112,22 @@ pub fn Recipe.brisk_store(self) -> Store {
   for index, recipe in @tanks {
     edit tank = made.tanks[index]
     tank.flow_liters_per_hour = tank.liters * [4, 1, 2, 6, 10][recipe.flow]
+  }
+
+  made
+}
+
+// The same store, which grows its filter on bottled ammonia first.
+pub fn Recipe.dosed_store(self, dosing: DosingRecipe) -> Store {
+  var made = @store()
+  final_change = pick(dosing.final_change, [75, 0, 10, 50, 100])
+  made.dosing = Dosing {
+    level: pick(dosing.level, [2, 0.51, 1, 3, 5]),
+    mg_per_ml: pick(dosing.strength, [40, 1, 12.5, 100, 500]),
+    days: if dosing.days.is_empty() { copy Weekday.all } else { dosing.days },
+    until: made.date((made.calendar_days - 2) * (12 - dosing.days_left) / 12),
+    pause_nitrite: pick(dosing.pause, [5, 0.1, 1, 3, 50]),
+    final_change_percent: if @change_days.is_empty() { 0 } else { final_change },
   }
 
   made

@@ -1,4 +1,4 @@
-import ./generated_stores { Recipe }
+import ./generated_stores { DosingRecipe, Recipe }
 import ./reference { Reference, step_error }
 import ./samples { small_store, with_dosing }
 import ./store { Order, TapWater }
@@ -187,5 +187,56 @@ test "a deferred bag would have caused its breach in the minute-by-minute model 
         expect plain.share_of_limits(tests + peaks) <= 1.0 + step_error
       }
     }
+  }
+}
+
+// This goes by the rules' own words, a stretch of days at a time, from the forecast's tests.
+test "dosing, the final change and the first try of a bag come when README.md says" (
+  recipe: Recipe,
+  wishes: DosingRecipe,
+) {
+  shop = recipe.dosed_store(wishes)
+  dosing = shop.dosing else panic("it has dosing")
+  plan = make_plan(shop)
+  days = plan.schedule.days
+  plain = Reference(shop)
+  tests = days.map(today => today.tests.map(kit => [
+    kit.ammonia,
+    kit.free_ammonia,
+    kit.nitrite,
+    kit.nitrate,
+  ]))
+  numbers = List.filled_by(days.size, day => day)
+
+  ready = numbers.find_where(
+    day => day > 0 and days[day - 1].dose is not none and plain.shows_ready(tests[day])
+  )
+  expect days.map(today => today.finds_filter_ready) == numbers.map(day => ready == day)
+
+  end = ready else numbers.count(day => shop.date(day) <= dosing.until)
+  for day in 0..end {
+    ml = days[day].dose?.ml else 0.0
+    expect ml == ml.floor() and ml - 1e-5 < plain.wanted_ml(shop.date(day), tests[day]) < ml + 1.0
+  }
+
+  expect days[end..].all(today => today.dose is none)
+
+  var first_try = end
+  if dosing.final_change_percent > 0 {
+    // The calendar starts on a Monday.
+    while not shop.water_changes.days.has(store.Weekday.all[first_try % 7]) { first_try += 1 }
+    if days.get(first_try) is some(today) {
+      expect today.change_percent == dosing.final_change_percent
+    }
+  }
+
+  expect days.first_items(first_try).all(today => not today.changes_water())
+  expect plan.schedule.cycling_days == min(first_try, shop.calendar_days)
+  expect plan.schedule.bookings.all(booking => booking.day >= first_try)
+  for index, order in shop.orders {
+    last = numbers.find_last_where(day => shop.may_deliver(order, day))
+    expect (plan.leftovers[index].reason == :fishless_cycling)
+        == (last is some(day) and day < first_try)
+      or plan.leftovers[index].bags == 0
   }
 }

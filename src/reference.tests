@@ -15,6 +15,10 @@ pub const step_error = 0.03
 // In a colony's size the difference compounds, most of all if the water is all changed every day.
 pub const growth_error = 0.06
 
+// Steps lag a level that falls fast. So after a dose, a reading may also be too high by this share
+// of the most that any tank has had so far.
+pub const dose_error = 0.03
+
 pub type Reference {
   store: Store,
   vessels: List<Vessel>,  // the tanks, and then the sump
@@ -87,6 +91,12 @@ pub fn Reference.change_water(edit self, share: F64) {
   }
 }
 
+// Pours this much of the store's bottle into the sump.
+pub fn Reference.pour(edit self, ml: F64) {
+  bottle = @store.dosing else panic("the store has no bottle")
+  @vessels[@store.tanks.size][0] += ml * F64(bottle.mg_per_ml) / kit_factors[0]
+}
+
 // In mg of nitrogen per liter.
 fn Reference.levels(self, vessel: Int) -> [F64; 3] {
   (mg, liters) = (@vessels[vessel], @liters[vessel])
@@ -136,6 +146,25 @@ pub fn Reference.past_trigger(self, readings: [F64; 4]) -> F64 {
   }
 
   most
+}
+
+// The mL that staff would pour on a day of dosing, before it's rounded down, given each tank's
+// test.
+pub fn Reference.wanted_ml(self, date: time.Date, tests: [[F64; 4]]) -> F64 {
+  dosing = @store.dosing else panic("the store has no bottle")
+  if not dosing.days.any(weekday => Int(weekday) + 1 == date.weekday()) { return 0.0 }
+  var highest = 0.0
+  for [ammonia, _, nitrite, _] in tests {
+    if nitrite > F64(dosing.pause_nitrite) * (1.0 + 1e-9) { return 0.0 }
+    highest = max(highest, ammonia)
+  }
+
+  max(F64(dosing.level) - highest, 0.0) * @all_liters() / F64(dosing.mg_per_ml)
+}
+
+// Whether these tests would show that the filter is ready, on the morning after a dose.
+pub fn Reference.shows_ready(self, tests: [[F64; 4]]) -> Bool {
+  @share_of_limits(tests.map(levels => [levels[0], levels[1], levels[2], 0.0])) <= 1.0 + 1e-9
 }
 
 // Feeds the fish for a day, and then sells some. Returns each tank's highest readings, from now

@@ -1,6 +1,6 @@
 import ./store_file
-import ./generated_stores { Recipe }
-import ./reference { Reference, growth_error, step_error }
+import ./generated_stores { DosingRecipe, Recipe }
+import ./reference { Reference, dose_error, growth_error, step_error }
 import ./samples { small_store, store_with_ammonia_on_tap }
 
 fn corner_plan() -> Plan { planner.make_plan(small_store()) }
@@ -172,7 +172,10 @@ fn order_in(store: Store, cells: [Text]) -> Size {
 }
 
 test "every bag is printed once and whole, and on a day that it may come" (recipe: Recipe) {
-  shop = recipe.store()
+  check_printed_bags(recipe.store())
+}
+
+fn check_printed_bags(shop: Store) {
   output = format_plan(planner.make_plan(shop))
   var bags = List.filled(shop.orders.size, 0), fish = 0
   for row in printed_rows(output, "STOCKING CALENDAR") {
@@ -197,26 +200,48 @@ test "every bag is printed once and whole, and on a day that it may come" (recip
 test "staff who follow the printed plan see its readings, and their fish are safe" (
   recipe: Recipe,
 ) {
-  shop = recipe.store()
+  follow_printed_plan(recipe.store())
+}
+
+test "so do staff who pour the printed doses, and they never dose their fish" (
+  recipe: Recipe,
+  dosing: DosingRecipe,
+) {
+  follow_printed_plan(recipe.dosed_store(dosing))
+}
+
+// The rows of the table of doses, without the line below it.
+fn printed_doses(shop: Store, output: Str) -> List<List<Text>> {
+  if shop.dosing is none { return [] }
+  printed_rows(output, "AMMONIA DOSES").filter(row => row.size == 3)
+}
+
+fn follow_printed_plan(shop: Store) {
   output = format_plan(planner.make_plan(shop), shows_each_tank: true)
   deliveries = printed_rows(output, "STOCKING CALENDAR")
   changes = printed_rows(output, "WATER CHANGES")
+  poured = printed_doses(shop, output)
   tanks = shop.tanks.map(tank => printed_rows(output, "TANK {tank.name}"))
   days = main_table(output)
 
   var plain = Reference(shop), has_had_fish = false
+  var lag = [0.0; 4]  // How much higher each substance may read, because of doses.
   for day, row in days {
     date = shop.date(day)
     tests = List.filled_by(tanks.size, tank => plain.test_kit(tank))
     for tank, rows in tanks {
       for index, level in tests[tank] {
         printed = number(rows[day][2 + index])
-        expect printed.is_near(level, level * step_error + [0.01, 0.001, 0.01, 0.1][index])
+        error = level * step_error + [0.01, 0.001, 0.01, 0.1][index]
+        expect level - error <= printed <= level + error + lag[index]
       }
     }
 
     if changes.first_where(change => change[1] == "{date}") is some(change) {
-      expect number(change[2]) == F64(shop.water_changes.percent)
+      final_percent = shop.dosing?.final_change_percent else 0
+      is_final = final_percent > 0 and change == changes[0]
+      expect number(change[2])
+        == if is_final { F64(final_percent) } else { F64(shop.water_changes.percent) }
       expect number(change[3]).is_near(plain.all_liters() * number(change[2]) / 100.0, 0.5)
       plain.change_water(number(change[2]) / 100.0)
     }
@@ -227,13 +252,31 @@ test "staff who follow the printed plan see its readings, and their fish are saf
       expect day + shop.look_ahead_days < days.size
     }
 
+    if poured.first_where(dose => dose[1] == "{date}") is some(dose) {
+      expect not has_had_fish
+      plain.pour(F64(whole(dose[2])))
+    }
+
     for tank, rows in tanks { expect whole(rows[day][6]) == plain.fish_in(tank) }
     expect number(row[7]).is_near(plain.food_grams(), 0.0501)
 
-    worst = plain.share_of_limits(tests + plain.run_day(date))
+    highest = tests + plain.run_day(date)
+    if not poured.is_empty() {
+      for levels in highest {
+        for index, level in levels { lag[index] = max(lag[index], level * dose_error) }
+      }
+    }
+
+    worst = plain.share_of_limits(highest)
     if has_had_fish { expect worst <= 1.0 + step_error }
     if row.has("OVER") {
-      expect worst > 1.0 - step_error and not has_had_fish
+      lagged = highest.map(levels => [
+        levels[0] + lag[0],
+        levels[1] + lag[1],
+        levels[2] + lag[2],
+        levels[3] + lag[3],
+      ])
+      expect plain.share_of_limits(lagged) > 1.0 - step_error and not has_had_fish
     } else {
       expect worst <= 1.0 + step_error
     }
@@ -252,11 +295,23 @@ fn main_table(output: Str) -> List<List<Text>> {
 test "the main table has the highest tank's readings, and agrees with the rest of the plan" (
   recipe: Recipe,
 ) {
-  shop = recipe.store()
+  check_main_table(recipe.store())
+}
+
+test "with dosing too, every bag is printed once, and the main table agrees with the rest" (
+  recipe: Recipe,
+  dosing: DosingRecipe,
+) {
+  check_printed_bags(recipe.dosed_store(dosing))
+  check_main_table(recipe.dosed_store(dosing))
+}
+
+fn check_main_table(shop: Store) {
   plan = planner.make_plan(shop)
   output = format_plan(plan, shows_each_tank: true)
   deliveries = printed_rows(output, "STOCKING CALENDAR")
   changes = printed_rows(output, "WATER CHANGES")
+  poured = printed_doses(shop, output)
   tanks = shop.tanks.map(tank => printed_rows(output, "TANK {tank.name}"))
   days = main_table(output)
   expect days.size >= shop.calendar_days and tanks.all(rows => rows.size == days.size)
@@ -276,6 +331,8 @@ test "the main table has the highest tank's readings, and agrees with the rest o
 
     said = row[10..].join(" ")
     expect said.contains("change water") == changes.any(change => change[1] == row[1])
+    expect said.contains("dose") == poured.any(dose => dose[1] == row[1])
+    expect said.contains("filter ready") == output.contains("is ready on {row[0]} {row[1]}.")
     expect said.contains("delivery") == deliveries.any(delivery => delivery[1] == row[1])
     expect said.contains("opening") == (row[1] == "{shop.opening_day}")
     expect said.contains("look-ahead") == (day >= shop.calendar_days)
@@ -317,6 +374,29 @@ test "any numbers that the file may hold give a plan with finite readings" (
       cell => cell.contains("NaN") or cell.lower_ascii().contains("inf") or cell.starts_with("-")
     )
   }
+}
+
+test "any dosing that the file may hold gives whole doses and finite readings" (
+  filter: store.Filter,
+  conditions: store.Conditions,
+  tap_water: store.TapWater,
+  tank: store.Tank,
+  dosing: store.Dosing,
+) {
+  var odd = Store { ..small_store(), filter, conditions, tap_water }
+  odd.dosing = store.Dosing { ..dosing, until: odd.date(11) }
+  odd.tanks[0] = tank
+  output = format_plan(planner.make_plan(odd))
+  expect printed_doses(odd, output).all(row => row[2].bytes.all(byte => byte.is_digit()))
+  for row in main_table(output) {
+    expect row[2..10].all(cell => 0.0 <= number(cell) < F64.infinity())
+  }
+}
+
+test "a dose may be more mL than an Int can count" {
+  var lake = samples.with_dosing(dosing => dosing.mg_per_ml = 0.0001)
+  lake.tanks[0].liters = 900_000_000_000_000
+  expect number(printed_doses(lake, doses(Schedule(lake)))[0][2]).is_near(1.8e19, 1e11)
 }
 
 test "a calendar may run to the last date that there is" {
