@@ -73,6 +73,12 @@ pub fn find_warnings(schedule: Schedule) -> List<Warning> {
   if schedule.bookings.is_empty() { return [] }
 
   later = days_after(schedule)
+  prove every booking in schedule.bookings {
+    every day in booking.day..schedule.days.size {
+      has_safe_water(schedule.model, schedule.bookings, all_days, day)
+    }
+  }
+
   limits = schedule.model.store.limits
   Substance.all.filter_map(substance => warning_for(substance, later, schedule.days.size, limits))
 }

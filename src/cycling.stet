@@ -1,7 +1,7 @@
 // Fishless cycling: staff feed the filter bottled ammonia until it's ready or time is up, and then
 // do one large water change. This decides what they do on a morning, from that morning's tests.
 import time
-import ./store { Dosing, Percent, Store, weekday_of }
+import ./store { Dosing, Limits, Percent, Store, Weekday, weekday_of }
 import ./water { Reading }
 
 // How far cycling has got. Fish and the usual water changes wait until it's finished.
@@ -18,12 +18,50 @@ pub data Chores {
   phase: Phase,
 }
 
+spec fn is_ready(phase: Phase, tests: [Reading], limits: Limits) -> Bool {
+  phase == :just_dosed and every reading in tests {
+    reading.ammonia <= water.most_allowed(limits.ammonia)
+      and reading.free_ammonia <= water.most_allowed(limits.free_ammonia)
+      and reading.nitrite <= water.most_allowed(limits.nitrite)
+  }
+}
+
+spec fn is_one_of(date: time.Date, weekdays: [Weekday]) -> Bool {
+  any listed in weekdays { listed.iso_number() == date.weekday() }
+}
+
 pub fn first_phase(store: Store) -> Phase {
   if store.dosing is none { :finished } else { :dosing }
 }
 
 // `phase` is yesterday's, and `tests` has this morning's for each tank.
 pub fn chores_for(store: Store, date: time.Date, phase: Phase, tests: [Reading]) -> Chores {
+  claim result.finds_filter_ready == is_ready(phase, tests, store.limits)
+  claim (result.phase == :just_dosed) == (result.dose is not none)
+  claim if phase == :finished {
+    result.phase == :finished and result.final_change_percent == 0
+  }
+
+  // Dosing lasts through `until`, unless the filter is ready sooner. Cycling is then finished by
+  // the final change on the first weekday that can have it, or at once if there's none.
+  claim if phase != :finished and store.dosing is some(dosing) {
+    lasts = phase != :awaiting_change and not result.finds_filter_ready and date <= dosing.until
+    may_finish = dosing.final_change_percent == 0 or is_one_of(date, store.water_changes.days)
+    (result.phase is :dosing | :just_dosed) == lasts
+      and (result.phase == :finished) == (not lasts and may_finish)
+      and result.final_change_percent
+        == if result.phase == :finished { dosing.final_change_percent } else { 0 }
+  }
+
+  // A dose is on one of its weekdays, when no tank's nitrite calls for a pause.
+  claim if result.dose is some(dose) {
+    store.dosing is some(dosing)
+      and is_one_of(date, dosing.days)
+      and (every reading in tests { reading.nitrite <= water.most_allowed(dosing.pause_nitrite) })
+      and dose.ml >= 1.0
+      and identical(dose.ammonia_mg, dose.ml * F64(dosing.mg_per_ml))
+  }
+
   if phase == :finished { return Chores { phase } }
   dosing = store.dosing else panic("cycling is finished from the start in a store with no dosing")
 

@@ -66,9 +66,21 @@ pub spec fn daily_demand(per_week: Int, days_open: Int) -> Int {
 }
 
 pub spec fn Model.after_chores(self, morning: Aquarium, today: Day) -> Aquarium {
+  opaque
   share = F64(today.change_percent) / 100.0
   changed = if today.changes_water() { morning.after_change(@tap, share) } else { morning }
   if today.dose is some(dose) { changed.after_pouring(@plumbing, dose.ammonia_mg) } else { changed }
+}
+
+// Cycling's part in the day is what that morning's water calls for, whatever fish arrive.
+pub spec fn Model.does_chores(self, day: Count, morning: State, today: Day) -> Bool {
+  opaque
+  tests = @readings(morning.aquarium.tanks)
+  chores = cycling.chores_for(@store, @store.date(day), morning.cycling, tests)
+  today.evening.cycling == chores.phase
+    and today.finds_filter_ready == chores.finds_filter_ready
+    and identical(today.dose, chores.dose)
+    and (if chores.final_change_percent > 0 { today.change_percent == chores.final_change_percent })
 }
 
 // What each tank gets in a day, from the morning's fish and those that arrive.
@@ -141,6 +153,7 @@ pub fn Model.new(store: Store) -> Model {
 
 pub fn Model.first_morning(self) -> State {
   claim result.fish.size == @store.stocks.size and every count in result.fish { count == 0 }
+  claim (result.cycling == :finished) == (@store.dosing is none)
 
   State {
     aquarium: Aquarium(@store, @plumbing),
@@ -161,6 +174,17 @@ pub fn Model.run_day(self, day: Count, morning: State, arrivals: [Booking]) -> D
 
   // No plan counts on a water change that staff aren't free to do.
   claim if result.changes_water() { @store.falls_on(day, @store.water_changes.days) }
+
+  // Doses only come before cycling is finished, and water changes only after. It never starts
+  // again.
+  claim @does_chores(day, morning, result)
+  claim if result.evening.cycling == :finished {
+    result.dose is none
+  } else {
+    not result.changes_water()
+  }
+
+  claim if morning.cycling == :finished { result.evening.cycling == :finished }
 
   // The tests, the peaks and the evening are all those of the same water.
   claim @tracks_water(morning, arrivals, result)

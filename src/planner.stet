@@ -153,6 +153,7 @@ spec fn is_booked_or_refused(
 // The only new bookings are for this order on this day, and they come to this many bags.
 spec fn only_adds(before: Schedule, after: Schedule, order: Int, day: Int, bags: Int) -> Bool {
   identical(after.model, before.model)
+    and after.cycling_days == before.cycling_days
     and (every other: Int {
       bags_booked(after.bookings, other)
         == bags_booked(before.bookings, other) + if other == order { bags } else { 0 }

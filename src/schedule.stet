@@ -28,6 +28,20 @@ pub type Schedule {
   // No tank is left out of that.
   claim every today in @days { today.covers(@model.store.tanks.size) }
 
+  // Ammonia is never dosed on or after a day on which fish arrive.
+  claim every booking in @bookings {
+    every day in booking.day..@days.size { @days[day].dose is none }
+  }
+
+  // Fish are kept out on just the days before cycling is finished, and with no dosing there are
+  // none.
+  claim every booking in @bookings { booking.day >= @cycling_days }
+  claim every day, today in @days {
+    (today.evening.cycling != :finished) == (day < @cycling_days)
+  }
+  claim @cycling_days <= @model.store.calendar_days
+  claim if @model.store.dosing is none { @cycling_days == 0 }
+
   // Each day follows from the evening before it and from that day's bookings.
   claim every day in 0..@days.size { follows(@model, @bookings, @days, day) }
 
@@ -97,6 +111,19 @@ spec fn Breach.ends(self, days: [Day], model: Model, bookings: [Booking], since:
     and @is_worst_of(days[@day], model.store.limits)
 }
 
+// One such forecast is enough. Inside `book`, there's too much else for the prover to find it.
+proof fn Breach.is_shown_by(
+  self,
+  forecast: Forecast,
+  model: Model,
+  others: [Booking],
+  booking: Booking,
+) {
+  require booking.day <= @day and is_watched(model.store, others + [booking], @day)
+  require @ends(forecast.days, model, others + [booking], booking.day)
+  claim @is_caused_by(model, others, booking)
+}
+
 // A schedule with no deliveries.
 pub fn Schedule.new(store: Store) -> Schedule {
   claim identical(result.model.store, store) and result.bookings.is_empty()
@@ -104,9 +131,15 @@ pub fn Schedule.new(store: Store) -> Schedule {
   model = Model(store)
   var days = List<Day>()
   for day in 0..store.calendar_days {
+    invariant every earlier in 0..days.size, later in earlier..days.size {
+      if days[earlier].evening.cycling == :finished { days[later].evening.cycling == :finished }
+    }
+
     days.push(model.run_day(day, morning_after(model, days), []))
   }
 
+  prove follows(model, [], days, 0)
+  prove if store.dosing is none { days[0].evening.cycling == :finished }
   cycling_days = days.find_where(today => today.evening.cycling == :finished) else days.size
   Schedule { model, bookings: [], days, cycling_days }
 }
@@ -133,11 +166,18 @@ pub fn Schedule.book(edit self, booking: Booking) -> Breach? {
   end = max(@days.size, booking.day + @model.store.look_ahead_days + 1)
   var rest = List<Day>(), morning = morning_after(@model, @days[..booking.day])
   spec start = morning
+  prove follows(@model, @bookings, @days, booking.day)
+  prove @model.does_chores(booking.day, start, @days[booking.day])
   for day in booking.day..end {
     invariant rest.size == day - booking.day
     invariant identical(morning, if rest.size == 0 { start } else { rest[rest.size - 1].evening })
+    invariant every done in rest { done.evening.cycling == :finished and done.dose is none }
+    invariant every at in booking.day..day {
+      follows(@model, bookings, @days[..booking.day] + rest, at)
+    }
 
     today = @model.run_day(day, morning, arrivals_on(bookings, day))
+    prove today.evening.cycling == :finished by { cases day == booking.day }
     if find_breach(today, day, @model.store.limits) is some(breach) {
       spec forecast = Forecast { days: @days[..booking.day] + rest + [today] }
       prove is_watched(@model.store, bookings, day)
@@ -145,6 +185,7 @@ pub fn Schedule.book(edit self, booking: Booking) -> Breach? {
       prove every at in booking.day..day { follows(@model, bookings, forecast.days, at) }
       prove follows(@model, bookings, forecast.days, day)
       prove breach.ends(forecast.days, @model, bookings, booking.day)
+      proof breach.is_shown_by(forecast, @model, @bookings, booking)
       return breach
     }
 

@@ -58,6 +58,12 @@ pub fn read(contents: [u8]) -> Store {
     result.calendar_days <= 731 and result.look_ahead_days <= 365
   }
 
+  claim if succeeds and result.dosing is some(dosing) {
+    result.limits.ammonia < dosing.level <= 5
+      and 0 <= time.days_between(result.first_day, dosing.until) < result.calendar_days - 1
+      and (dosing.final_change_percent == 0 or result.water_changes.days.size > 0)
+  }
+
   file = decode(contents)
   calendar_days = count_calendar_days(file)
   check_look_ahead(file)  // This comes second, so that last_day is named if both are wrong.

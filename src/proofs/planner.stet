@@ -36,10 +36,16 @@ proof fn a_turn_is_fair(before: Plan, after: Plan, day: Count, order: Size) {
   spec left = after.leftovers[order]
 
   require only_adds(before.schedule, after.schedule, order, day, had.bags - left.bags)
-  require if store.is_allowed_day(store.orders[order], day) {
+
+  spec is_allowed = store.is_allowed_day(store.orders[order], day)
+  spec is_tried = is_allowed and day >= before.schedule.cycling_days
+
+  require if is_tried {
     is_booked_or_refused(left, after.schedule, order, day)
   } else {
-    left == had and after.schedule.bookings == before.schedule.bookings
+    left.bags == had.bags
+      and left.reason == (if is_allowed { :fishless_cycling } else { had.reason })
+      and after.schedule.bookings == before.schedule.bookings
   }
 
   claim is_fair_until(after.schedule, after.leftovers, day, order + 1)
@@ -52,7 +58,7 @@ proof fn a_turn_is_fair(before: Plan, after: Plan, day: Count, order: Size) {
   }
 
   prove booked_by(after.schedule.bookings, day, order) == after.schedule.bookings
-  prove if store.is_allowed_day(store.orders[order], day) and left.bags > 0 {
+  prove if is_tried and left.bags > 0 {
     left.reason is :refused(refusal) and stops_next_bag(refusal.breach, after.schedule, day, order)
   }
 
@@ -68,6 +74,7 @@ proof fn later_bookings_change_nothing(
   days: Count,
 ) {
   require identical(after.model, before.model) and is_settled(leftover, before, order, days)
+  require after.cycling_days == before.cycling_days
   require every day in 0..days {
     booked_by(after.bookings, day, order) == booked_by(before.bookings, day, order)
   }
