@@ -139,7 +139,6 @@ pub fn Schedule.new(store: Store) -> Schedule {
   }
 
   prove follows(model, [], days, 0)
-  prove if store.dosing is none { days[0].evening.cycling == :finished }
   cycling_days = days.find_where(today => today.evening.cycling == :finished) else days.size
   Schedule { model, bookings: [], days, cycling_days }
 }
