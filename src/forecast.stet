@@ -153,7 +153,7 @@ pub fn Model.new(store: Store) -> Model {
 
 pub fn Model.first_morning(self) -> State {
   claim result.fish.size == @store.stocks.size and every count in result.fish { count == 0 }
-  claim (result.cycling == :finished) == (@store.dosing is none)
+  claim result.cycling == if @store.dosing is none { :finished } else { :dosing }
 
   State {
     aquarium: Aquarium(@store, @plumbing),
