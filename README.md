@@ -4,6 +4,7 @@ A new store's display tanks share one filter, which takes weeks to grow. This co
 tanks' ammonia, nitrite and nitrate, and spreads the fish deliveries so that the filter keeps up. It
 prints a stocking calendar, the bags that had to be deferred and why, the water change days, and
 the test readings to expect each morning. It warns if the water would go bad after the plan ends.
+It can also plan to [grow the filter on bottled ammonia](#fishless-cycling) before any fish come.
 
     stet build                                     # writes tmp/main
     tmp/main examples/riverside.json
@@ -48,6 +49,7 @@ nitrogen**. Numbers may have four decimal places. A field is required unless it 
 | `limits` | The most `ammonia` (total), `free_ammonia`, `nitrite` and `nitrate` that any tank may hold |
 | `filter` | `liters` in the sump and pipes, `rated_food_grams_per_day`, and `seeded_percent`, the share of its media that's already mature (default 0) |
 | `water_changes` | The `percent` that's replaced, the weekdays (`days`) on which staff can do it, and `trigger_percent` (default 50) |
+| `ammonia_dosing` | None by default. See [Fishless cycling](#fishless-cycling) |
 | `food_protein_percent` | Default 40 |
 | `tanks` | Each has a `name`, `liters`, `flow_liters_per_hour` to and from the sump, and its `fish` (default none) |
 | `tanks[].fish` | Each has a `species`, a day's `food_mg_per_fish`, and `sold_per_week` (default 0) |
@@ -66,6 +68,55 @@ nitrogen**. Numbers may have four decimal places. A field is required unless it 
 - Water is changed on one of its weekdays if that morning's test, in any tank, is more than
   `trigger_percent` of the way from tap water to a limit. The plan counts on those changes, and on
   the expected sales. It neither adds nor skips a change to make a bag fit.
+
+## Fishless cycling
+
+With no seeded media, the example defers 18 of its 25 bags. If its filter is fed bottled ammonia
+first, all of them fit:
+
+    tmp/main examples/riverside_fishless.json
+
+```text
+AMMONIA DOSES
+Date            mL
+Mon 2027-03-01  32
+Mon 2027-03-08   1
+...
+Mon 2027-04-05  31
+The filter is ready on Tue 2027-04-06.
+```
+
+That file adds `ammonia_dosing`, which has:
+
+| Field | Meaning |
+|-|-|
+| `level` | The total ammonia to top up to. It's above the ammonia limit, and at most 5 |
+| `mg_per_ml` | The ammonia (NH3) in the bottle |
+| `days` | The weekdays on which staff can dose, at least one |
+| `until` | The last date for a dose, on or after `first_day` and before `last_day` |
+| `pause_nitrite` | There's no dose while any tank's nitrite test is over this (default 5) |
+| `final_change_percent` | The water to change when dosing is over (0 to 100, default 75). 0 means no final change, and is required if `water_changes` has no `days` |
+
+1. Dosing lasts from `first_day` through `until`, or through the day before the filter is ready if
+   that's sooner. No water is changed while it lasts.
+2. On its weekdays, pour the dose into the sump just after the morning's test. It's `level` less the
+   highest tank's ammonia test, times all liters including the sump's, over `mg_per_ml`, rounded
+   down to whole mL.
+3. The filter is ready on the first morning straight after a dose when every tank is within the
+   ammonia, free ammonia and nitrite limits. If that never comes, the plan says so.
+4. On the first water change weekday after dosing, the final change takes the place of the usual
+   one, whatever the tests say. Later changes follow the usual rule.
+5. No bag is tried while dosing lasts, or before the day of the final change, and one with no later
+   delivery day is deferred. The rest are booked as usual, whether or not the filter was ready.
+
+Most days of dosing are marked OVER A LIMIT, so **keep all fish out until the calendar's first
+delivery.** Leave room after `until` for the final change and some delivery days.
+
+**Readings after a dose are less exact.** Levels fall fast, and the model's steps lag behind them. On
+top of the usual 3%, a reading may be too high by up to 3% of the most that any tank has had of that
+substance so far. So after nitrite has peaked at 10 mg/L, it may read 0.3 too high. That's measured
+in generated stores, against a minute-by-minute model. In the example, the largest errors are about
+0.01 mg/L of ammonia, 0.11 of nitrite and 0.2 of nitrate.
 
 ## After the plan ends
 
@@ -87,7 +138,7 @@ what's booked. **Nothing past the 90 days is checked.**
 
 ## The model
 
-Each day is a test, any water change, the deliveries, 24 hours of feeding, and then the sales. Its
+Each day is a test, any water change or dose, the deliveries, 24 hours of feeding, and then the sales. Its
 steps lengthen from 5 seconds in the morning, when the water changes fastest, to 15 minutes after
 five hours. Fish excrete 9.2% of the protein that they're fed as ammonia nitrogen, evenly through
 the day. Each tank is well mixed, and trades water with the sump.
@@ -111,16 +162,23 @@ Proved of every plan that the planner returns:
   evening before and that day's bags. A day's tests are its morning's water, and its peaks are the
   highest readings of those same moments.
 - **Water changes.** A plan only counts on one on the weekdays that staff gave.
+- **Dosing.** No ammonia is dosed on or after a day on which fish arrive. No fish come and no water
+  is changed while dosing lasts, or before the day of the final change. The day that the filter is
+  ready, the end of dosing, and the final change's day and percent are those of rules 1, 3 and 4
+  above. A dose only comes while dosing lasts, on one of its weekdays, with no tank's test over
+  `pause_nitrite`.
 - **The bags.** For each wanted delivery, the whole bags that are booked and those that are deferred
   add up to the number wanted.
 - **The dates.** Fish come only on a day of the calendar that's one of the `delivery_days`, and is
   between their `earliest` and `latest` dates.
-- **Waiting.** If a bag is still waiting after a day on which it may come, one more bag in its turn
-  would have taken the forecast over a limit. That counts what was booked on earlier days, and for
-  deliveries down to its own in the list. It doesn't say that no other plan has more fish.
+- **Waiting.** If a bag is still waiting after a day on which it may come, and any fishless cycling
+  was finished by then, one more bag in its turn would have taken the forecast over a limit. That
+  counts what was booked on earlier days, and for deliveries down to its own in the list. It doesn't
+  say that no other plan has more fish.
 - **A deferred bag's reason** is from the last day on which it may come. It names the first day from
   then on that would be over a limit, a substance that would be, and a tank that would have most of
-  it. A bag is only deferred untried if its dates have no delivery day.
+  it. A bag is only deferred untried if its dates have no delivery day, or if they all come before
+  cycling is finished, and its reason says which.
 - **The fish.** Each day, a species' count in a tank is yesterday's, plus its whole bags that
   arrived, less its sales. The sales are that day's demand, or all of the fish if there are fewer.
   There's no demand before opening, and each week's from then on adds up to the weekly figure.
@@ -138,12 +196,13 @@ Proved of the warnings that are found for a plan:
   fish has none.
 
 Looking further can't change a booking, since it's only given the finished plan to read. It's also
-proved that no file is accepted with a calendar of over 731 days or a look-ahead of over 365.
+proved that no file is accepted with a calendar of over 731 days or a look-ahead of over 365, or with
+a dosing `level`, `until` or final change that doesn't agree with the rest of it.
 
 The proofs of plans and warnings are about the model's water. They take as given how the tanks
-start, how much waste a day's fish make, what a step or a water change does, and how a kit reads the
-result. They say nothing of the time between two steps, of a run that crashes, or of the file and
-the printed text.
+start, how much waste a day's fish make, what a step, a dose or a water change does, and how a kit
+reads the result. They say nothing of the time between two steps, of a run that crashes, or of the
+file and the printed text.
 
 Checked at run time: no count of fish or bags is ever negative, and the share of ammonia that's free
 is above 0 and at most 1.
@@ -154,13 +213,18 @@ Only tested:
   Nitrogen is conserved in generated systems. Printed plans are followed in a separate
   minute-by-minute model, where the readings and the limits hold to within 3% and the filter's two
   stages to within 6%, plus the last printed digit. Deferred bags' reasons hold there to within 3%.
-- The time between two steps. In generated stores with oversized filters and fast pumps, no peak is
-  more than 3% and 0.0001 mg/L below that model's, when it takes 2-second steps.
-- Which of those weekdays need a water change, by examples and against a separate statement of the rule.
+- The size of a dose, that none is skipped, and that it adds the ammonia in its mL. Generated stores
+  are checked against a separate statement of the rules, and their printed doses are poured in the
+  minute-by-minute model. Readings there hold to within the wider bound for doses, and the limits
+  hold to within the same 3% once fish have come.
+- The time between two steps. In generated stores with oversized filters, fast pumps and no dosing,
+  no peak is more than 3% and 0.0001 mg/L below that model's, when it takes 2-second steps.
+- Which of those weekdays need a usual water change, and its percent, by examples and against a
+  separate statement of the rule.
 - Reading the file, with an example that has every field. That includes accepting exactly 731 and
   365 days, and which field a refusal names.
 - Printing the plan. In generated stores, the main table is compared with each tank's table, the
   calendar, the water changes and the minute-by-minute model.
-- Printing the warning, and the order of its rows. Generated stores are followed for the 90 days in
-  the minute-by-minute model, where each row, or the lack of one, holds to within 3%, plus the peak's
-  last printed digit. That model is told the days of the water changes.
+- Printing the warning, and the order of its rows. Generated stores with no dosing are followed for
+  the 90 days in the minute-by-minute model, where each row, or the lack of one, holds to within 3%,
+  plus the peak's last printed digit. That model is told the days of the water changes.
