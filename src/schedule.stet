@@ -131,6 +131,12 @@ pub fn Schedule.new(store: Store) -> Schedule {
   model = Model(store)
   var days = List<Day>()
   for day in 0..store.calendar_days {
+    // The prover is much quicker if it's told these, and doesn't have to search for them.
+    invariant if store.dosing is none {
+      every today in days { today.evening.cycling == :finished }
+    }
+
+    invariant every at in 0..days.size { follows(model, [], days, at) }
     invariant every earlier in 0..days.size, later in earlier..days.size {
       if days[earlier].evening.cycling == :finished { days[later].evening.cycling == :finished }
     }
@@ -138,7 +144,6 @@ pub fn Schedule.new(store: Store) -> Schedule {
     days.push(model.run_day(day, morning_after(model, days), []))
   }
 
-  prove follows(model, [], days, 0)
   cycling_days = days.find_where(today => today.evening.cycling == :finished) else days.size
   Schedule { model, bookings: [], days, cycling_days }
 }
