@@ -184,6 +184,9 @@ pub fn Schedule.book(edit self, booking: Booking) -> Breach? {
     prove today.evening.cycling == :finished by { cases day == booking.day }
     if find_breach(today, day, @model.store.limits) is some(breach) {
       spec forecast = Forecast { days: @days[..booking.day] + rest + [today] }
+
+      // The days so far are the forecast that shows the breach: the old ones, the new ones and
+      // today.
       prove is_watched(@model.store, bookings, day)
       prove every at in 0..booking.day { follows(@model, bookings, forecast.days, at) }
       prove every at in booking.day..day { follows(@model, bookings, forecast.days, at) }
