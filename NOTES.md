@@ -1,13 +1,14 @@
 # Notes
 
 ## Open questions
-None.
+- Should a confirmed bag be on the calendar even if the water can't take it? The ticket gives no exception, but rules 1, 2 and 8 forbid it. For now it's deferred with its reason, and the delivery's bags that do fit keep their date.
+- Should a confirmed date cut fishless cycling short, or come before the final change? For now it does neither, and its bags are deferred, which keeps rule 11 and README.md's rule 5 of cycling.
 
 ## Rules that must always hold
 1. A delivery is scheduled only if every tank stays within my limits through the look-ahead period.
 2. Once fish have arrived, no day of my calendar has water over a limit, whatever dosing left behind.
 3. Each bag that I asked for is scheduled once or listed as deferred. None is split, lost or doubled.
-4. Fish come only on a delivery day, between the dates that I gave, and a bag isn't held back without a reason.
+4. Fish with no confirmed date come only on a delivery day, between the dates that I gave, and a bag isn't held back without a reason.
 5. Fish counts are whole, and we never sell fish that we don't have.
 6. The readings are those of the printed doses, water changes and calendar. A dose adds exactly the ammonia in its mL.
 7. Waste never vanishes or comes from nowhere. It comes from fish, the tap or a dose, and only changes form, or leaves with a water change.
@@ -15,6 +16,8 @@ None.
 9. Each warning is true of the plan that's printed with it.
 10. Looking further never changes which bags are booked, or when.
 11. Ammonia is never dosed on or after the day that the first fish arrive.
+12. A confirmed bag is never put on any other date.
+13. A file with no confirmed date prints exactly what it would if there were no such field.
 
 ## Other rules
 - A level that's exactly at its limit is within it, and so is one that's over by up to a billionth of the limit, which rounding can cause. Limits are compared before readings are rounded for printing.
@@ -33,6 +36,7 @@ None.
 - Bags are tried on the day of the final change, but that day's test comes before the change, and has to be within the limits too.
 - Bags whose dates have no delivery day at all keep that reason. Those whose delivery days all come before the final change get the fishless cycling one, even if dosing itself is over by then.
 - An `ammonia_dosing` of `null` is the same as none. Mistakes in how it agrees with the rest of the file are reported after those in `last_day` and `look_ahead_days`.
+- A confirmed delivery may have an `earliest` or a `latest` of `null`. If it has a date in either, the mistake names `confirmed`, even if those two are also out of order.
 - In a day's row, Fish and Food g count that day's deliveries and the fish that it sells, and Stage 1 and Stage 2 are the evening's.
 - A week's sales are spread over all seven days. A sale that finds the tank empty is lost, and not made up later.
 - `earliest` and `latest` both count as allowed days. If they leave no delivery day in the calendar, the bags are deferred, and it isn't an error.
