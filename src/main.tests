@@ -54,6 +54,20 @@ test "a mistake in the dosing ends with 2, and names its field in full" with sce
   })
 }
 
+test "a mistake in a confirmed date ends with 2, and names its field in full" with scenarios {
+  with_tool(() => {
+    for (bags, fields, index) in [
+      (`"bags": 2`, `"confirmed": "2027-03-29"`, 1),
+      (`"bags": 4`, `"confirmed": "2027-02-28"`, 0),
+      (`"bags": 2`, `"confirmed": "2027-03-10", "latest": "2027-03-20"`, 1),
+    ] {
+      result = run_command("-", input: small_file.replace(bags, "{bags}, {fields}"))
+      expect result.exit_code == 2 and result.stdout == ""
+      expect result.stderr.starts_with("stocking-pace: deliveries[{index}].confirmed: ")
+    }
+  })
+}
+
 test "a reader that goes away ends the tool with 141" with scenarios {
   with_tool(() => {
     process = start_command("corner.json")

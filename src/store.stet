@@ -71,6 +71,7 @@ pub data Order {
   fish_per_bag: PositiveCount,
   earliest: time.Date?,
   latest: time.Date?,
+  confirmed: time.Date? = none,  // the supplier's firm date, which is then its only delivery day
 }
 
 pub data Store {

@@ -51,6 +51,7 @@ data DeliveryEntry {
   fish_per_bag: PositiveCount,
   earliest: time.Date?,
   latest: time.Date?,
+  confirmed: time.Date?,
 }
 
 pub fn read(contents: [u8]) -> Store {
@@ -68,6 +69,7 @@ pub fn read(contents: [u8]) -> Store {
   calendar_days = count_calendar_days(file)
   check_look_ahead(file)  // This comes second, so that last_day is named if both are wrong.
   check_dosing(file)
+  check_confirmed_dates(file)
   (tanks, stocks) = list_tanks_and_stocks(file.tanks)
   orders = list_orders(file.deliveries, tanks, stocks)
 
@@ -152,6 +154,18 @@ fn check_dosing(file: StoreFile) {
   }
 }
 
+fn check_confirmed_dates(file: StoreFile) {
+  for index, entry in file.deliveries {
+    confirmed = entry.confirmed else continue
+    field = "deliveries[{index}].confirmed"
+    if confirmed < file.first_day { fail mistake(field, "is before first_day") }
+    if confirmed > file.last_day { fail mistake(field, "is after last_day") }
+    if entry.earliest is not none or entry.latest is not none {
+      fail mistake(field, "can't be given with earliest or latest")
+    }
+  }
+}
+
 fn list_tanks_and_stocks(entries: [TankEntry]) -> (List<Tank>, List<Stock>) {
   if entries.is_empty() { fail mistake("tanks", "needs at least one tank") }
 
@@ -208,6 +222,7 @@ fn list_orders(entries: [DeliveryEntry], tanks: [Tank], stocks: [Stock]) -> List
       fish_per_bag: entry.fish_per_bag,
       earliest: entry.earliest,
       latest: entry.latest,
+      confirmed: entry.confirmed,
     })
   }
 

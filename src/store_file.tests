@@ -35,7 +35,8 @@ const full_file = """
   "deliveries": [
     \{ "tank": "Wall", "species": "Barb", "bags": 3, "fish_per_bag": 14,
       "earliest": "2028-02-25", "latest": "2028-03-03" },
-    \{ "tank": "Wall", "species": "Molly", "bags": 5, "fish_per_bag": 6 }
+    \{ "tank": "Wall", "species": "Molly", "bags": 5, "fish_per_bag": 6 },
+    \{ "tank": "Wall", "species": "Molly", "bags": 2, "fish_per_bag": 7, "confirmed": "2028-03-02" }
   ]
   }
   """
@@ -83,6 +84,14 @@ test "every field of the file reaches the store" {
         latest: date_in_2028(3, 3),
       },
       Order { stock: 0, bags: 5, fish_per_bag: 6, earliest: none, latest: none },
+      Order {
+        stock: 0,
+        bags: 2,
+        fish_per_bag: 7,
+        earliest: none,
+        latest: none,
+        confirmed: date_in_2028(3, 2),
+      },
     ],
   }
 }
@@ -185,6 +194,49 @@ test "dosing with no final change needs no water change days" {
 
 test "a dosing of null is the same as none" {
   expect read(small_file.replace(`"tanks"`, `"ammonia_dosing": null, "tanks"`)) == small_store()
+}
+
+// The message for the small file, if its second delivery ends with `"confirmed":` and this.
+fn confirmed_complaint(rest: Str) -> Text {
+  complaint(`"fish_per_bag": 15`, `"fish_per_bag": 15, "confirmed": ` + rest)
+}
+
+test confirmed_complaint {
+  `"2027-02-28"`                                   => "deliveries[1].confirmed: is before first_day"
+  `"2027-03-01"`                                   => "accepted"
+  `"2027-03-28"`                                   => "accepted"
+  `"2027-03-29"`                                   => "deliveries[1].confirmed: is after last_day"
+  `"2027-03-10", "earliest": null, "latest": null` => "accepted"
+  `null, "latest": "2027-03-20"`                   => "accepted"
+}
+
+test "a confirmed delivery can't have an earliest or a latest date" {
+  dates = each(
+    `"earliest": "2027-03-10"`,
+    `"latest": "2027-03-20"`,
+    `"earliest": "2027-03-09", "latest": "2027-03-08"`,
+  )
+  expect confirmed_complaint(`"2027-03-10", ` + dates)
+    == "deliveries[1].confirmed: can't be given with earliest or latest"
+}
+
+test "a confirmed value that isn't a date is named in full" {
+  value = each(
+    "true",
+    "20270310",
+    "[]",
+    `{}`,
+    `""`,
+    `"wednesday"`,
+    `"2027-02-30"`,
+    `"2027-3-10"`,
+    `"2027-03-10T09:00:00Z"`,
+  )
+  expect confirmed_complaint(value).starts_with("deliveries[1].confirmed: line 20: ")
+}
+
+test "a confirmed date of null is the same as none" {
+  expect read(small_file.replace(`"bags"`, `"confirmed": null, "bags"`)) == small_store()
 }
 
 test "last_day is named if the look-ahead is too long as well" {
