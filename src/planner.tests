@@ -116,6 +116,33 @@ test "what dosing left behind refuses a bag, even on the morning that it's all c
     is :refused(Refusal { tried_on: 14, breach: Breach { day: 14, .. } })
 }
 
+test "a confirmed date needn't be a delivery day, and doesn't become one for other bags" {
+  day = each(0, 9, 27)
+  var corner = with_mature_filter()
+  corner.orders[0].confirmed = corner.date(day)
+  corner.orders[1].earliest = corner.date(day)
+  corner.orders[1].latest = corner.date(day)
+  plan = make_plan(corner)
+  expect arrival_days(plan, 0) == [day, day, day, day]
+  expect plan.leftovers[1] == Leftover { bags: 2, reason: :no_delivery_day }
+}
+
+test "confirmed bags that the water can't take are deferred, and not moved to a day that could" {
+  var corner = small_store()
+  corner.orders[0].confirmed = corner.date(1)
+  plan = make_plan(corner)
+  expect arrival_days(plan, 0) == [1, 1]
+  expect plan.leftovers[0] is Leftover { bags: 2, reason: :refused(Refusal { tried_on: 1, .. }) }
+}
+
+test "a date that's confirmed during dosing, or before the final change, is deferred" {
+  var corner = quickly_cycled(75)
+  corner.orders = [0, 2, 3].map(day => Order { ..corner.orders[0], confirmed: corner.date(day) })
+  plan = make_plan(corner)
+  expect plan.leftovers[..2] == List.filled(2, Leftover { bags: 4, reason: :fishless_cycling })
+  expect arrival_days(plan, 2) == [3, 3, 3, 3]
+}
+
 test "a trillion bags take few tries" {
   var corner = with_mature_filter()
   corner.stocks[0].food_mg_per_fish = 0.0001

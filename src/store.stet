@@ -128,18 +128,24 @@ pub spec fn Store.falls_on(self, day: Int, weekdays: [Weekday]) -> Bool {
 // The rule for deliveries, in days from the calendar's first.
 pub spec fn Store.is_allowed_day(self, order: Order, day: Int) -> Bool {
   first = time.epoch_day(@first_day)
+  if order.confirmed is some(confirmed) {
+    return 0 <= day < @calendar_days and first + day == time.epoch_day(confirmed)
+  }
+
   0 <= day < @calendar_days
     and @falls_on(day, @delivery_days)
     and (if order.earliest is some(earliest) { time.epoch_day(earliest) <= first + day })
     and (if order.latest is some(latest) { first + day <= time.epoch_day(latest) })
 }
 
-// Whether the calendar has this day, trucks come on it, and it's between the order's own dates.
+// Whether the calendar has this day, and it's the order's confirmed date. With none, trucks have to
+// come on it, and it has to be between the order's own dates.
 pub fn Store.may_deliver(self, order: Order, day: Count) -> Bool {
   claim result == @is_allowed_day(order, day)
 
   if day >= @calendar_days { return false }
   date = @date(day)
+  if order.confirmed is some(confirmed) { return date == confirmed }
   @delivery_days.has(weekday_of(date))
     and (order.earliest else date) <= date <= (order.latest else date)
 }
