@@ -62,15 +62,21 @@ fn warning_section(store: Store, warnings: [Warning]) -> Text {
 fn calendar(schedule: Schedule) -> Text {
   store = schedule.model.store
   var rows = List<List<Text>>()
+  var header: List<Text> = ["Date", "Tank", "Species", "Bags", "Fish"]
 
   // The planner may book one order's bags for a day in several batches, one after another.
   for batches in schedule.bookings.chunks_by(booking => (booking.day, booking.order)) {
     Booking { day, order, .. } = batches[0]
     bags = batches.sum(booking => booking.bags)
-    rows.push([day_name(store, day)] + bag_cells(store, store.orders[order], bags))
+    var row = [day_name(store, day)] + bag_cells(store, store.orders[order], bags)
+    if store.orders[order].confirmed is not none {
+      row.push("confirmed")
+      header.push_unique("Notes")
+    }
+
+    rows.push(row)
   }
 
-  header: List<Text> = ["Date", "Tank", "Species", "Bags", "Fish"]
   section("STOCKING CALENDAR", header, rows, [:left, :left, :left, :right, :right])
 }
 

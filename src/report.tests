@@ -24,6 +24,28 @@ test "an order's bags for one day share a row" {
     """
 }
 
+test "a confirmed row has a note, and the other rows don't end in spaces" {
+  var corner = small_store()
+  danios = Order { ..corner.orders[0], bags: 1 }
+  corner.orders = [Order { ..danios, confirmed: corner.date(2) }, danios]
+  expect calendar(planner.make_plan(corner).schedule) == """
+    STOCKING CALENDAR
+    Date            Tank  Species  Bags  Fish  Notes
+    Tue 2027-03-02  Top   Danio       1    10
+    Wed 2027-03-03  Top   Danio       1    10  confirmed
+
+    """
+}
+
+test "the calendar has no notes if every confirmed bag is deferred" {
+  var corner = small_store()
+  corner.orders[1].confirmed = corner.date(2)
+  plan = planner.make_plan(corner)
+  expect calendar(plan.schedule) == calendar(corner_plan().schedule)
+  expect deferred_bags(plan)
+    .ends_with("last tried 2027-03-03: too much ammonia in Low by 2027-03-03\n")
+}
+
 test "each deferred order says why" {
   var corner = small_store()
   corner.orders[0].latest = corner.first_day
