@@ -1,7 +1,9 @@
 // Decides which bags to try on which day. It walks through the calendar, and on each delivery day
 // books as many bags of each order as the water can take, in the order that staff listed them.
+// Confirmed bags are booked ahead of their turns, so that the others leave room for them.
 part proofs/planner
 
+import time
 import ./forecast { Booking }
 import ./schedule { Breach, Schedule }
 import ./store { Count, Store }
@@ -93,6 +95,7 @@ pub fn make_plan(store: Store) -> Plan {
 
   var schedule = Schedule(store)
   var leftovers = store.orders.map(order => Leftover { bags: order.bags, reason: :no_delivery_day })
+  book_confirmed(edit schedule, edit leftovers, schedule.cycling_days)
   for day in 0..store.calendar_days {
     for index, order in store.orders {
       // The orders above this one have had their turn today, and the rest haven't.
@@ -134,6 +137,36 @@ fn book_what_fits(edit schedule: Schedule, edit leftover: Leftover, order: Size,
       some(_) => batch /= 2
     }
   }
+}
+
+// Books the confirmed bags that fit, of those that are due on the day `from` or later. Any that are
+// refused get their reason in their own turn.
+fn book_confirmed(edit schedule: Schedule, edit leftovers: List<Leftover>, from: Count) {
+  for Booking { day, order, bags } in waiting_confirmed(schedule.model.store, leftovers, from) {
+    var batch: Count = bags
+    while batch > 0 {
+      if schedule.book(Booking { day, order, bags: batch }) is none {
+        leftovers[order].bags -= batch
+        batch = min(batch, leftovers[order].bags)
+      } else {
+        batch /= 2
+      }
+    }
+  }
+}
+
+// The confirmed bags that aren't booked, from that day on, by date and then by order.
+fn waiting_confirmed(store: Store, leftovers: [Leftover], from: Count) -> List<Booking> {
+  var waiting = List<Booking>()
+  for order, leftover in leftovers {
+    date = store.orders[order].confirmed else continue
+    day = time.days_between(store.first_day, date)
+    if day >= from and leftover.bags > 0 {
+      waiting.push(Booking { day, order, bags: leftover.bags })
+    }
+  }
+
+  waiting.sorted_by(booking => booking.day)
 }
 
 // No bag is left, or the water can't take one more on this day.

@@ -143,10 +143,27 @@ test "a date that's confirmed during dosing, or before the final change, is defe
   expect arrival_days(plan, 2) == [3, 3, 3, 3]
 }
 
+test "other bags leave room for confirmed ones that come later, or are listed lower down" {
+  day = each(1, 2)
+  var corner = small_store()
+  danios = Order { ..corner.orders[0], bags: 2, latest: corner.date(1) }
+  corner.orders = [danios, Order { ..danios, latest: none, confirmed: corner.date(day) }]
+  plan = make_plan(corner)
+  expect arrival_days(plan, 0) == [] and arrival_days(plan, 1) == [day, day]
+}
+
+test "if confirmed bags don't all fit, the earlier date goes first, and then the first listed" {
+  var corner = small_store()
+  danios = Order { ..corner.orders[0], bags: 2 }
+  corner.orders = [2, 1, 1].map(day => Order { ..danios, confirmed: corner.date(day) })
+  expect make_plan(corner).leftovers.map(leftover => leftover.bags) == [2, 0, 2]
+}
+
 test "a trillion bags take few tries" {
   var corner = with_mature_filter()
   corner.stocks[0].food_mg_per_fish = 0.0001
   corner.orders = [Order { ..corner.orders[0], bags: 1_000_000_000_000, fish_per_bag: 1 }]
+  if each(false, true) { corner.orders[0].confirmed = corner.date(9) }
   plan = make_plan(corner)
   expect plan.schedule.bookings.size < 200
   expect 0 < plan.leftovers[0].bags < 999_999_000_000

@@ -64,8 +64,9 @@ fn calendar(schedule: Schedule) -> Text {
   var rows = List<List<Text>>()
   var header: List<Text> = ["Date", "Tank", "Species", "Bags", "Fish"]
 
-  // The planner may book one order's bags for a day in several batches, one after another.
-  for batches in schedule.bookings.chunks_by(booking => (booking.day, booking.order)) {
+  // The planner may book one order's bags for a day in several batches, and confirmed ones early.
+  bookings = schedule.bookings.sorted_by(booking => (booking.day, booking.order))
+  for batches in bookings.chunks_by(booking => (booking.day, booking.order)) {
     Booking { day, order, .. } = batches[0]
     bags = batches.sum(booking => booking.bags)
     var row = [day_name(store, day)] + bag_cells(store, store.orders[order], bags)

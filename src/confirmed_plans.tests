@@ -1,0 +1,393 @@
+// Whole plans with confirmed dates, as the owner wrote them out.
+import ./planner
+import ./report
+import ./store_file
+
+// `fields` has the rest of the store.
+fn hillside_plan(fields: Str) -> Text {
+  file = """
+    \{
+    "store": "Hillside", "first_day": "2027-03-01", "last_day": "2027-03-28",
+    "opening_day": "2027-03-20", "look_ahead_days": 7,
+    "water": \{ "temperature_c": 25, "ph": 7.4 },
+    "tap_water": \{ "nitrate": 5 },
+    "limits": \{ "ammonia": 0.5, "free_ammonia": 0.02, "nitrite": 0.5, "nitrate": 40 },
+    "filter": \{ "liters": 200, "rated_food_grams_per_day": 40, "seeded_percent": 10 },
+    "water_changes": \{ "percent": 25, "days": ["monday", "thursday"] },
+    "tanks": [
+      \{ "name": "A1", "liters": 120, "flow_liters_per_hour": 480,
+        "fish": [\{ "species": "Platy", "food_mg_per_fish": 30, "sold_per_week": 10 }] },
+      \{ "name": "A2", "liters": 200, "flow_liters_per_hour": 600, "fish": [
+        \{ "species": "Angelfish", "food_mg_per_fish": 120, "sold_per_week": 4 },
+        \{ "species": "Neon tetra", "food_mg_per_fish": 8, "sold_per_week": 20 }
+      ] }
+    ],
+    {fields}
+    }
+    """
+  report.format_plan(planner.make_plan(store_file.read(file)))
+}
+
+test "a confirmed Wednesday is no delivery day for other bags" {
+  fields = """
+    "delivery_days": ["tuesday"],
+    "deliveries": [
+      \{ "tank": "A1", "species": "Platy", "bags": 1, "fish_per_bag": 20 },
+      \{ "tank": "A2", "species": "Angelfish", "bags": 1, "fish_per_bag": 5,
+        "confirmed": "2027-03-10" },
+      \{ "tank": "A2", "species": "Neon tetra", "bags": 2, "fish_per_bag": 25,
+        "earliest": "2027-03-10" },
+    ]
+    """
+  expected = """
+    Stocking plan for Hillside
+    Mon 2027-03-01 to Sun 2027-03-28, opening on Sat 2027-03-20
+    Bags: 4 wanted, 4 scheduled (75 fish), 0 deferred
+
+    STOCKING CALENDAR
+    Date            Tank  Species     Bags  Fish  Notes
+    Tue 2027-03-02  A1    Platy          1    20
+    Wed 2027-03-10  A2    Angelfish      1     5  confirmed
+    Tue 2027-03-16  A2    Neon tetra     2    50
+
+    DEFERRED
+    None
+
+    WATER CHANGES
+    None
+
+    EXPECTED TEST READINGS
+    Date            Ammonia  Free NH3  Nitrite  Nitrate  Fish  Food g  Stage 1  Stage 2  Notes
+    Limit               0.5      0.02      0.5       40
+    Mon 2027-03-01     0.00     0.000     0.00      5.0     0     0.0     9.8%     9.8%
+    Tue 2027-03-02     0.00     0.000     0.00      5.0    20     0.6     9.9%     9.7%  delivery
+    Wed 2027-03-03     0.04     0.001     0.03      5.0    20     0.6    10.2%     9.7%
+    Thu 2027-03-04     0.06     0.001     0.07      5.1    20     0.6    10.7%    10.0%
+    Fri 2027-03-05     0.06     0.001     0.09      5.2    20     0.6    11.2%    10.3%
+    Sat 2027-03-06     0.07     0.001     0.11      5.4    20     0.6    11.9%    10.8%
+    Sun 2027-03-07     0.07     0.001     0.12      5.5    20     0.6    12.5%    11.2%
+    Mon 2027-03-08     0.06     0.001     0.12      5.7    20     0.6    13.1%    11.7%
+    Tue 2027-03-09     0.06     0.001     0.12      5.9    20     0.6    13.7%    12.2%
+    Wed 2027-03-10     0.06     0.001     0.12      6.1    25     1.2    14.6%    12.8%  delivery
+    Thu 2027-03-11     0.09     0.001     0.14      6.4    25     1.2    15.7%    13.6%
+    Fri 2027-03-12     0.10     0.001     0.18      6.7    25     1.2    17.1%    14.5%
+    Sat 2027-03-13     0.10     0.001     0.20      7.0    25     1.2    18.5%    15.6%
+    Sun 2027-03-14     0.09     0.001     0.20      7.4    25     1.2    19.8%    16.8%
+    Mon 2027-03-15     0.08     0.001     0.19      7.8    25     1.2    21.2%    18.0%
+    Tue 2027-03-16     0.08     0.001     0.18      8.2    75     1.6    22.7%    19.2%  delivery
+    Wed 2027-03-17     0.09     0.001     0.19      8.7    75     1.6    24.5%    20.6%
+    Thu 2027-03-18     0.09     0.001     0.19      9.2    75     1.6    26.3%    22.1%
+    Fri 2027-03-19     0.08     0.001     0.19      9.7    75     1.6    28.0%    23.6%
+    Sat 2027-03-20     0.08     0.001     0.17     10.3    75     1.6    29.8%    25.0%  opening
+    Sun 2027-03-21     0.07     0.001     0.16     10.8    72     1.6    31.4%    26.4%
+    Mon 2027-03-22     0.07     0.001     0.14     11.3    67     1.4    32.8%    27.7%
+    Tue 2027-03-23     0.05     0.001     0.12     11.8    62     1.3    34.0%    28.7%
+    Wed 2027-03-24     0.05     0.001     0.10     12.3    57     1.1    35.0%    29.6%
+    Thu 2027-03-25     0.04     0.001     0.09     12.7    52     1.0    35.8%    30.3%
+    Fri 2027-03-26     0.04     0.000     0.07     13.0    47     0.9    36.4%    30.8%
+    Sat 2027-03-27     0.03     0.000     0.06     13.4    41     0.7    36.7%    31.1%
+    Sun 2027-03-28     0.02     0.000     0.05     13.6    38     0.6    36.8%    31.2%
+    Readings are in mg/L, for the highest tank, in the morning and before any water change.
+    Stage 1 (ammonia) and stage 2 (nitrite) are the filter's capacity, as a share of its rating.
+
+    """
+
+  expect hillside_plan(fields) == expected
+}
+
+test "bags that come first leave room for confirmed ones" {
+  fields = """
+    "delivery_days": ["tuesday"],
+    "deliveries": [
+      \{ "tank": "A1", "species": "Platy", "bags": 8, "fish_per_bag": 20, "latest": "2027-03-09" },
+      \{ "tank": "A2", "species": "Angelfish", "bags": 2, "fish_per_bag": 5,
+        "confirmed": "2027-03-03" },
+    ]
+    """
+  expected = """
+    Stocking plan for Hillside
+    Mon 2027-03-01 to Sun 2027-03-28, opening on Sat 2027-03-20
+    Bags: 10 wanted, 5 scheduled (70 fish), 5 deferred
+
+    STOCKING CALENDAR
+    Date            Tank  Species    Bags  Fish  Notes
+    Tue 2027-03-02  A1    Platy         1    20
+    Wed 2027-03-03  A2    Angelfish     2    10  confirmed
+    Tue 2027-03-09  A1    Platy         2    40
+
+    DEFERRED
+    Tank  Species  Bags  Fish  Why
+    A1    Platy       5   100  last tried 2027-03-09: too much nitrite in A1 by 2027-03-10
+
+    WATER CHANGES
+    Date            Change  Liters
+    Mon 2027-03-08     25%     130
+    Thu 2027-03-11     25%     130
+    Mon 2027-03-15     25%     130
+
+    EXPECTED TEST READINGS
+    Date            Ammonia  Free NH3  Nitrite  Nitrate  Fish  Food g  Stage 1  Stage 2  Notes
+    Limit               0.5      0.02      0.5       40
+    Mon 2027-03-01     0.00     0.000     0.00      5.0     0     0.0     9.8%     9.8%
+    Tue 2027-03-02     0.00     0.000     0.00      5.0    20     0.6     9.9%     9.7%  delivery
+    Wed 2027-03-03     0.04     0.001     0.03      5.0    30     1.8    10.6%     9.8%  delivery
+    Thu 2027-03-04     0.13     0.002     0.11      5.1    30     1.8    12.0%    10.5%
+    Fri 2027-03-05     0.18     0.003     0.22      5.3    30     1.8    13.9%    11.5%
+    Sat 2027-03-06     0.20     0.003     0.33      5.7    30     1.8    16.2%    13.0%
+    Sun 2027-03-07     0.20     0.003     0.40      6.2    30     1.8    18.7%    14.9%
+    Mon 2027-03-08     0.18     0.002     0.43      6.8    30     1.8    20.8%    16.7%  change water
+    Tue 2027-03-09     0.13     0.002     0.32      6.9    70     3.0    23.6%    18.7%  delivery
+    Wed 2027-03-10     0.19     0.003     0.38      7.6    70     3.0    27.2%    21.4%
+    Thu 2027-03-11     0.19     0.003     0.44      8.4    70     3.0    30.6%    24.0%  change water
+    Fri 2027-03-12     0.15     0.002     0.36      8.4    70     3.0    34.3%    27.1%
+    Sat 2027-03-13     0.14     0.002     0.35      9.4    70     3.0    38.0%    30.3%
+    Sun 2027-03-14     0.12     0.002     0.31     10.5    70     3.0    41.5%    33.5%
+    Mon 2027-03-15     0.11     0.002     0.26     11.6    70     3.0    44.6%    36.0%  change water
+    Tue 2027-03-16     0.09     0.001     0.20     10.8    70     3.0    47.9%    38.7%
+    Wed 2027-03-17     0.09     0.001     0.20     11.8    70     3.0    51.1%    41.4%
+    Thu 2027-03-18     0.08     0.001     0.18     12.8    70     3.0    54.3%    44.1%
+    Fri 2027-03-19     0.08     0.001     0.17     13.7    70     3.0    57.4%    46.7%
+    Sat 2027-03-20     0.07     0.001     0.15     14.7    70     3.0    60.4%    49.2%  opening
+    Sun 2027-03-21     0.07     0.001     0.14     15.7    69     3.0    63.3%    51.6%
+    Mon 2027-03-22     0.06     0.001     0.13     16.6    67     2.8    66.0%    53.9%
+    Tue 2027-03-23     0.06     0.001     0.12     17.6    65     2.8    68.5%    56.0%
+    Wed 2027-03-24     0.05     0.001     0.11     18.4    63     2.6    70.7%    57.9%
+    Thu 2027-03-25     0.05     0.001     0.10     19.3    61     2.5    72.9%    59.7%
+    Fri 2027-03-26     0.05     0.001     0.09     20.1    59     2.4    74.7%    61.2%
+    Sat 2027-03-27     0.04     0.001     0.08     20.9    56     2.2    76.3%    62.6%
+    Sun 2027-03-28     0.04     0.001     0.07     21.6    55     2.2    77.8%    63.8%
+    Readings are in mg/L, for the highest tank, in the morning and before any water change.
+    Stage 1 (ammonia) and stage 2 (nitrite) are the filter's capacity, as a share of its rating.
+
+    """
+
+  expect hillside_plan(fields) == expected
+}
+
+test "rows are by date and then as listed, and either end of the calendar may be confirmed" {
+  fields = """
+    "delivery_days": ["tuesday"],
+    "deliveries": [
+      \{ "tank": "A2", "species": "Neon tetra", "bags": 1, "fish_per_bag": 25,
+        "confirmed": "2027-03-28" },
+      \{ "tank": "A1", "species": "Platy", "bags": 1, "fish_per_bag": 20,
+        "earliest": "2027-03-09" },
+      \{ "tank": "A2", "species": "Angelfish", "bags": 1, "fish_per_bag": 5,
+        "confirmed": "2027-03-09" },
+      \{ "tank": "A2", "species": "Neon tetra", "bags": 1, "fish_per_bag": 25,
+        "earliest": "2027-03-09" },
+      \{ "tank": "A1", "species": "Platy", "bags": 1, "fish_per_bag": 10,
+        "confirmed": "2027-03-01" },
+    ]
+    """
+  expected = """
+    Stocking plan for Hillside
+    Mon 2027-03-01 to Sun 2027-03-28, opening on Sat 2027-03-20
+    Bags: 5 wanted, 5 scheduled (85 fish), 0 deferred
+
+    STOCKING CALENDAR
+    Date            Tank  Species     Bags  Fish  Notes
+    Mon 2027-03-01  A1    Platy          1    10  confirmed
+    Tue 2027-03-09  A1    Platy          1    20
+    Tue 2027-03-09  A2    Angelfish      1     5  confirmed
+    Tue 2027-03-09  A2    Neon tetra     1    25
+    Sun 2027-03-28  A2    Neon tetra     1    25  confirmed
+
+    DEFERRED
+    None
+
+    WATER CHANGES
+    Date            Change  Liters
+    Mon 2027-03-15     25%     130
+
+    EXPECTED TEST READINGS
+    Date            Ammonia  Free NH3  Nitrite  Nitrate  Fish  Food g  Stage 1  Stage 2  Notes
+    Limit               0.5      0.02      0.5       40
+    Mon 2027-03-01     0.00     0.000     0.00      5.0    10     0.3     9.9%     9.8%  delivery
+    Tue 2027-03-02     0.02     0.000     0.01      5.0    10     0.3    10.0%     9.8%
+    Wed 2027-03-03     0.03     0.000     0.03      5.0    10     0.3    10.2%     9.8%
+    Thu 2027-03-04     0.03     0.000     0.05      5.1    10     0.3    10.3%     9.9%
+    Fri 2027-03-05     0.03     0.000     0.05      5.2    10     0.3    10.5%    10.0%
+    Sat 2027-03-06     0.03     0.000     0.06      5.3    10     0.3    10.7%    10.1%
+    Sun 2027-03-07     0.03     0.000     0.06      5.4    10     0.3    10.9%    10.3%
+    Mon 2027-03-08     0.03     0.000     0.06      5.5    10     0.3    11.1%    10.4%
+    Tue 2027-03-09     0.03     0.000     0.06      5.6    60     1.7    11.9%    10.7%  delivery
+    Wed 2027-03-10     0.12     0.002     0.12      5.7    60     1.7    13.3%    11.4%
+    Thu 2027-03-11     0.16     0.002     0.22      5.9    60     1.7    15.2%    12.5%
+    Fri 2027-03-12     0.17     0.002     0.30      6.3    60     1.7    17.3%    14.0%
+    Sat 2027-03-13     0.16     0.002     0.35      6.8    60     1.7    19.6%    15.8%
+    Sun 2027-03-14     0.15     0.002     0.36      7.4    60     1.7    21.8%    17.8%
+    Mon 2027-03-15     0.13     0.002     0.34      8.0    60     1.7    23.6%    19.4%  change water
+    Tue 2027-03-16     0.10     0.001     0.23      7.8    60     1.7    25.6%    21.0%
+    Wed 2027-03-17     0.09     0.001     0.22      8.4    60     1.7    27.5%    22.7%
+    Thu 2027-03-18     0.09     0.001     0.20      9.0    60     1.7    29.4%    24.3%
+    Fri 2027-03-19     0.08     0.001     0.18      9.6    60     1.7    31.2%    25.9%
+    Sat 2027-03-20     0.07     0.001     0.16     10.1    60     1.7    33.0%    27.4%  opening
+    Sun 2027-03-21     0.07     0.001     0.15     10.7    57     1.7    34.7%    28.8%
+    Mon 2027-03-22     0.06     0.001     0.14     11.3    52     1.5    36.1%    30.1%
+    Tue 2027-03-23     0.05     0.001     0.12     11.8    47     1.4    37.4%    31.2%
+    Wed 2027-03-24     0.05     0.001     0.10     12.3    42     1.2    38.4%    32.1%
+    Thu 2027-03-25     0.04     0.001     0.09     12.7    37     1.1    39.3%    32.9%
+    Fri 2027-03-26     0.04     0.001     0.07     13.1    32     1.0    39.9%    33.4%
+    Sat 2027-03-27     0.03     0.000     0.06     13.4    26     0.8    40.3%    33.8%
+    Sun 2027-03-28     0.02     0.000     0.05     13.7    48     0.9    40.7%    34.0%  delivery
+    Mon 2027-03-29     0.03     0.000     0.05     14.0    43     0.7    40.9%    34.3%  look-ahead
+    Tue 2027-03-30     0.02     0.000     0.04     14.2    38     0.7    41.1%    34.4%  look-ahead
+    Wed 2027-03-31     0.02     0.000     0.04     14.5    34     0.6    41.1%    34.4%  look-ahead
+    Thu 2027-04-01     0.02     0.000     0.03     14.7    29     0.5    41.0%    34.4%  look-ahead
+    Fri 2027-04-02     0.02     0.000     0.03     14.8    25     0.5    40.9%    34.2%  look-ahead
+    Sat 2027-04-03     0.01     0.000     0.03     15.0    20     0.4    40.6%    34.0%  look-ahead
+    Sun 2027-04-04     0.01     0.000     0.02     15.1    17     0.3    40.3%    33.8%  look-ahead
+    Readings are in mg/L, for the highest tank, in the morning and before any water change.
+    Stage 1 (ammonia) and stage 2 (nitrite) are the filter's capacity, as a share of its rating.
+
+    """
+
+  expect hillside_plan(fields) == expected
+}
+
+test "a confirmed delivery needs no delivery days at all, and null isn't confirmed" {
+  fields = """
+    "delivery_days": [],
+    "deliveries": [
+      \{ "tank": "A1", "species": "Platy", "bags": 2, "fish_per_bag": 20 },
+      \{ "tank": "A2", "species": "Angelfish", "bags": 2, "fish_per_bag": 5,
+        "confirmed": "2027-03-06" },
+      \{ "tank": "A2", "species": "Neon tetra", "bags": 1, "fish_per_bag": 25, "confirmed": null },
+    ]
+    """
+  expected = """
+    Stocking plan for Hillside
+    Mon 2027-03-01 to Sun 2027-03-28, opening on Sat 2027-03-20
+    Bags: 5 wanted, 2 scheduled (10 fish), 3 deferred
+
+    STOCKING CALENDAR
+    Date            Tank  Species    Bags  Fish  Notes
+    Sat 2027-03-06  A2    Angelfish     2    10  confirmed
+
+    DEFERRED
+    Tank  Species     Bags  Fish  Why
+    A1    Platy          2    40  the calendar has no delivery day within its dates
+    A2    Neon tetra     1    25  the calendar has no delivery day within its dates
+
+    WATER CHANGES
+    Date            Change  Liters
+    Thu 2027-03-11     25%     130
+
+    EXPECTED TEST READINGS
+    Date            Ammonia  Free NH3  Nitrite  Nitrate  Fish  Food g  Stage 1  Stage 2  Notes
+    Limit               0.5      0.02      0.5       40
+    Mon 2027-03-01     0.00     0.000     0.00      5.0     0     0.0     9.8%     9.8%
+    Tue 2027-03-02     0.00     0.000     0.00      5.0     0     0.0     9.6%     9.6%
+    Wed 2027-03-03     0.00     0.000     0.00      5.0     0     0.0     9.4%     9.4%
+    Thu 2027-03-04     0.00     0.000     0.00      5.0     0     0.0     9.2%     9.2%
+    Fri 2027-03-05     0.00     0.000     0.00      5.0     0     0.0     9.0%     9.0%
+    Sat 2027-03-06     0.00     0.000     0.00      5.0    10     1.2     9.3%     9.0%  delivery
+    Sun 2027-03-07     0.08     0.001     0.05      5.0    10     1.2    10.1%     9.2%
+    Mon 2027-03-08     0.12     0.002     0.13      5.2    10     1.2    11.2%     9.8%
+    Tue 2027-03-09     0.14     0.002     0.20      5.4    10     1.2    12.6%    10.6%
+    Wed 2027-03-10     0.14     0.002     0.25      5.7    10     1.2    14.1%    11.7%
+    Thu 2027-03-11     0.14     0.002     0.28      6.0    10     1.2    15.3%    12.7%  change water
+    Fri 2027-03-12     0.11     0.002     0.23      6.1    10     1.2    16.7%    13.8%
+    Sat 2027-03-13     0.10     0.001     0.23      6.5    10     1.2    18.2%    15.0%
+    Sun 2027-03-14     0.10     0.001     0.23      6.9    10     1.2    19.6%    16.2%
+    Mon 2027-03-15     0.09     0.001     0.21      7.3    10     1.2    20.9%    17.4%
+    Tue 2027-03-16     0.08     0.001     0.19      7.7    10     1.2    22.2%    18.6%
+    Wed 2027-03-17     0.07     0.001     0.17      8.2    10     1.2    23.5%    19.7%
+    Thu 2027-03-18     0.07     0.001     0.15      8.6    10     1.2    24.8%    20.8%
+    Fri 2027-03-19     0.06     0.001     0.14      9.0    10     1.2    26.0%    21.8%
+    Sat 2027-03-20     0.06     0.001     0.13      9.4    10     1.2    27.1%    22.8%  opening
+    Sun 2027-03-21     0.06     0.001     0.12      9.8    10     1.2    28.3%    23.7%
+    Mon 2027-03-22     0.06     0.001     0.12     10.2     9     1.1    29.3%    24.6%
+    Tue 2027-03-23     0.05     0.001     0.10     10.6     9     1.1    30.2%    25.4%
+    Wed 2027-03-24     0.05     0.001     0.09     10.9     8     1.0    31.0%    26.1%
+    Thu 2027-03-25     0.04     0.001     0.08     11.3     8     1.0    31.7%    26.7%
+    Fri 2027-03-26     0.04     0.001     0.08     11.6     7     0.8    32.3%    27.2%
+    Sat 2027-03-27     0.03     0.000     0.07     11.9     6     0.7    32.8%    27.6%
+    Sun 2027-03-28     0.03     0.000     0.06     12.1     6     0.7    33.1%    27.9%
+    Readings are in mg/L, for the highest tank, in the morning and before any water change.
+    Stage 1 (ammonia) and stage 2 (nitrite) are the filter's capacity, as a share of its rating.
+
+    """
+
+  expect hillside_plan(fields) == expected
+}
+
+test "a delivery may be confirmed for after fishless cycling" {
+  fields = """
+    "delivery_days": ["tuesday"],
+    "ammonia_dosing": \{ "level": 1, "mg_per_ml": 40,
+      "days": ["monday", "tuesday", "wednesday", "thursday", "friday"], "until": "2027-03-16" },
+    "deliveries": [
+      \{ "tank": "A1", "species": "Platy", "bags": 3, "fish_per_bag": 20 },
+      \{ "tank": "A2", "species": "Angelfish", "bags": 3, "fish_per_bag": 5,
+        "confirmed": "2027-03-20" },
+    ]
+    """
+  expected = """
+    Stocking plan for Hillside
+    Mon 2027-03-01 to Sun 2027-03-28, opening on Sat 2027-03-20
+    Bags: 6 wanted, 6 scheduled (75 fish), 0 deferred
+
+    STOCKING CALENDAR
+    Date            Tank  Species    Bags  Fish  Notes
+    Tue 2027-03-16  A1    Platy         3    60
+    Sat 2027-03-20  A2    Angelfish     3    15  confirmed
+
+    DEFERRED
+    None
+
+    AMMONIA DOSES
+    Date            mL
+    Mon 2027-03-01  13
+    Tue 2027-03-02   3
+    Wed 2027-03-03   4
+    Thu 2027-03-04   6
+    Fri 2027-03-05   7
+    Mon 2027-03-08  12
+    Tue 2027-03-09  11
+    Wed 2027-03-10  12
+    The filter is ready on Thu 2027-03-11.
+
+    WATER CHANGES
+    Date            Change  Liters
+    Thu 2027-03-11     75%     390
+
+    EXPECTED TEST READINGS
+    Date            Ammonia  Free NH3  Nitrite  Nitrate  Fish  Food g  Stage 1  Stage 2  Notes
+    Limit               0.5      0.02      0.5       40
+    Mon 2027-03-01     0.00     0.000     0.00      5.0     0     0.0    13.8%    10.9%  OVER A LIMIT, dose
+    Tue 2027-03-02     0.75     0.011     0.46      5.3     0     0.0    18.9%    13.0%  OVER A LIMIT, dose
+    Wed 2027-03-03     0.64     0.009     0.88      6.0     0     0.0    25.5%    16.4%  OVER A LIMIT, dose
+    Thu 2027-03-04     0.51     0.007     1.32      7.0     0     0.0    34.0%    21.2%  OVER A LIMIT, dose
+    Fri 2027-03-05     0.40     0.006     1.78      8.4     0     0.0    44.3%    28.1%  OVER A LIMIT, dose
+    Sat 2027-03-06     0.24     0.003     2.14     10.5     0     0.0    47.1%    36.4%  OVER A LIMIT
+    Sun 2027-03-07     0.01     0.000     0.92     13.0     0     0.0    46.3%    40.0%  OVER A LIMIT
+    Mon 2027-03-08     0.00     0.000     0.04     14.2     0     0.0    58.2%    46.9%  OVER A LIMIT, dose
+    Tue 2027-03-09     0.11     0.002     0.63     16.4     0     0.0    71.4%    57.8%  OVER A LIMIT, dose
+    Wed 2027-03-10     0.05     0.001     0.62     19.7     0     0.0    85.0%    70.3%  OVER A LIMIT, dose
+    Thu 2027-03-11     0.02     0.000     0.34     23.5     0     0.0    83.4%    69.4%  change water, filter ready
+    Fri 2027-03-12     0.00     0.000     0.00      9.8     0     0.0    81.8%    68.0%
+    Sat 2027-03-13     0.00     0.000     0.00      9.8     0     0.0    80.1%    66.7%
+    Sun 2027-03-14     0.00     0.000     0.00      9.8     0     0.0    78.5%    65.3%
+    Mon 2027-03-15     0.00     0.000     0.00      9.8     0     0.0    77.0%    64.0%
+    Tue 2027-03-16     0.00     0.000     0.00      9.8    60     1.8    77.5%    64.2%  delivery
+    Wed 2027-03-17     0.03     0.000     0.06     10.1    60     1.8    78.4%    64.9%
+    Thu 2027-03-18     0.03     0.000     0.06     10.7    60     1.8    79.3%    65.6%
+    Fri 2027-03-19     0.03     0.000     0.06     11.3    60     1.8    80.2%    66.3%
+    Sat 2027-03-20     0.03     0.000     0.05     11.8    75     3.6    83.1%    68.4%  delivery, opening
+    Sun 2027-03-21     0.06     0.001     0.12     12.8    74     3.6    86.3%    71.1%
+    Mon 2027-03-22     0.06     0.001     0.11     13.9    72     3.4    89.3%    73.6%
+    Tue 2027-03-23     0.05     0.001     0.10     15.0    70     3.4    92.2%    75.9%
+    Wed 2027-03-24     0.05     0.001     0.10     16.1    68     3.2    94.8%    78.1%
+    Thu 2027-03-25     0.05     0.001     0.09     17.1    66     3.1    97.2%    80.1%
+    Fri 2027-03-26     0.04     0.001     0.08     18.1    64     3.0    99.4%    81.9%
+    Sat 2027-03-27     0.04     0.001     0.08     19.1    61     2.8   100.0%    83.5%
+    Sun 2027-03-28     0.04     0.001     0.07     20.0    60     2.8   100.0%    85.0%
+    Readings are in mg/L, for the highest tank, in the morning and before any water change.
+    Stage 1 (ammonia) and stage 2 (nitrite) are the filter's capacity, as a share of its rating.
+
+    """
+
+  expect hillside_plan(fields) == expected
+}
