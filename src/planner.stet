@@ -106,7 +106,7 @@ pub fn make_plan(store: Store) -> Plan {
         if day < schedule.cycling_days {
           leftovers[index].reason = :fishless_cycling
         } else {
-          book_what_fits(edit schedule, edit leftovers[index], index, day)
+          book_what_fits(edit schedule, edit leftovers, index, day)
         }
       }
 
@@ -119,19 +119,33 @@ pub fn make_plan(store: Store) -> Plan {
 
 // Books bags until none is left or a single one is refused. Each try is a whole forecast, so the
 // batch doubles after a success and halves after a refusal, which keeps a large order quick.
-fn book_what_fits(edit schedule: Schedule, edit leftover: Leftover, order: Size, day: Count) {
-  claim only_adds(old schedule, schedule, order, day, old leftover.bags - leftover.bags)
-  claim is_booked_or_refused(leftover, schedule, order, day)
+fn book_what_fits(
+  edit schedule: Schedule,
+  edit leftovers: List<Leftover>,
+  order: Size,
+  day: Count,
+) {
+  claim only_adds(
+    old schedule,
+    schedule,
+    order,
+    day,
+    (old leftovers)[order].bags - leftovers[order].bags,
+  )
+  claim is_booked_or_refused(leftovers[order], schedule, order, day)
 
   var batch = 1
-  while leftover.bags > 0 {
+  while leftovers[order].bags > 0 {
     match schedule.book(Booking { day, order, bags: batch }) {
       none => {
-        leftover.bags -= batch
-        batch = if batch <= leftover.bags / 2 { batch * 2 } else { leftover.bags }
+        leftovers[order].bags -= batch
+        batch = if batch <= leftovers[order].bags / 2 { batch * 2 } else { leftovers[order].bags }
+
+        // These fish grow the filter, so it may now take confirmed ones that it couldn't before.
+        book_confirmed(edit schedule, edit leftovers, day + 1)
       }
       some(breach) if batch == 1 => {
-        leftover.reason = :refused(Refusal { tried_on: day, breach })
+        leftovers[order].reason = :refused(Refusal { tried_on: day, breach })
         return
       }
       some(_) => batch /= 2

@@ -159,6 +159,18 @@ test "if confirmed bags don't all fit, the earlier date goes first, and then the
   expect make_plan(corner).leftovers.map(leftover => leftover.bags) == [2, 0, 2]
 }
 
+test "room is kept for a confirmed bag as soon as earlier fish have grown the filter for it" {
+  var corner = small_store()
+  corner.filter.seeded_percent = 10
+  danios = Order { ..corner.orders[0], bags: 99 }
+  goldfish = Order { ..corner.orders[1], bags: 1, fish_per_bag: 6, confirmed: corner.date(23) }
+  expect arrival_days(make_plan(Store { ..corner, orders: [goldfish] }), 0) == []
+
+  // Left to themselves, the danios would use up all of that room.
+  plan = make_plan(Store { ..corner, orders: [danios, goldfish] })
+  expect arrival_days(plan, 1) == [23] and plan.leftovers[0].bags > 0
+}
+
 test "a trillion bags take few tries" {
   var corner = with_mature_filter()
   corner.stocks[0].food_mg_per_fish = 0.0001
