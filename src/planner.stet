@@ -156,7 +156,16 @@ fn book_what_fits(
 // Books the confirmed bags that fit, of those that are due on the day `from` or later. Any that are
 // refused get their reason in their own turn.
 fn book_confirmed(edit schedule: Schedule, edit leftovers: List<Leftover>, from: Count) {
-  for Booking { day, order, bags } in waiting_confirmed(schedule.model.store, leftovers, from) {
+  waiting = waiting_confirmed(schedule.model.store, leftovers, from)
+  first = waiting.first() else return
+
+  // All of them may fit where fewer wouldn't, since more fish can bring on a water change.
+  if schedule.book(first, waiting[1..]) is none {
+    for booking in waiting { leftovers[booking.order].bags -= booking.bags }
+    return
+  }
+
+  for Booking { day, order, bags } in waiting {
     var batch: Count = bags
     while batch > 0 {
       if schedule.book(Booking { day, order, bags: batch }) is none {

@@ -171,6 +171,19 @@ test "room is kept for a confirmed bag as soon as earlier fish have grown the fi
   expect arrival_days(plan, 1) == [23] and plan.leftovers[0].bags > 0
 }
 
+test "confirmed bags that only fit together are booked before any other is tried" {
+  var corner = small_store()
+  corner.filter.seeded_percent = 3
+  large = Order { ..corner.orders[0], bags: 1, fish_per_bag: 37, confirmed: corner.date(10) }
+  small = Order { ..large, fish_per_bag: 9, confirmed: corner.date(13) }
+  expect arrival_days(make_plan(Store { ..corner, orders: [large] }), 0) == []
+
+  var schedule = Schedule(Store { ..corner, orders: [large, small] })
+  var leftovers = List.filled(2, Leftover { bags: 1, reason: :no_delivery_day })
+  book_confirmed(edit schedule, edit leftovers, 0)
+  expect schedule.bookings.size == 2 and leftovers.all(leftover => leftover.bags == 0)
+}
+
 test "a trillion bags take few tries" {
   var corner = with_mature_filter()
   corner.stocks[0].food_mg_per_fish = 0.0001

@@ -148,26 +148,28 @@ pub fn Schedule.new(store: Store) -> Schedule {
   Schedule { model, bookings: [], days, cycling_days }
 }
 
-// Adds the booking if the water can take it. Otherwise it changes nothing, and says what would go
-// wrong.
+// Adds the booking, along with any `later` ones, if the water can take them all. Otherwise it
+// changes nothing, and says what would go wrong.
 //
 // The water is checked to the end of the calendar even if the look-ahead period ends sooner, since
 // nitrite peaks weeks after the fish that caused it arrive.
-pub fn Schedule.book(edit self, booking: Booking) -> Breach? {
+pub fn Schedule.book(edit self, booking: Booking, later: [Booking] = []) -> Breach? {
   require @cycling_days <= booking.day < @model.store.calendar_days
+  require every other in later { booking.day <= other.day < @model.store.calendar_days }
 
   claim identical(@model, old @model) and @cycling_days == old @cycling_days
   claim if result is none {
-    @bookings == old @bookings + [booking]
+    @bookings == old @bookings + later + [booking]
   } else {
     identical(self, old self)
   }
 
   // It's only refused for a real breach, on the day, in the tank and of the substance that's named.
-  claim if result is some(breach) { breach.is_caused_by(@model, @bookings, booking) }
+  claim if result is some(breach) { breach.is_caused_by(@model, @bookings + later, booking) }
 
-  bookings = @bookings + [booking]
-  end = max(@days.size, booking.day + @model.store.look_ahead_days + 1)
+  bookings = @bookings + later + [booking]
+  last_day = later.map(other => other.day).max() else booking.day
+  end = max(@days.size, last_day + @model.store.look_ahead_days + 1)
   var rest = List<Day>(), morning = morning_after(@model, @days[..booking.day])
   spec start = morning
   prove follows(@model, @bookings, @days, booking.day)
@@ -192,7 +194,7 @@ pub fn Schedule.book(edit self, booking: Booking) -> Breach? {
       prove every at in booking.day..day { follows(@model, bookings, forecast.days, at) }
       prove follows(@model, bookings, forecast.days, day)
       prove breach.ends(forecast.days, @model, bookings, booking.day)
-      proof breach.is_shown_by(forecast, @model, @bookings, booking)
+      proof breach.is_shown_by(forecast, @model, @bookings + later, booking)
       return breach
     }
 

@@ -59,6 +59,14 @@ test "an earlier delivery can't spoil the look-ahead period of a later one" {
   expect schedule.book(danios(26, 1))?.day == 31
 }
 
+test "bookings that are made together are all added or all refused, by the last one's look-ahead" {
+  var short = stagnant(2), long = stagnant(4)
+  expect short.book(danios(25, 1), [danios(27, 1)]) is none
+  expect short.bookings.size == 2 and short.days.size == 30
+  expect long.book(danios(25, 1), [danios(27, 1)])?.day == 30
+  expect long == stagnant(4)
+}
+
 test "a breach that no morning's test would show still refuses a delivery" {
   var just_after_change = store_with_ammonia_on_tap()
   just_after_change.limits.ammonia = 0.599
