@@ -133,6 +133,21 @@ pub fn Recipe.dosed_store(self, dosing: DosingRecipe) -> Store {
   made
 }
 
+pub data ConfirmedRecipe { dates: [Dozen?; 4], dosing: DosingRecipe? }
+
+// The same store, with or without dosing, where some orders have a confirmed date instead of
+// theirs.
+pub fn Recipe.confirmed_store(self, firm: ConfirmedRecipe) -> Store {
+  var made = if firm.dosing is some(dosing) { @dosed_store(dosing) } else { @store() }
+  for index, date in firm.dates {
+    twelfths = date else continue
+    confirmed = made.date((made.calendar_days - 1) * twelfths / 12)
+    made.orders[index] = Order { ..made.orders[index], earliest: none, latest: none, confirmed }
+  }
+
+  made
+}
+
 // Every order arrives whole in the first week, whatever that does to the water.
 pub fn Recipe.unchecked_bookings(self) -> List<Booking> {
   List.filled_by(4, order => Booking { day: 2 * order, order, bags: @orders[order].bags + 1 })

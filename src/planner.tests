@@ -1,4 +1,5 @@
-import ./generated_stores { DosingRecipe, Recipe }
+import random
+import ./generated_stores { ConfirmedRecipe, DosingRecipe, Recipe }
 import ./reference { Reference, step_error }
 import ./samples { small_store, with_dosing }
 import ./store { Order, TapWater }
@@ -257,6 +258,73 @@ test "a deferred bag would have caused its breach in the minute-by-minute model 
       }
     }
   }
+}
+
+// Whether these bookings keep the water within the limits, by a forecast that starts from scratch.
+fn would_fit(shop: Store, bookings: [Booking]) -> Bool {
+  model = forecast.Model(shop)
+  first = bookings.map(booking => booking.day).min() else return true
+  last = bookings.map(booking => booking.day).max() else return true
+  var morning = model.first_morning()
+  for day in 0..max(shop.calendar_days, last + shop.look_ahead_days + 1) {
+    today = model.run_day(day, morning, bookings.filter(booking => booking.day == day))
+    is_over = today.peaks.any(peak => peak.over_limit(shop.limits) is not none)
+    if day >= first and (is_over or today.evening.cycling != :finished) { return false }
+    morning = today.evening
+  }
+
+  true
+}
+
+test "confirmed bags that fit by themselves all keep their dates, and others fill the room left" (
+  recipe: Recipe,
+  firm: ConfirmedRecipe,
+) {
+  shop = recipe.confirmed_store(firm)
+  plan = make_plan(shop)
+  var so_far = List<Booking>()
+  for order, wanted in shop.orders {
+    date = wanted.confirmed else continue
+    so_far.push(Booking { day: time.days_between(shop.first_day, date), order, bags: wanted.bags })
+  }
+
+  if not would_fit(shop, so_far) { return }
+  for Booking { day, order, bags } in so_far {
+    expect arrival_days(plan, order) == List.filled(bags, Int(day))
+  }
+
+  for day in plan.schedule.cycling_days..shop.calendar_days {
+    for order, wanted in shop.orders {
+      if wanted.confirmed is not none or not shop.may_deliver(wanted, day) { continue }
+      so_far += plan.schedule.bookings.filter(
+        booking => booking.day == day and booking.order == order
+      )
+      if arrival_days(plan, order).count(arrival => arrival <= day) < wanted.bags {
+        expect not would_fit(shop, so_far + [Booking { day, order, bags: 1 }])
+      }
+    }
+  }
+}
+
+test "confirming every date of a plan, in any order, keeps its bags and its forecast" (
+  recipe: Recipe,
+  firm: ConfirmedRecipe,
+  seed: u32,
+) {
+  var shop = recipe.confirmed_store(firm)
+  first = make_plan(shop).schedule
+  shop.orders = first.bookings.map(booking => Order {
+    ..shop.orders[booking.order],
+    bags: booking.bags,
+    earliest: none,
+    latest: none,
+    confirmed: shop.date(booking.day),
+  })
+
+  var rng = random.new(seed)
+  rng.shuffle(edit shop.orders)
+  again = make_plan(shop)
+  expect again.leftovers.all(leftover => leftover.bags == 0) and again.schedule.days == first.days
 }
 
 // This goes by the rules' own words, a stretch of days at a time, from the forecast's tests.

@@ -1,5 +1,5 @@
 import ./store_file
-import ./generated_stores { DosingRecipe, Recipe }
+import ./generated_stores { ConfirmedRecipe, DosingRecipe, Recipe }
 import ./reference { Reference, dose_error, growth_error, step_error }
 import ./samples { small_store, store_with_ammonia_on_tap }
 
@@ -199,7 +199,7 @@ test "every bag is printed once and whole, and on a day that it may come" (recip
 
 fn check_printed_bags(shop: Store) {
   output = format_plan(planner.make_plan(shop))
-  var bags = List.filled(shop.orders.size, 0), fish = 0
+  var bags = List.filled(shop.orders.size, 0), fish = 0, turns = List<(time.Date, Int)>()
   for row in printed_rows(output, "STOCKING CALENDAR") {
     index = order_in(shop, row[2..])
     bags[index] += whole(row[4])
@@ -207,10 +207,21 @@ fn check_printed_bags(shop: Store) {
 
     date = time.Date.read(row[1]) else panic("not a date")
     expect 0 <= time.days_between(shop.first_day, date) < shop.calendar_days
-    expect shop.delivery_days.any(weekday => Int(weekday) + 1 == date.weekday())
+    if shop.orders[index].confirmed is some(confirmed) {
+      expect date == confirmed and row[6..] == ["confirmed"]
+    } else {
+      expect shop.delivery_days.any(weekday => Int(weekday) + 1 == date.weekday()) and row.size == 6
+    }
+
     if shop.orders[index].earliest is some(earliest) { expect date >= earliest }
     if shop.orders[index].latest is some(latest) { expect date <= latest }
+
+    expect turns.all(earlier => earlier < (date, index))
+    turns.push((date, index))
   }
+
+  expect output.contains("Fish  Notes\n") == output.contains("confirmed\n")
+  expect not output.contains(" \n")
 
   scheduled = bags.sum()
   for row in printed_rows(output, "DEFERRED") { bags[order_in(shop, row)] += whole(row[2]) }
@@ -326,6 +337,16 @@ test "with dosing too, every bag is printed once, and the main table agrees with
 ) {
   check_printed_bags(recipe.dosed_store(dosing))
   check_main_table(recipe.dosed_store(dosing))
+}
+
+test "with confirmed dates too, each bag is printed once on its day, and the fish are safe" (
+  recipe: Recipe,
+  firm: ConfirmedRecipe,
+) {
+  shop = recipe.confirmed_store(firm)
+  check_printed_bags(shop)
+  check_main_table(shop)
+  follow_printed_plan(shop)
 }
 
 fn check_main_table(shop: Store) {
