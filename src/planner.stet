@@ -93,59 +93,54 @@ pub fn make_plan(store: Store) -> Plan {
       and has_true_reason(leftover, result.schedule, index, store.calendar_days)
   }
 
-  var schedule = Schedule(store)
-  var leftovers = store.orders.map(order => Leftover { bags: order.bags, reason: :no_delivery_day })
-  book_confirmed(edit schedule, edit leftovers, schedule.cycling_days)
+  leftovers = store.orders.map(order => Leftover { bags: order.bags, reason: :no_delivery_day })
+  var plan = Plan { schedule: Schedule(store), leftovers }
+  plan.book_confirmed(plan.schedule.cycling_days)
   for day in 0..store.calendar_days {
     for index, order in store.orders {
       // The orders above this one have had their turn today, and the rest haven't.
-      invariant is_fair_until(schedule, leftovers, day, index)
+      invariant is_fair_until(plan.schedule, plan.leftovers, day, index)
 
-      spec before = Plan { schedule, leftovers }
+      spec before = plan
       if store.may_deliver(order, day) {
-        if day < schedule.cycling_days {
-          leftovers[index].reason = :fishless_cycling
+        if day < plan.schedule.cycling_days {
+          plan.leftovers[index].reason = :fishless_cycling
         } else {
-          book_what_fits(edit schedule, edit leftovers, index, day)
+          plan.book_what_fits(index, day)
         }
       }
 
-      proof a_turn_is_fair(before, Plan { schedule, leftovers }, day, index)
+      proof a_turn_is_fair(before, plan, day, index)
     }
   }
 
-  Plan { schedule, leftovers }
+  plan
 }
 
 // Books bags until none is left or a single one is refused. Each try is a whole forecast, so the
 // batch doubles after a success and halves after a refusal, which keeps a large order quick.
-fn book_what_fits(
-  edit schedule: Schedule,
-  edit leftovers: List<Leftover>,
-  order: Size,
-  day: Count,
-) {
+fn Plan.book_what_fits(edit self, order: Size, day: Count) {
   claim only_adds(
-    old schedule,
-    schedule,
+    old @schedule,
+    @schedule,
     order,
     day,
-    (old leftovers)[order].bags - leftovers[order].bags,
+    (old @leftovers)[order].bags - @leftovers[order].bags,
   )
-  claim is_booked_or_refused(leftovers[order], schedule, order, day)
+  claim is_booked_or_refused(@leftovers[order], @schedule, order, day)
 
   var batch = 1
-  while leftovers[order].bags > 0 {
-    match schedule.book(Booking { day, order, bags: batch }) {
+  while @leftovers[order].bags > 0 {
+    match @book(Booking { day, order, bags: batch }) {
       none => {
-        leftovers[order].bags -= batch
-        batch = if batch <= leftovers[order].bags / 2 { batch * 2 } else { leftovers[order].bags }
+        left = @leftovers[order].bags
+        batch = if batch <= left / 2 { batch * 2 } else { left }
 
         // These fish grow the filter, so it may now take confirmed ones that it couldn't before.
-        book_confirmed(edit schedule, edit leftovers, day + 1)
+        @book_confirmed(day + 1)
       }
       some(breach) if batch == 1 => {
-        leftovers[order].reason = :refused(Refusal { tried_on: day, breach })
+        @leftovers[order].reason = :refused(Refusal { tried_on: day, breach })
         return
       }
       some(_) => batch /= 2
@@ -155,33 +150,26 @@ fn book_what_fits(
 
 // Books the confirmed bags that fit, of those that are due on the day `from` or later. Any that are
 // refused get their reason in their own turn.
-fn book_confirmed(edit schedule: Schedule, edit leftovers: List<Leftover>, from: Count) {
-  waiting = waiting_confirmed(schedule.model.store, leftovers, from)
-  first = waiting.first() else return
+fn Plan.book_confirmed(edit self, from: Count) {
+  waiting = @waiting_confirmed(from)
 
   // All of them may fit where fewer wouldn't, since more fish can bring on a water change.
-  if schedule.book(first, waiting[1..]) is none {
-    for booking in waiting { leftovers[booking.order].bags -= booking.bags }
-    return
-  }
+  if waiting.is_empty() or @book(waiting[0], waiting[1..]) is none { return }
 
   for Booking { day, order, bags } in waiting {
     var batch: Count = bags
     while batch > 0 {
-      if schedule.book(Booking { day, order, bags: batch }) is none {
-        leftovers[order].bags -= batch
-        batch = min(batch, leftovers[order].bags)
-      } else {
-        batch /= 2
-      }
+      fits = @book(Booking { day, order, bags: batch }) is none
+      batch = if fits { min(batch, @leftovers[order].bags) } else { batch / 2 }
     }
   }
 }
 
 // The confirmed bags that aren't booked, from that day on, by date and then by order.
-fn waiting_confirmed(store: Store, leftovers: [Leftover], from: Count) -> List<Booking> {
+fn Plan.waiting_confirmed(self, from: Count) -> List<Booking> {
+  store = @schedule.model.store
   var waiting = List<Booking>()
-  for order, leftover in leftovers {
+  for order, leftover in @leftovers {
     date = store.orders[order].confirmed else continue
     day = time.days_between(store.first_day, date)
     if day >= from and leftover.bags > 0 {
@@ -190,6 +178,13 @@ fn waiting_confirmed(store: Store, leftovers: [Leftover], from: Count) -> List<B
   }
 
   waiting.sorted_by(booking => booking.day)
+}
+
+// Moves these bags from the leftovers to the schedule, if the water can take them all.
+fn Plan.book(edit self, first: Booking, later: [Booking] = []) -> Breach? {
+  if @schedule.book(first, later) is some(breach) { return breach }
+  for booking in later + [first] { @leftovers[booking.order].bags -= booking.bags }
+  none
 }
 
 // No bag is left, or the water can't take one more on this day.

@@ -179,10 +179,14 @@ test "confirmed bags that only fit together are booked before any other is tried
   small = Order { ..large, fish_per_bag: 9, confirmed: corner.date(13) }
   expect arrival_days(make_plan(Store { ..corner, orders: [large] }), 0) == []
 
-  var schedule = Schedule(Store { ..corner, orders: [large, small] })
-  var leftovers = List.filled(2, Leftover { bags: 1, reason: :no_delivery_day })
-  book_confirmed(edit schedule, edit leftovers, 0)
-  expect schedule.bookings.size == 2 and leftovers.all(leftover => leftover.bags == 0)
+  var plan = Plan {
+    schedule: Schedule(Store { ..corner, orders: [large, small] }),
+    leftovers: List.filled(2, Leftover { bags: 1, reason: :no_delivery_day }),
+  }
+
+  plan.book_confirmed(0)
+  expect arrival_days(plan, 0) == [10] and arrival_days(plan, 1) == [13]
+  expect plan.leftovers.all(leftover => leftover.bags == 0)
 }
 
 test "a trillion bags take few tries" {
