@@ -24,15 +24,45 @@ pub spec fn bags_booked(bookings: [Booking], order: Int) -> Int {
   bookings.sum(booking => if booking.order == order { booking.bags } else { 0 })
 }
 
-// What's booked by the end of this order's turn on this day.
+// What's booked for earlier days, and for this day down to this order.
 pub spec fn booked_by(bookings: [Booking], day: Int, order: Int) -> [Booking] {
   bookings.filter(booking => booking.day < day or booking.day == day and booking.order <= order)
 }
 
 // One more bag, at the end of this order's turn on this day, would have caused this breach.
 pub spec fn stops_next_bag(breach: Breach, schedule: Schedule, day: Count, order: Size) -> Bool {
-  so_far = booked_by(schedule.bookings, day, order)
-  breach.is_caused_by(schedule.model, so_far, Booking { day, order, bags: 1 })
+  opaque
+  any made in 0..schedule.bookings.size + 1 {
+    ends_turn(schedule, made, day, order)
+      and breach.is_caused_by(schedule.model, schedule.bookings[..made], Booking {
+        day,
+        order,
+        bags: 1,
+      })
+  }
+}
+
+// The first `made` bookings are all of those for this turn and earlier ones, and otherwise only
+// confirmed ones.
+spec fn ends_turn(schedule: Schedule, made: Int, day: Int, order: Int) -> Bool {
+  every at, booking in schedule.bookings {
+    if is_after(booking, day, order) {
+      at >= made or is_confirmed(schedule.model.store, booking)
+    } else {
+      at < made
+    }
+  }
+}
+
+spec fn is_after(booking: Booking, day: Int, order: Int) -> Bool {
+  booking.day > day or booking.day == day and booking.order > order
+}
+
+// The booking is for a confirmed order, on its date.
+spec fn is_confirmed(store: Store, booking: Booking) -> Bool {
+  booking.order < store.orders.size
+    and store.orders[booking.order].confirmed is some(date)
+    and booking.day == time.epoch_day(date) - time.epoch_day(store.first_day)
 }
 
 // On each of the first `days` that the order may come, once fishless cycling is finished, either
@@ -81,7 +111,8 @@ pub fn make_plan(store: Store) -> Plan {
     bags_booked(result.schedule.bookings, index) + result.leftovers[index].bags == order.bags
   }
 
-  // Each booking is for a real order, on a delivery day of the calendar, between the order's dates.
+  // Each booking is for a real order, on a day of the calendar. That's its confirmed date, or with
+  // none, a delivery day between the order's dates.
   claim every booking in result.schedule.bookings {
     booking.order < store.orders.size
       and store.is_allowed_day(store.orders[booking.order], booking.day)
@@ -120,17 +151,13 @@ pub fn make_plan(store: Store) -> Plan {
 // Books bags until none is left or a single one is refused. Each try is a whole forecast, so the
 // batch doubles after a success and halves after a refusal, which keeps a large order quick.
 fn Plan.book_what_fits(edit self, order: Size, day: Count) {
-  claim only_adds(
-    old @schedule,
-    @schedule,
-    order,
-    day,
-    (old @leftovers)[order].bags - @leftovers[order].bags,
-  )
+  claim is_turn(old self, self, order, day)
   claim is_booked_or_refused(@leftovers[order], @schedule, order, day)
 
   var batch = 1
   while @leftovers[order].bags > 0 {
+    invariant is_turn(old self, self, order, day)
+
     match @book(Booking { day, order, bags: batch }) {
       none => {
         left = @leftovers[order].bags
@@ -151,6 +178,11 @@ fn Plan.book_what_fits(edit self, order: Size, day: Count) {
 // Books the confirmed bags that fit, of those that are due on the day `from` or later. Any that are
 // refused get their reason in their own turn.
 fn Plan.book_confirmed(edit self, from: Count) {
+  claim only_books(old self, self) and keeps_reasons(old self, self)
+  claim every at in (old @schedule).bookings.size..@schedule.bookings.size {
+    is_confirmed_from(@schedule.model.store, @schedule.bookings[at], from)
+  }
+
   waiting = @waiting_confirmed(from)
 
   // All of them may fit where fewer wouldn't, since more fish can bring on a water change.
@@ -167,6 +199,10 @@ fn Plan.book_confirmed(edit self, from: Count) {
 
 // The confirmed bags that aren't booked, from that day on, by date and then by order.
 fn Plan.waiting_confirmed(self, from: Count) -> List<Booking> {
+  claim every booking in result {
+    is_confirmed(@schedule.model.store, booking) and booking.day >= from
+  }
+
   store = @schedule.model.store
   var waiting = List<Booking>()
   for order, leftover in @leftovers {
@@ -182,8 +218,26 @@ fn Plan.waiting_confirmed(self, from: Count) -> List<Booking> {
 
 // Moves these bags from the leftovers to the schedule, if the water can take them all.
 fn Plan.book(edit self, first: Booking, later: [Booking] = []) -> Breach? {
+  claim only_books(old self, self) and keeps_reasons(old self, self)
+  claim every booking in later + [first] { booking.day < @schedule.model.store.calendar_days }
+  claim if result is some(breach) {
+    identical(self, old self)
+      and breach.is_caused_by(@schedule.model, @schedule.bookings + later, first)
+  } else {
+    @schedule.bookings == (old @schedule).bookings + later + [first]
+  }
+
   if @schedule.book(first, later) is some(breach) { return breach }
-  for booking in later + [first] { @leftovers[booking.order].bags -= booking.bags }
+  added = later + [first]
+  for at, booking in added {
+    invariant @leftovers.size == (old @leftovers).size and keeps_reasons(old self, self)
+    invariant every order, left in @leftovers {
+      left.bags + bags_booked(added[..at], order) == (old @leftovers)[order].bags
+    }
+
+    @leftovers[booking.order].bags -= booking.bags
+  }
+
   none
 }
 
@@ -201,20 +255,39 @@ spec fn is_booked_or_refused(
       and refusal.breach.is_caused_by(schedule.model, schedule.bookings, next)
 }
 
-// The only new bookings are for this order on this day, and they come to this many bags.
-spec fn only_adds(before: Schedule, after: Schedule, order: Int, day: Int, bags: Int) -> Bool {
-  identical(after.model, before.model)
-    and after.cycling_days == before.cycling_days
-    and (every other: Int {
-      bags_booked(after.bookings, other)
-        == bags_booked(before.bookings, other) + if other == order { bags } else { 0 }
+// Bookings are only added at the end, and their bags come out of the leftovers.
+spec fn only_books(before: Plan, after: Plan) -> Bool {
+  (had, has) = (before.schedule.bookings, after.schedule.bookings)
+  identical(after.schedule.model, before.schedule.model)
+    and after.schedule.cycling_days == before.schedule.cycling_days
+    and had.size <= has.size
+    and (every at, booking in had { has[at] == booking })
+    and after.leftovers.size == before.leftovers.size
+    and every order, left in after.leftovers {
+      left.bags <= before.leftovers[order].bags
+        and bags_booked(has, order) + left.bags
+          == bags_booked(had, order) + before.leftovers[order].bags
+    }
+}
+
+spec fn keeps_reasons(before: Plan, after: Plan) -> Bool {
+  every order, left in after.leftovers { left.reason == before.leftovers[order].reason }
+}
+
+spec fn is_confirmed_from(store: Store, booking: Booking, from: Int) -> Bool {
+  is_confirmed(store, booking) and from <= booking.day < store.calendar_days
+}
+
+// The only new bookings are for this order on this day, or are confirmed for a later one. No other
+// order's reason changes.
+spec fn is_turn(before: Plan, after: Plan, order: Int, day: Int) -> Bool {
+  only_books(before, after)
+    and (every other, left in after.leftovers {
+      other == order or left.reason == before.leftovers[other].reason
     })
-    and (every earlier: Int, other: Int {
-      if earlier < day or earlier == day and other < order {
-        booked_by(after.bookings, earlier, other) == booked_by(before.bookings, earlier, other)
-      }
-    })
-    and every booking in after.bookings {
-      before.bookings.has(booking) or booking.order == order and booking.day == day
+    and every at in before.schedule.bookings.size..after.schedule.bookings.size {
+      booking = after.schedule.bookings[at]
+      booking.order == order and booking.day == day
+        or is_confirmed_from(after.schedule.model.store, booking, day + 1)
     }
 }

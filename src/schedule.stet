@@ -124,6 +124,14 @@ proof fn Breach.is_shown_by(
   claim @is_caused_by(model, others, booking)
 }
 
+proof fn earlier_arrivals_stay(booked: [Booking], later: [Booking], first: Booking, day: Int) {
+  require day < first.day and every booking in later { first.day <= booking.day }
+  claim (booked + later + [first]).filter(booking => booking.day == day)
+    == booked.filter(booking => booking.day == day)
+
+  prove later.filter(booking => booking.day == day) == []
+}
+
 // A schedule with no deliveries.
 pub fn Schedule.new(store: Store) -> Schedule {
   claim identical(result.model.store, store) and result.bookings.is_empty()
@@ -172,6 +180,12 @@ pub fn Schedule.book(edit self, booking: Booking, later: [Booking] = []) -> Brea
   end = max(@days.size, last_day + @model.store.look_ahead_days + 1)
   var rest = List<Day>(), morning = morning_after(@model, @days[..booking.day])
   spec start = morning
+  prove every at in 0..booking.day {
+    bookings.filter(other => other.day == at) == @bookings.filter(other => other.day == at)
+  } by {
+    earlier_arrivals_stay(@bookings, later, booking, at)
+  }
+
   prove follows(@model, @bookings, @days, booking.day)
   prove @model.does_chores(booking.day, start, @days[booking.day])
   for day in booking.day..end {

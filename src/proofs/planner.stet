@@ -6,7 +6,8 @@ spec fn is_settled(leftover: Leftover, schedule: Schedule, order: Size, days: Co
   never_waits_needlessly(schedule, order, days) and has_true_reason(leftover, schedule, order, days)
 }
 
-// Every turn before that of the order `next` on this day has been taken, and no other.
+// Every turn before that of the order `next` on this day has been taken, and no other. Only
+// confirmed bags are booked ahead of theirs.
 spec fn is_fair_until(schedule: Schedule, leftovers: [Leftover], day: Count, next: Size) -> Bool {
   orders = schedule.model.store.orders
   leftovers.size == orders.size
@@ -14,7 +15,8 @@ spec fn is_fair_until(schedule: Schedule, leftovers: [Leftover], day: Count, nex
     and (next == 0 or day < schedule.model.store.calendar_days)
     and (every booking in schedule.bookings {
       booking.order < orders.size
-        and (booking.day < day or booking.day == day and booking.order < next)
+        and schedule.model.store.is_allowed_day(orders[booking.order], booking.day)
+        and (if is_after(booking, day, next - 1) { is_confirmed(schedule.model.store, booking) })
     })
     and every order, leftover in leftovers {
       bags_booked(schedule.bookings, order) + leftover.bags == orders[order].bags
@@ -27,16 +29,10 @@ proof fn a_turn_is_fair(before: Plan, after: Plan, day: Count, order: Size) {
 
   require day < store.calendar_days and order < store.orders.size
   require is_fair_until(before.schedule, before.leftovers, day, order)
-  require after.leftovers.size == before.leftovers.size
-  require every other, leftover in after.leftovers {
-    other == order or leftover == before.leftovers[other]
-  }
+  require is_turn(before, after, order, day)
 
   spec had = before.leftovers[order]
   spec left = after.leftovers[order]
-
-  require only_adds(before.schedule, after.schedule, order, day, had.bags - left.bags)
-
   spec is_allowed = store.is_allowed_day(store.orders[order], day)
   spec is_tried = is_allowed and day >= before.schedule.cycling_days
 
@@ -57,13 +53,83 @@ proof fn a_turn_is_fair(before: Plan, after: Plan, day: Count, order: Size) {
     later_bookings_change_nothing(leftover, before.schedule, after.schedule, other, days)
   }
 
-  prove booked_by(after.schedule.bookings, day, order) == after.schedule.bookings
+  spec bookings = after.schedule.bookings
+  prove every booking in bookings {
+    booking.order < store.orders.size
+      and store.is_allowed_day(store.orders[booking.order], booking.day)
+  }
+
+  prove ends_turn(after.schedule, bookings.size, day, order)
+  prove bookings[..bookings.size] == bookings
+  prove if is_tried {
+    bags_booked(booked_by(bookings, day, order), order) == bags_booked(bookings, order)
+  } by {
+    all_are_booked_by(bookings, day, order)
+  }
+
   prove if is_tried and left.bags > 0 {
     left.reason is :refused(refusal) and stops_next_bag(refusal.breach, after.schedule, day, order)
   }
 
   prove is_settled(had, after.schedule, order, day)
   prove is_settled(left, after.schedule, order, day + 1)
+  prove every other, leftover in after.leftovers {
+    other == order
+      or is_settled(leftover, after.schedule, other, if other < order { day + 1 } else { day })
+  } by {
+    spec days = if other < order { day + 1 } else { day }
+    fewer_bags_keep_their_reason(before.leftovers[other], leftover, after.schedule, other, days)
+  }
+}
+
+proof fn all_are_booked_by(bookings: [Booking], day: Count, order: Size) {
+  require every booking in bookings {
+    if booking.order == order { booking.day <= day }
+  }
+
+  claim bags_booked(booked_by(bookings, day, order), order) == bags_booked(bookings, order)
+}
+
+proof fn fewer_bags_keep_their_reason(
+  had: Leftover,
+  left: Leftover,
+  schedule: Schedule,
+  order: Size,
+  days: Count,
+) {
+  require has_true_reason(had, schedule, order, days)
+  claim if left.bags <= had.bags and left.reason == had.reason {
+    has_true_reason(left, schedule, order, days)
+  }
+}
+
+// The new bookings all come after this order's turn on this day.
+spec fn adds_after(before: Schedule, after: Schedule, day: Int, order: Int) -> Bool {
+  identical(after.model, before.model)
+    and before.bookings.size <= after.bookings.size
+    and every at, booking in after.bookings {
+      if at < before.bookings.size {
+        booking == before.bookings[at]
+      } else {
+        is_after(booking, day, order)
+      }
+    }
+}
+
+proof fn a_past_turn_stands(before: Schedule, after: Schedule, day: Count, order: Size) {
+  require adds_after(before, after, day, order)
+  claim booked_by(after.bookings, day, order) == booked_by(before.bookings, day, order)
+  claim every breach: Breach {
+    if stops_next_bag(breach, before, day, order) { stops_next_bag(breach, after, day, order) }
+  }
+
+  spec added = after.bookings[before.bookings.size..]
+  prove after.bookings == before.bookings + added
+  prove booked_by(added, day, order) == []
+  prove every made in 0..before.bookings.size + 1 {
+    after.bookings[..made] == before.bookings[..made]
+      and (if ends_turn(before, made, day, order) { ends_turn(after, made, day, order) })
+  }
 }
 
 proof fn later_bookings_change_nothing(
@@ -75,9 +141,16 @@ proof fn later_bookings_change_nothing(
 ) {
   require identical(after.model, before.model) and is_settled(leftover, before, order, days)
   require after.cycling_days == before.cycling_days
-  require every day in 0..days {
-    booked_by(after.bookings, day, order) == booked_by(before.bookings, day, order)
-  }
+  require adds_after(before, after, days - 1, order)
 
   claim is_settled(leftover, after, order, days)
+
+  prove every day in 0..days {
+    booked_by(after.bookings, day, order) == booked_by(before.bookings, day, order)
+      and every breach: Breach {
+        if stops_next_bag(breach, before, day, order) { stops_next_bag(breach, after, day, order) }
+      }
+  } by {
+    a_past_turn_stands(before, after, day, order)
+  }
 }
