@@ -6,7 +6,7 @@ part proofs/planner
 import time
 import ./forecast { Booking }
 import ./schedule { Breach, Schedule }
-import ./store { Count, Store }
+import ./store { Count, Order, Store }
 
 // `leftovers` has an entry for each of the store's orders.
 pub data Plan { schedule: Schedule, leftovers: List<Leftover> }
@@ -101,6 +101,35 @@ pub spec fn has_true_reason(
   }
 }
 
+// The order is confirmed for the day `from`, or a later one.
+spec fn is_due(store: Store, order: Order, from: Int) -> Bool {
+  order.confirmed is some(date) and time.epoch_day(date) >= time.epoch_day(store.first_day) + from
+}
+
+// Bookings that were tried together, and what they would have caused.
+spec data Attempt { first: Booking, later: List<Booking>, breach: Breach }
+
+// These are all of the bags that are due from that day on, each on its confirmed date, and with no
+// other fish they take the water over a limit.
+spec fn Attempt.shows_too_many(self, model: forecast.Model, from: Int) -> Bool {
+  opaque
+  store = model.store
+  tried = @later + [@first]
+  (every booking in tried { is_confirmed(store, booking) })
+    and (every index, order in store.orders {
+      bags_booked(tried, index) == if is_due(store, order, from) { order.bags } else { 0 }
+    })
+    and @breach.is_caused_by(model, @later, @first)
+}
+
+// Every confirmed bag from that day on is booked, unless together they're too many for the water.
+spec fn keeps_confirmed_dates(plan: Plan, from: Int) -> Bool {
+  store = plan.schedule.model.store
+  (every index, order in store.orders {
+    if is_due(store, order, from) { plan.leftovers.get(index) is some(left) and left.bags == 0 }
+  }) or any attempt: Attempt { attempt.shows_too_many(plan.schedule.model, from) }
+}
+
 pub fn make_plan(store: Store) -> Plan {
   // The limits that the schedule keeps are this store's.
   claim identical(result.schedule.model.store, store)
@@ -124,6 +153,9 @@ pub fn make_plan(store: Store) -> Plan {
       and has_true_reason(leftover, result.schedule, index, store.calendar_days)
   }
 
+  // Other bags never crowd out confirmed ones that fit by themselves.
+  claim keeps_confirmed_dates(result, result.schedule.cycling_days)
+
   leftovers = store.orders.map(order => Leftover { bags: order.bags, reason: :no_delivery_day })
   var plan = Plan { schedule: Schedule(store), leftovers }
   plan.book_confirmed(plan.schedule.cycling_days)
@@ -131,6 +163,7 @@ pub fn make_plan(store: Store) -> Plan {
     for index, order in store.orders {
       // The orders above this one have had their turn today, and the rest haven't.
       invariant is_fair_until(plan.schedule, plan.leftovers, day, index)
+      invariant keeps_confirmed_dates(plan, plan.schedule.cycling_days)
 
       spec before = plan
       if store.may_deliver(order, day) {
@@ -183,10 +216,20 @@ fn Plan.book_confirmed(edit self, from: Count) {
     is_confirmed_from(@schedule.model.store, @schedule.bookings[at], from)
   }
 
+  claim if is_untouched(old self) { keeps_confirmed_dates(self, from) }
+
   waiting = @waiting_confirmed(from)
+  prove if waiting.size > 0 {
+    every order: Int {
+      bags_booked(waiting[1..] + [waiting[0]], order) == bags_booked(waiting, order)
+    }
+  }
 
   // All of them may fit where fewer wouldn't, since more fish can bring on a water change.
-  if waiting.is_empty() or @book(waiting[0], waiting[1..]) is none { return }
+  first = waiting.first() else return
+  _breach = @book(first, waiting[1..]) else return
+  spec attempt = Attempt { first, later: waiting[1..], breach: _breach }
+  prove if is_untouched(old self) { attempt.shows_too_many(@schedule.model, from) }
 
   for Booking { day, order, bags } in waiting {
     var batch: Count = bags
@@ -203,9 +246,22 @@ fn Plan.waiting_confirmed(self, from: Count) -> List<Booking> {
     is_confirmed(@schedule.model.store, booking) and booking.day >= from
   }
 
+  claim every order, left in @leftovers {
+    store = @schedule.model.store
+    order < store.orders.size
+      and bags_booked(result, order)
+        == if is_due(store, store.orders[order], from) { left.bags } else { 0 }
+  }
+
   store = @schedule.model.store
   var waiting = List<Booking>()
   for order, leftover in @leftovers {
+    invariant order <= store.orders.size
+    invariant every other, left in @leftovers {
+      bags_booked(waiting, other)
+        == if other < order and is_due(store, store.orders[other], from) { left.bags } else { 0 }
+    }
+
     date = store.orders[order].confirmed else continue
     day = time.days_between(store.first_day, date)
     if day >= from and leftover.bags > 0 {
@@ -268,6 +324,13 @@ spec fn only_books(before: Plan, after: Plan) -> Bool {
         and bags_booked(has, order) + left.bags
           == bags_booked(had, order) + before.leftovers[order].bags
     }
+}
+
+spec fn is_untouched(plan: Plan) -> Bool {
+  orders = plan.schedule.model.store.orders
+  plan.schedule.bookings == []
+    and plan.leftovers.size == orders.size
+    and every index, order in orders { plan.leftovers[index].bags == order.bags }
 }
 
 spec fn keeps_reasons(before: Plan, after: Plan) -> Bool {

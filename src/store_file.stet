@@ -65,6 +65,16 @@ pub fn read(contents: [u8]) -> Store {
       and (dosing.final_change_percent == 0 or result.water_changes.days.size > 0)
   }
 
+  claim if succeeds {
+    every order in result.orders {
+      if order.confirmed is some(date) {
+        0 <= time.days_between(result.first_day, date) < result.calendar_days
+          and order.earliest is none
+          and order.latest is none
+      }
+    }
+  }
+
   file = decode(contents)
   calendar_days = count_calendar_days(file)
   check_look_ahead(file)  // This comes second, so that last_day is named if both are wrong.
@@ -155,6 +165,14 @@ fn check_dosing(file: StoreFile) {
 }
 
 fn check_confirmed_dates(file: StoreFile) {
+  claim succeeds == every entry in file.deliveries {
+    if entry.confirmed is some(date) {
+      time.epoch_day(file.first_day) <= time.epoch_day(date) <= time.epoch_day(file.last_day)
+        and entry.earliest is none
+        and entry.latest is none
+    }
+  }
+
   for index, entry in file.deliveries {
     confirmed = entry.confirmed else continue
     field = "deliveries[{index}].confirmed"
@@ -200,6 +218,14 @@ fn list_tanks_and_stocks(entries: [TankEntry]) -> (List<Tank>, List<Stock>) {
 }
 
 fn list_orders(entries: [DeliveryEntry], tanks: [Tank], stocks: [Stock]) -> List<Order> {
+  claim if succeeds {
+    result.size == entries.size and every index, order in result {
+      entry = entries[index]
+      (order.earliest, order.latest, order.confirmed)
+        == (entry.earliest, entry.latest, entry.confirmed)
+    }
+  }
+
   var orders = List<Order>(), all_fish = 0
   for index, entry in entries {
     field = "deliveries[{index}]"
