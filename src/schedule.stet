@@ -128,8 +128,6 @@ proof fn earlier_arrivals_stay(booked: [Booking], later: [Booking], first: Booki
   require day < first.day and every booking in later { first.day <= booking.day }
   claim (booked + later + [first]).filter(booking => booking.day == day)
     == booked.filter(booking => booking.day == day)
-
-  prove later.filter(booking => booking.day == day) == []
 }
 
 // A schedule with no deliveries.

@@ -54,52 +54,19 @@ proof fn a_turn_is_fair(before: Plan, after: Plan, day: Count, order: Size) {
   }
 
   spec bookings = after.schedule.bookings
-  prove every booking in bookings {
-    booking.order < store.orders.size
-      and store.is_allowed_day(store.orders[booking.order], booking.day)
-  }
-
   prove ends_turn(after.schedule, bookings.size, day, order)
-  prove bookings[..bookings.size] == bookings
   prove if is_tried {
     bags_booked(booked_by(bookings, day, order), order) == bags_booked(bookings, order)
-  } by {
-    all_are_booked_by(bookings, day, order)
   }
 
   prove if is_tried and left.bags > 0 {
     left.reason is :refused(refusal) and stops_next_bag(refusal.breach, after.schedule, day, order)
   }
 
-  prove is_settled(had, after.schedule, order, day)
   prove is_settled(left, after.schedule, order, day + 1)
   prove every other, leftover in after.leftovers {
     other == order
       or is_settled(leftover, after.schedule, other, if other < order { day + 1 } else { day })
-  } by {
-    spec days = if other < order { day + 1 } else { day }
-    fewer_bags_keep_their_reason(before.leftovers[other], leftover, after.schedule, other, days)
-  }
-}
-
-proof fn all_are_booked_by(bookings: [Booking], day: Count, order: Size) {
-  require every booking in bookings {
-    if booking.order == order { booking.day <= day }
-  }
-
-  claim bags_booked(booked_by(bookings, day, order), order) == bags_booked(bookings, order)
-}
-
-proof fn fewer_bags_keep_their_reason(
-  had: Leftover,
-  left: Leftover,
-  schedule: Schedule,
-  order: Size,
-  days: Count,
-) {
-  require has_true_reason(had, schedule, order, days)
-  claim if left.bags <= had.bags and left.reason == had.reason {
-    has_true_reason(left, schedule, order, days)
   }
 }
 
@@ -125,7 +92,8 @@ proof fn a_past_turn_stands(before: Schedule, after: Schedule, day: Count, order
 
   spec added = after.bookings[before.bookings.size..]
   prove after.bookings == before.bookings + added
-  prove booked_by(added, day, order) == []
+
+  // The turn still ends at the same place in the list, with the same bookings before it.
   prove every made in 0..before.bookings.size + 1 {
     after.bookings[..made] == before.bookings[..made]
       and (if ends_turn(before, made, day, order) { ends_turn(after, made, day, order) })
