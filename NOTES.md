@@ -3,6 +3,7 @@
 ## Open questions
 - Should a confirmed bag be on the calendar even if the water can't take it? The ticket gives no exception, but rules 1, 2 and 8 forbid it. For now it's deferred with its reason, and the delivery's bags that do fit keep their date.
 - Should a confirmed date cut fishless cycling short, or come before the final change? For now it does neither, and its bags are deferred, which keeps rule 11 and README.md's rule 5 of cycling.
+- If confirmed bags only fit once earlier fish have grown the filter, should the planner search for those fish? For now it books other bags in the usual order, and keeps trying the confirmed ones. So it may defer one that another choice of earlier bags would have let in.
 
 ## Rules that must always hold
 1. A delivery is scheduled only if every tank stays within my limits through the look-ahead period.
@@ -37,6 +38,7 @@
 - Bags whose dates have no delivery day at all keep that reason. Those whose delivery days all come before the final change get the fishless cycling one, even if dosing itself is over by then.
 - An `ammonia_dosing` of `null` is the same as none. Mistakes in how it agrees with the rest of the file are reported after those in `last_day` and `look_ahead_days`.
 - A confirmed delivery may have an `earliest` or a `latest` of `null`. If it has a date in either, the mistake names `confirmed`, even if those two are also out of order.
+- A deferred confirmed bag has the usual reasons, with its date as its only delivery day. If every confirmed bag is deferred, the calendar has no Notes column.
 - In a day's row, Fish and Food g count that day's deliveries and the fish that it sells, and Stage 1 and Stage 2 are the evening's.
 - A week's sales are spread over all seven days. A sale that finds the tank empty is lost, and not made up later.
 - `earliest` and `latest` both count as allowed days. If they leave no delivery day in the calendar, the bags are deferred, and it isn't an error.

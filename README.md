@@ -53,7 +53,7 @@ nitrogen**. Numbers may have four decimal places. A field is required unless it 
 | `food_protein_percent` | Default 40 |
 | `tanks` | Each has a `name`, `liters`, `flow_liters_per_hour` to and from the sump, and its `fish` (default none) |
 | `tanks[].fish` | Each has a `species`, a day's `food_mg_per_fish`, and `sold_per_week` (default 0) |
-| `deliveries` | Each has a `tank`, a `species`, `bags` and `fish_per_bag`, and may have an `earliest` and a `latest` date |
+| `deliveries` | Each has a `tank`, a `species`, `bags` and `fish_per_bag`, and may have an `earliest` and a `latest` date, or else a [`confirmed`](#confirmed-dates) one |
 
 ## How it plans
 
@@ -68,6 +68,37 @@ nitrogen**. Numbers may have four decimal places. A field is required unless it 
 - Water is changed on one of its weekdays if that morning's test, in any tank, is more than
   `trigger_percent` of the way from tap water to a limit. The plan counts on those changes, and on
   the expected sales. It neither adds nor skips a change to make a bag fit.
+
+## Confirmed dates
+
+When a supplier gives you a firm date, put it in that delivery's `confirmed`:
+
+    { "tank": "A2", "species": "Angelfish", "bags": 1, "fish_per_bag": 5, "confirmed": "2027-03-10" }
+
+It may be any date from `first_day` through `last_day`, and `null` is the same as none. The delivery
+can't also have an `earliest` or a `latest` date. It needn't be one of the `delivery_days`, and
+doesn't become one for other bags. If the calendar has a confirmed row, it gains a column:
+
+```text
+STOCKING CALENDAR
+Date            Tank  Species     Bags  Fish  Notes
+Tue 2027-03-02  A1    Platy          1    20
+Wed 2027-03-10  A2    Angelfish      1     5  confirmed
+Tue 2027-03-16  A2    Neon tetra     2    50
+```
+
+Confirmed bags are booked first, wherever they're listed, and the others are planned around them.
+
+**A confirmed date doesn't override your limits, or fishless cycling.** A bag that would take the
+water over a limit is listed under DEFERRED, as last tried on that date. One that would come during
+dosing or before the final change is listed there too. Neither is moved to another date, and the
+readings leave them out. So **check DEFERRED, and ask the supplier to move any confirmed bag in it.**
+
+If the confirmed bags don't all fit by themselves, those that do are booked by date, and then in the
+order of `deliveries`. The rest are tried again whenever other bags are booked for an earlier day,
+since those grow the filter, and last on their own date. No room is saved for them until they fit,
+and this doesn't search for the earlier fish that would help most, so another order of `deliveries`
+may get them in.
 
 ## Fishless cycling
 
@@ -169,12 +200,14 @@ Proved of every plan that the planner returns:
   `pause_nitrite`.
 - **The bags.** For each wanted delivery, the whole bags that are booked and those that are deferred
   add up to the number wanted.
-- **The dates.** Fish come only on a day of the calendar that's one of the `delivery_days`, and is
-  between their `earliest` and `latest` dates.
+- **The dates.** A confirmed bag comes only on its date. Other fish come only on a day of the
+  calendar that's one of the `delivery_days`, and is between their `earliest` and `latest` dates.
+- **Confirmed bags** that are due once any fishless cycling is finished are all booked, unless
+  together, with no other fish, they would take the forecast over a limit.
 - **Waiting.** If a bag is still waiting after a day on which it may come, and any fishless cycling
   was finished by then, one more bag in its turn would have taken the forecast over a limit. That
-  counts what was booked on earlier days, and for deliveries down to its own in the list. It doesn't
-  say that no other plan has more fish.
+  counts what was booked on earlier days, for deliveries down to its own in the list, and any later
+  confirmed bags that had been booked by then. It doesn't say that no other plan has more fish.
 - **A deferred bag's reason** is from the last day on which it may come. It names the first day from
   then on that would be over a limit, a substance that would be, and a tank that would have most of
   it. A bag is only deferred untried if its dates have no delivery day, or if they all come before
@@ -197,7 +230,7 @@ Proved of the warnings that are found for a plan:
 
 Looking further can't change a booking, since it's only given the finished plan to read. It's also
 proved that no file is accepted with a calendar of over 731 days or a look-ahead of over 365, or with
-a dosing `level`, `until` or final change that doesn't agree with the rest of it.
+a dosing `level`, `until`, final change or `confirmed` date that doesn't agree with the rest of it.
 
 The proofs of plans and warnings are about the model's water. They take as given how the tanks
 start, how much waste a day's fish make, what a step, a dose or a water change does, and how a kit
@@ -221,6 +254,9 @@ Only tested:
   no peak is more than 3% and 0.0001 mg/L below that model's, when it takes 2-second steps.
 - Which of those weekdays need a usual water change, and its percent, by examples and against a
   separate statement of the rule.
+- Which confirmed bags go first if they don't all fit, and trying the rest again as the filter
+  grows, by examples. Generated stores with confirmed dates are followed in the minute-by-minute
+  model too, and their calendar's notes and the order of its rows are checked.
 - Reading the file, with an example that has every field. That includes accepting exactly 731 and
   365 days, and which field a refusal names.
 - Printing the plan. In generated stores, the main table is compared with each tank's table, the
