@@ -64,6 +64,7 @@ nitrogen**. Numbers may have four decimal places. A field is required unless it 
   out. This doesn't search for the plan with the most fish.
 - A bag fits if every tank stays within every limit from that morning until its look-ahead period
   ends **and** until `last_day`, since nitrite peaks weeks after the fish that caused it arrive.
+  The limits also have to hold through the look-ahead of any confirmed bag that's already booked.
   Nothing later holds a bag back, so give a short calendar a look-ahead of six weeks or more.
 - Water is changed on one of its weekdays if that morning's test, in any tank, is more than
   `trigger_percent` of the way from tap water to a limit. The plan counts on those changes, and on
@@ -192,7 +193,7 @@ Proved of every plan that the planner returns:
 - **The forecast** is the one for the booked deliveries: each day is the model's result for the
   evening before and that day's bags. A day's tests are its morning's water, and its peaks are the
   highest readings of those same moments.
-- **Water changes.** A plan only counts on one on the weekdays that staff gave.
+- **Water changes** fall only on the weekdays that you gave for them.
 - **Dosing.** No ammonia is dosed on or after a day on which fish arrive. No fish come and no water
   is changed while dosing lasts, or before the day of the final change. The day that the filter is
   ready, the end of dosing, and the final change's day and percent are those of rules 1, 3 and 4
@@ -202,16 +203,17 @@ Proved of every plan that the planner returns:
   add up to the number wanted.
 - **The dates.** A confirmed bag comes only on its date. Other fish come only on a day of the
   calendar that's one of the `delivery_days`, and is between their `earliest` and `latest` dates.
-- **Confirmed bags** that are due once any fishless cycling is finished are all booked, unless
-  together, with no other fish, they would take the forecast over a limit.
-- **Waiting.** If a bag is still waiting after a day on which it may come, and any fishless cycling
-  was finished by then, one more bag in its turn would have taken the forecast over a limit. That
-  counts what was booked on earlier days, for deliveries down to its own in the list, and any later
-  confirmed bags that had been booked by then. It doesn't say that no other plan has more fish.
-- **A deferred bag's reason** is from the last day on which it may come. It names the first day from
-  then on that would be over a limit, a substance that would be, and a tank that would have most of
-  it. A bag is only deferred untried if its dates have no delivery day, or if they all come before
-  cycling is finished, and its reason says which.
+- **Confirmed bags** are all booked if they fit together with no other fish. That leaves out any that
+  are due before fishless cycling is finished. If they don't all fit that way, as is common with a
+  new filter, it isn't proved that any is booked, or that other bags leave room for it.
+- **Waiting.** Once any fishless cycling is finished, a bag only misses a day on which it may come if
+  adding it to the bags booked so far would take the forecast over a limit. Those are the bags for
+  earlier days, that day's for its own delivery and the ones above it, and any confirmed bags that
+  were booked ahead. Another plan may fit many more bags, including confirmed ones.
+- **A deferred bag's reason** is true of that try, on the last day on which the bag may come. It
+  names the first day from then on that would be over a limit, a substance that would be, and a tank
+  that would have most of it. A bag is only deferred untried if its dates have no delivery day, or if
+  they all come before cycling is finished, and its reason says which.
 - **The fish.** Each day, a species' count in a tank is yesterday's, plus its whole bags that
   arrived, less its sales. The sales are that day's demand, or all of the fish if there are fewer.
   There's no demand before opening, and each week's from then on adds up to the weekly figure.
@@ -245,7 +247,8 @@ Only tested:
 - The chemistry, including the food that each tank gets and the waste that its protein makes.
   Nitrogen is conserved in generated systems. Printed plans are followed in a separate
   minute-by-minute model, where the readings and the limits hold to within 3% and the filter's two
-  stages to within 6%, plus the last printed digit. Deferred bags' reasons hold there to within 3%.
+  stages to within 6%, plus the last printed digit. In stores with no dosing or confirmed dates,
+  deferred bags' reasons hold there to within 3%.
 - The size of a dose, that none is skipped, and that it adds the ammonia in its mL. Generated stores
   are checked against a separate statement of the rules, and their printed doses are poured in the
   minute-by-minute model. Readings there hold to within the wider bound for doses, and the limits
