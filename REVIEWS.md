@@ -106,3 +106,74 @@ README.md or NOTES.md names each of these gaps, and each could hurt a user.
   of the wrong type or form, given twice, on two identical deliveries, and with 2^61 bags.
 - Files that are empty, cut short, doubled, nested, not UTF-8 or the program's own output; a
   byte-order mark and CR line ends; names with comment marks, wide letters and control codes.
+
+## 2027-01-08, second review, at 07c7257
+
+This one looked mostly at stores with no confirmed date: dosing, warnings, each tank's readings and
+run times. It found one more bug, which is rare and puts no water over a limit. The code hasn't
+changed since the review above, so its three bugs are still open.
+
+### 4. Bags that fit together wait for weeks, or are deferred, if one of them alone doesn't fit
+
+```json
+{ "store": "S", "first_day": "2027-03-06", "last_day": "2027-06-03", "opening_day": "2027-03-06",
+  "look_ahead_days": 21, "delivery_days": ["wednesday"],
+  "water": { "temperature_c": 22, "ph": 7.4 },
+  "limits": { "ammonia": 1, "free_ammonia": 0.05, "nitrite": 0.5, "nitrate": 40 },
+  "filter": { "liters": 100, "rated_food_grams_per_day": 20 },
+  "water_changes": { "percent": 50, "days": ["sunday", "monday"] },
+  "tanks": [
+    { "name": "A1", "liters": 40, "flow_liters_per_hour": 120,
+      "fish": [{ "species": "Cory", "food_mg_per_fish": 50, "sold_per_week": 20 }] } ],
+  "deliveries": [{ "tank": "A1", "species": "Cory", "bags": 2, "fish_per_bag": 10 }] }
+```
+
+**Right answer:** both bags on March 10. README.md says that each delivery day "books as many bags of
+each as fit", and two fit then. Written as 1 bag of 20, the same fish are booked on March 10 with no
+warning, and a separate model agrees that the limits hold.
+
+**It did:** booked both bags on May 12, so the store has no fish for nine more weeks. With
+`"latest": "2027-03-17"` it deferred both ("too much nitrite in A1 by 2027-04-10"). Yet with
+`"confirmed": "2027-03-17"` in place of that, it booked both.
+
+The proved "Waiting" rule permits this, since it only speaks of one more bag. In 2 of 3,000 random
+stores, two or more of a delivery's deferred bags fitted into the finished plan on the day last tried.
+
+### For the owner to decide
+
+The first three follow README.md's or NOTES.md's rules, and each could hurt a user.
+
+- **A `level` that's too high for the filter is dosed until `until`, with no hint why.** In
+  examples/riverside_fishless.json, set `level` to 2. Both stages reach 100% on March 31, but dosing
+  goes on for three more weeks and "ends before the filter is ready". Nitrate reaches 111, and the
+  first fish come on April 23, 13 days after opening, instead of April 9. A fully seeded filter
+  fares worse: April 30, against March 2 with no dosing. Should the plan say to lower `level`?
+- **A `level` just above the ammonia limit calls a new filter ready after one day.** In that example,
+  set `level` to 0.52. The dose rounds down to within the limit, and it prints "The filter is ready on
+  Tue 2027-03-02", with its stages at 0.2% and 0.1%. The calendar is still safe, with 18 bags instead
+  of 25, but staff may believe that line.
+- **A confirmed bag on the day of the final change can be deferred for water that it never meets.** In
+  that example, set the nitrate limit to 30, and confirm the danios for 2027-04-08. All 4 bags are
+  deferred for that morning's nitrate of 33.7, though the change takes it to 12 before they arrive.
+- **A mistyped year in `opening_day` gives an unsafe plan with no warning.** In examples/riverside.json,
+  set it to 2026-04-10. The plan counts on sales from the first day, and books all 25 bags. If the
+  store really opens on 2027-04-10, nitrite is over its limit on at least 15 days, and peaks at 0.68.
+  Should an opening long before `first_day` be refused?
+
+### Tried, with nothing else wrong
+
+- 3,000 random stores, about half with dosing, in a model written for this review with steps of 30
+  seconds or less. That checked the limits, each tank's table, dose sizes, the ready day, the water
+  changes and the OVER A LIMIT marks. It also checked 394 plans' warnings, and the lack of one in
+  others, choosing the 90 days' water changes itself. It left out the 90 days of 872 plans with a test
+  within 1% of a trigger. Two readings were just outside README.md's measured bound, both too high
+  (0.35 for 0.328), in stores at 30 °C with 1 mg/L of ammonia in the tap water.
+- The same stores print exactly what they did before `confirmed` was added (89446e4). Reversing the
+  tanks or moving every date by 43 weeks changed no booking. Confirming a whole calendar, or its first
+  rows, kept all of those bags.
+- Numbers as text, with exponents, split by a comment, and at both ends of their range; misspelled and
+  repeated fields; odd dates; UTF-16; a link, a pipe, a folder and a full disk.
+- Run times, in stores like test/large_store.sh's, with other work on the machine. 200 tanks over a
+  year took 64 s, about 3 minutes with monthly restocking (5,200 deliveries), and over 5 minutes with
+  no water change days. So README.md's "about a minute" is a best case. 60 tanks with the longest
+  calendar and look-ahead took 11 s.
