@@ -3,9 +3,13 @@ import ./planner
 import ./report
 import ./store_file
 
+fn printed_plan(file: Str) -> Text { report.format_plan(planner.make_plan(store_file.read(file))) }
+
+fn hillside_plan(fields: Str) -> Text { printed_plan(hillside_file(fields)) }
+
 // `fields` has the rest of the store.
-fn hillside_plan(fields: Str) -> Text {
-  file = """
+fn hillside_file(fields: Str) -> Text {
+  """
     \{
     "store": "Hillside", "first_day": "2027-03-01", "last_day": "2027-03-28",
     "opening_day": "2027-03-20", "look_ahead_days": 7,
@@ -25,7 +29,6 @@ fn hillside_plan(fields: Str) -> Text {
     {fields}
     }
     """
-  report.format_plan(planner.make_plan(store_file.read(file)))
 }
 
 test "a confirmed Wednesday is no delivery day for other bags" {
@@ -390,4 +393,276 @@ test "a delivery may be confirmed for after fishless cycling" {
     """
 
   expect hillside_plan(fields) == expected
+}
+
+const fishless_file: Str = embed "../examples/riverside_fishless.json"
+
+test "bags that are confirmed for a morning of dosing get a warning" {
+  file =
+    fishless_file.replace(`"fish_per_bag": 25`, `"fish_per_bag": 25, "confirmed": "2027-03-01"`)
+  expected = """
+    Stocking plan for Riverside
+    Mon 2027-03-01 to Sun 2027-05-02, opening on Sat 2027-04-10
+    Bags: 25 wanted, 21 scheduled (486 fish), 4 deferred
+
+    WARNING: CONFIRMED BAGS ARE DEFERRED
+    Date            Tank  Species      Bags  Fish
+    Mon 2027-03-01  A1    Zebra danio     4   100
+    Ask the supplier to move these bags. The readings leave them out.
+
+    STOCKING CALENDAR
+    Date            Tank  Species           Bags  Fish
+    Fri 2027-04-09  A2    Platy                3    60
+    Fri 2027-04-09  A2    Guppy                4   120
+    Fri 2027-04-09  A3    Neon tetra           4   200
+    Fri 2027-04-09  B1    Bronze cory          3    36
+    Fri 2027-04-09  B2    Angelfish            2    20
+    Fri 2027-04-09  B3    Fantail goldfish     4    40
+    Tue 2027-04-13  B3    Fantail goldfish     1    10
+
+    DEFERRED
+    Tank  Species      Bags  Fish  Why
+    A1    Zebra danio     4   100  its delivery days all fall during fishless cycling
+
+    AMMONIA DOSES
+    Date            mL
+    Mon 2027-03-01  32
+    Mon 2027-03-08   1
+    Wed 2027-03-10   1
+    Thu 2027-03-11   1
+    Fri 2027-03-12   2
+    Mon 2027-03-15   9
+    Tue 2027-03-16   6
+    Wed 2027-03-17   8
+    Thu 2027-03-18  10
+    Fri 2027-03-19  14
+    Mon 2027-03-29  32
+    Tue 2027-03-30  22
+    Wed 2027-03-31  26
+    Thu 2027-04-01  28
+    Fri 2027-04-02  29
+    Mon 2027-04-05  31
+    The filter is ready on Tue 2027-04-06.
+
+    WATER CHANGES
+    Date            Change  Liters
+    Thu 2027-04-08     75%     960
+    Mon 2027-04-12     25%     320
+    Thu 2027-04-15     25%     320
+    Mon 2027-04-19     25%     320
+    Thu 2027-04-22     25%     320
+    Mon 2027-04-26     25%     320
+    Thu 2027-04-29     25%     320
+
+    EXPECTED TEST READINGS
+    Date            Ammonia  Free NH3  Nitrite  Nitrate  Fish  Food g  Stage 1  Stage 2  Notes
+    Limit               0.5      0.02      0.5       40
+    Mon 2027-03-01     0.00     0.000     0.00      5.0     0     0.0     0.2%     0.1%  OVER A LIMIT, dose
+    Tue 2027-03-02     1.00     0.014     0.01      5.0     0     0.0     0.2%     0.1%  OVER A LIMIT
+    Wed 2027-03-03     1.00     0.014     0.01      5.0     0     0.0     0.3%     0.1%  OVER A LIMIT
+    Thu 2027-03-04     0.99     0.014     0.02      5.0     0     0.0     0.4%     0.1%  OVER A LIMIT
+    Fri 2027-03-05     0.99     0.014     0.04      5.0     0     0.0     0.6%     0.1%  OVER A LIMIT
+    Sat 2027-03-06     0.98     0.014     0.05      5.0     0     0.0     0.9%     0.1%  OVER A LIMIT
+    Sun 2027-03-07     0.97     0.014     0.08      5.0     0     0.0     1.2%     0.1%  OVER A LIMIT
+    Mon 2027-03-08     0.96     0.013     0.12      5.0     0     0.0     1.7%     0.1%  OVER A LIMIT, dose
+    Tue 2027-03-09     0.97     0.014     0.17      5.0     0     0.0     2.3%     0.1%  OVER A LIMIT
+    Wed 2027-03-10     0.94     0.013     0.24      5.0     0     0.0     3.2%     0.2%  OVER A LIMIT, dose
+    Thu 2027-03-11     0.94     0.013     0.33      5.0     0     0.0     4.5%     0.2%  OVER A LIMIT, dose
+    Fri 2027-03-12     0.92     0.013     0.47      5.0     0     0.0     6.3%     0.2%  OVER A LIMIT, dose
+    Sat 2027-03-13     0.91     0.013     0.66      5.0     0     0.0     8.6%     0.2%  OVER A LIMIT
+    Sun 2027-03-14     0.82     0.011     0.91      5.0     0     0.0    11.7%     0.3%  OVER A LIMIT
+    Mon 2027-03-15     0.69     0.010     1.24      5.0     0     0.0    16.1%     0.4%  OVER A LIMIT, dose
+    Tue 2027-03-16     0.79     0.011     1.72      5.1     0     0.0    22.2%     0.5%  OVER A LIMIT, dose
+    Wed 2027-03-17     0.74     0.010     2.37      5.1     0     0.0    30.4%     0.7%  OVER A LIMIT, dose
+    Thu 2027-03-18     0.66     0.009     3.24      5.1     0     0.0    41.1%     1.0%  OVER A LIMIT, dose
+    Fri 2027-03-19     0.54     0.008     4.38      5.2     0     0.0    54.9%     1.4%  OVER A LIMIT, dose
+    Sat 2027-03-20     0.42     0.006     5.85      5.2     0     0.0    62.7%     1.9%  OVER A LIMIT
+    Sun 2027-03-21     0.06     0.001     6.70      5.3     0     0.0    62.8%     2.7%  OVER A LIMIT
+    Mon 2027-03-22     0.00     0.000     6.74      5.5     0     0.0    61.7%     3.8%  OVER A LIMIT
+    Tue 2027-03-23     0.00     0.000     6.60      5.7     0     0.0    60.5%     5.4%  OVER A LIMIT
+    Wed 2027-03-24     0.00     0.000     6.40      5.9     0     0.0    59.3%     7.5%  OVER A LIMIT
+    Thu 2027-03-25     0.00     0.000     6.11      6.3     0     0.0    58.1%    10.5%  OVER A LIMIT
+    Fri 2027-03-26     0.00     0.000     5.71      6.9     0     0.0    56.9%    14.7%  OVER A LIMIT
+    Sat 2027-03-27     0.00     0.000     5.17      7.6     0     0.0    55.8%    20.4%  OVER A LIMIT
+    Sun 2027-03-28     0.00     0.000     4.41      8.7     0     0.0    54.7%    28.0%  OVER A LIMIT
+    Mon 2027-03-29     0.00     0.000     3.40     10.0     0     0.0    72.1%    38.5%  OVER A LIMIT, dose
+    Tue 2027-03-30     0.31     0.004     3.88     11.9     0     0.0    92.1%    53.1%  OVER A LIMIT, dose
+    Wed 2027-03-31     0.17     0.002     4.18     14.6     0     0.0   100.0%    73.4%  OVER A LIMIT, dose
+    Thu 2027-04-01     0.10     0.001     3.89     18.2     0     0.0   100.0%   100.0%  OVER A LIMIT, dose
+    Fri 2027-04-02     0.09     0.001     2.68     23.1     0     0.0   100.0%   100.0%  OVER A LIMIT, dose
+    Sat 2027-04-03     0.10     0.001     1.32     28.2     0     0.0    99.2%    99.9%  OVER A LIMIT
+    Sun 2027-04-04     0.00     0.000     0.02     30.1     0     0.0    97.3%    98.1%
+    Mon 2027-04-05     0.00     0.000     0.00     30.1     0     0.0   100.0%   100.0%  OVER A LIMIT, dose
+    Tue 2027-04-06     0.09     0.001     0.38     32.9     0     0.0    99.2%    99.6%  filter ready
+    Wed 2027-04-07     0.00     0.000     0.01     33.7     0     0.0    97.2%    97.7%
+    Thu 2027-04-08     0.00     0.000     0.00     33.7     0     0.0    95.3%    95.7%  change water
+    Fri 2027-04-09     0.00     0.000     0.00     12.2   476    21.4   100.0%   100.0%  delivery
+    Sat 2027-04-10     0.31     0.004     0.33     13.6   476    21.4   100.0%   100.0%  opening
+    Sun 2027-04-11     0.33     0.005     0.42     16.1   468    21.3   100.0%   100.0%
+    Mon 2027-04-12     0.34     0.005     0.44     18.8   455    20.7   100.0%   100.0%  change water
+    Tue 2027-04-13     0.32     0.004     0.39     17.7   452    23.2   100.0%   100.0%  delivery
+    Wed 2027-04-14     0.38     0.005     0.47     20.4   441    22.9   100.0%   100.0%
+    Thu 2027-04-15     0.39     0.005     0.49     23.2   428    22.4   100.0%   100.0%  change water
+    Fri 2027-04-16     0.36     0.005     0.44     21.2   415    21.8   100.0%   100.0%
+    Sat 2027-04-17     0.36     0.005     0.46     24.0   401    21.2   100.0%   100.0%
+    Sun 2027-04-18     0.35     0.005     0.45     26.7   393    21.1   100.0%   100.0%
+    Mon 2027-04-19     0.35     0.005     0.44     29.5   380    20.5   100.0%   100.0%  change water
+    Tue 2027-04-20     0.32     0.005     0.39     25.7   367    20.0   100.0%   100.0%
+    Wed 2027-04-21     0.32     0.005     0.40     28.2   356    19.7   100.0%   100.0%
+    Thu 2027-04-22     0.32     0.004     0.39     30.8   343    19.2   100.0%   100.0%  change water
+    Fri 2027-04-23     0.30     0.004     0.35     26.5   330    18.6   100.0%   100.0%
+    Sat 2027-04-24     0.29     0.004     0.36     28.9   316    18.0   100.0%   100.0%
+    Sun 2027-04-25     0.28     0.004     0.34     31.3   308    17.9   100.0%   100.0%
+    Mon 2027-04-26     0.28     0.004     0.34     33.6   295    17.3   100.0%   100.0%  change water
+    Tue 2027-04-27     0.26     0.004     0.30     28.4   282    16.8   100.0%   100.0%
+    Wed 2027-04-28     0.26     0.004     0.31     30.6   271    16.5   100.0%   100.0%
+    Thu 2027-04-29     0.25     0.004     0.30     32.7   258    16.0   100.0%   100.0%  change water
+    Fri 2027-04-30     0.24     0.003     0.27     27.6   245    15.4   100.0%   100.0%
+    Sat 2027-05-01     0.23     0.003     0.27     29.6   231    14.8   100.0%   100.0%
+    Sun 2027-05-02     0.22     0.003     0.26     31.5   223    14.7   100.0%   100.0%
+    Readings are in mg/L, for the highest tank, in the morning and before any water change.
+    Stage 1 (ammonia) and stage 2 (nitrite) are the filter's capacity, as a share of its rating.
+
+    """
+
+  expect printed_plan(file) == expected
+}
+
+test "that warning comes first, and counts only deferred bags, by date and then as listed" {
+  fields = """
+    "delivery_days": ["tuesday"],
+    "deliveries": [
+      \{ "tank": "A2", "species": "Neon tetra", "bags": 1, "fish_per_bag": 900,
+        "confirmed": "2027-03-11" },
+      \{ "tank": "A2", "species": "Angelfish", "bags": 6, "fish_per_bag": 5,
+        "confirmed": "2027-03-10" },
+      \{ "tank": "A1", "species": "Platy", "bags": 1, "fish_per_bag": 200 },
+      \{ "tank": "A1", "species": "Platy", "bags": 1, "fish_per_bag": 300,
+        "confirmed": "2027-03-10" },
+    ]
+    """
+  file = hillside_file(fields)
+    .replace("2027-03-28", "2027-03-12")
+    .replace(`"look_ahead_days": 7`, `"look_ahead_days": 2`)
+    .replace(`"seeded_percent": 10`, `"seeded_percent": 0`)
+  expected = """
+    Stocking plan for Hillside
+    Mon 2027-03-01 to Fri 2027-03-12, opening on Sat 2027-03-20
+    Bags: 9 wanted, 3 scheduled (15 fish), 6 deferred
+
+    WARNING: CONFIRMED BAGS ARE DEFERRED
+    Date            Tank  Species     Bags  Fish
+    Wed 2027-03-10  A2    Angelfish      3    15
+    Wed 2027-03-10  A1    Platy          1   300
+    Thu 2027-03-11  A2    Neon tetra     1   900
+    Ask the supplier to move these bags. The readings leave them out.
+
+    WARNING: OVER A LIMIT AFTER THIS PLAN ENDS
+    Substance  From            Days  Peak  Limit  Tank
+    ammonia    Sat 2027-03-13    17  1.29    0.5  A2
+    nitrite    Tue 2027-03-23    19  3.70    0.5  A1
+    Before ordering, plan again with a longer look-ahead or more water changes.
+
+    STOCKING CALENDAR
+    Date            Tank  Species    Bags  Fish  Notes
+    Wed 2027-03-10  A2    Angelfish     3    15  confirmed
+
+    DEFERRED
+    Tank  Species     Bags  Fish  Why
+    A2    Neon tetra     1   900  last tried 2027-03-11: too much ammonia in A2 by 2027-03-11
+    A2    Angelfish      3    15  last tried 2027-03-10: too much ammonia in A2 by 2027-03-12
+    A1    Platy          1   200  last tried 2027-03-09: too much ammonia in A1 by 2027-03-09
+    A1    Platy          1   300  last tried 2027-03-10: too much ammonia in A1 by 2027-03-10
+
+    WATER CHANGES
+    None
+
+    EXPECTED TEST READINGS
+    Date            Ammonia  Free NH3  Nitrite  Nitrate  Fish  Food g  Stage 1  Stage 2  Notes
+    Limit               0.5      0.02      0.5       40
+    Mon 2027-03-01     0.00     0.000     0.00      5.0     0     0.0     0.1%     0.1%
+    Tue 2027-03-02     0.00     0.000     0.00      5.0     0     0.0     0.1%     0.1%
+    Wed 2027-03-03     0.00     0.000     0.00      5.0     0     0.0     0.1%     0.1%
+    Thu 2027-03-04     0.00     0.000     0.00      5.0     0     0.0     0.1%     0.1%
+    Fri 2027-03-05     0.00     0.000     0.00      5.0     0     0.0     0.1%     0.1%
+    Sat 2027-03-06     0.00     0.000     0.00      5.0     0     0.0     0.1%     0.1%
+    Sun 2027-03-07     0.00     0.000     0.00      5.0     0     0.0     0.1%     0.1%
+    Mon 2027-03-08     0.00     0.000     0.00      5.0     0     0.0     0.1%     0.1%
+    Tue 2027-03-09     0.00     0.000     0.00      5.0     0     0.0     0.1%     0.1%
+    Wed 2027-03-10     0.00     0.000     0.00      5.0    15     1.8     0.1%     0.1%  delivery
+    Thu 2027-03-11     0.16     0.002     0.00      5.0    15     1.8     0.1%     0.1%
+    Fri 2027-03-12     0.31     0.004     0.00      5.0    15     1.8     0.1%     0.1%
+    Readings are in mg/L, for the highest tank, in the morning and before any water change.
+    Stage 1 (ammonia) and stage 2 (nitrite) are the filter's capacity, as a share of its rating.
+
+    """
+
+  expect printed_plan(file) == expected
+}
+
+test "a deferred confirmed bag gets its warning even if nothing is scheduled" {
+  fields = """
+    "delivery_days": ["tuesday"],
+    "deliveries": [
+      \{ "tank": "A2", "species": "Angelfish", "bags": 1, "fish_per_bag": 200,
+        "confirmed": "2027-03-10" },
+    ]
+    """
+  expected = """
+    Stocking plan for Hillside
+    Mon 2027-03-01 to Sun 2027-03-28, opening on Mon 2027-03-01
+    Bags: 1 wanted, 0 scheduled (0 fish), 1 deferred
+
+    WARNING: CONFIRMED BAGS ARE DEFERRED
+    Date            Tank  Species    Bags  Fish
+    Wed 2027-03-10  A2    Angelfish     1   200
+    Ask the supplier to move these bags. The readings leave them out.
+
+    STOCKING CALENDAR
+    None
+
+    DEFERRED
+    Tank  Species    Bags  Fish  Why
+    A2    Angelfish     1   200  last tried 2027-03-10: too much ammonia in A2 by 2027-03-10
+
+    WATER CHANGES
+    None
+
+    EXPECTED TEST READINGS
+    Date            Ammonia  Free NH3  Nitrite  Nitrate  Fish  Food g  Stage 1  Stage 2  Notes
+    Limit               0.5      0.02      0.5       40
+    Mon 2027-03-01     0.00     0.000     0.00      5.0     0     0.0     9.8%     9.8%  opening
+    Tue 2027-03-02     0.00     0.000     0.00      5.0     0     0.0     9.6%     9.6%
+    Wed 2027-03-03     0.00     0.000     0.00      5.0     0     0.0     9.4%     9.4%
+    Thu 2027-03-04     0.00     0.000     0.00      5.0     0     0.0     9.2%     9.2%
+    Fri 2027-03-05     0.00     0.000     0.00      5.0     0     0.0     9.0%     9.0%
+    Sat 2027-03-06     0.00     0.000     0.00      5.0     0     0.0     8.9%     8.9%
+    Sun 2027-03-07     0.00     0.000     0.00      5.0     0     0.0     8.7%     8.7%
+    Mon 2027-03-08     0.00     0.000     0.00      5.0     0     0.0     8.5%     8.5%
+    Tue 2027-03-09     0.00     0.000     0.00      5.0     0     0.0     8.4%     8.4%
+    Wed 2027-03-10     0.00     0.000     0.00      5.0     0     0.0     8.2%     8.2%
+    Thu 2027-03-11     0.00     0.000     0.00      5.0     0     0.0     8.0%     8.0%
+    Fri 2027-03-12     0.00     0.000     0.00      5.0     0     0.0     7.9%     7.9%
+    Sat 2027-03-13     0.00     0.000     0.00      5.0     0     0.0     7.7%     7.7%
+    Sun 2027-03-14     0.00     0.000     0.00      5.0     0     0.0     7.6%     7.6%
+    Mon 2027-03-15     0.00     0.000     0.00      5.0     0     0.0     7.4%     7.4%
+    Tue 2027-03-16     0.00     0.000     0.00      5.0     0     0.0     7.3%     7.3%
+    Wed 2027-03-17     0.00     0.000     0.00      5.0     0     0.0     7.1%     7.1%
+    Thu 2027-03-18     0.00     0.000     0.00      5.0     0     0.0     7.0%     7.0%
+    Fri 2027-03-19     0.00     0.000     0.00      5.0     0     0.0     6.8%     6.8%
+    Sat 2027-03-20     0.00     0.000     0.00      5.0     0     0.0     6.7%     6.7%
+    Sun 2027-03-21     0.00     0.000     0.00      5.0     0     0.0     6.6%     6.6%
+    Mon 2027-03-22     0.00     0.000     0.00      5.0     0     0.0     6.4%     6.4%
+    Tue 2027-03-23     0.00     0.000     0.00      5.0     0     0.0     6.3%     6.3%
+    Wed 2027-03-24     0.00     0.000     0.00      5.0     0     0.0     6.2%     6.2%
+    Thu 2027-03-25     0.00     0.000     0.00      5.0     0     0.0     6.1%     6.1%
+    Fri 2027-03-26     0.00     0.000     0.00      5.0     0     0.0     5.9%     5.9%
+    Sat 2027-03-27     0.00     0.000     0.00      5.0     0     0.0     5.8%     5.8%
+    Sun 2027-03-28     0.00     0.000     0.00      5.0     0     0.0     5.7%     5.7%
+    Readings are in mg/L, for the highest tank, in the morning and before any water change.
+    Stage 1 (ammonia) and stage 2 (nitrite) are the filter's capacity, as a share of its rating.
+
+    """
+
+  expect printed_plan(hillside_file(fields).replace("2027-03-20", "2027-03-01")) == expected
 }
