@@ -349,6 +349,34 @@ test "with confirmed dates too, each bag is printed once on its day, and the fis
   follow_printed_plan(shop)
 }
 
+const confirmed_title = "WARNING: CONFIRMED BAGS ARE DEFERRED"
+
+// The supplier sends every confirmed bag, so staff have to hear of each that the calendar lacks.
+test "the first warning has each confirmed bag that isn't on the calendar, and no other" (
+  recipe: Recipe,
+  firm: ConfirmedRecipe,
+) {
+  shop = recipe.confirmed_store(firm)
+  output = format_plan(planner.make_plan(shop))
+  deliveries = printed_rows(output, "STOCKING CALENDAR")
+  var missing = List<(Text, Int, Int)>()
+  for index, order in shop.orders {
+    date = order.confirmed else continue
+    booked = deliveries.filter(row => order_in(shop, row[2..]) == index).sum(row => whole(row[4]))
+    if booked < order.bags { missing.push(("{date}", index, order.bags - booked)) }
+  }
+
+  if missing.is_empty() {
+    expect not output.contains(confirmed_title)
+    return
+  }
+
+  expect output.lines()[3..5] == ["", confirmed_title]
+  rows = printed_rows(output, confirmed_title)
+  expect rows[..rows.size - 1].map(row => (row[1], Int(order_in(shop, row[2..])), whole(row[4])))
+    == missing.sorted()
+}
+
 fn check_main_table(shop: Store) {
   plan = planner.make_plan(shop)
   output = format_plan(plan, shows_each_tank: true)
