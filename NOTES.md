@@ -1,9 +1,7 @@
 # Notes
 
 ## Open questions
-- Should a confirmed bag be on the calendar even if the water can't take it? The ticket gives no exception, but rules 1, 2 and 8 forbid it. For now it's deferred with its reason, and the delivery's bags that do fit keep their date.
-- Should a confirmed date cut fishless cycling short, or come before the final change? For now it does neither, and its bags are deferred, which keeps rule 11 and README.md's rule 5 of cycling.
-- If confirmed bags only fit once earlier fish have grown the filter, should the planner search for those fish? For now it books other bags in the usual order, and keeps trying the confirmed ones. So it may defer one that another choice of earlier bags would have let in.
+None.
 
 ## Rules that must always hold
 1. A delivery is scheduled only if every tank stays within my limits through the look-ahead period.
@@ -13,12 +11,13 @@
 5. Fish counts are whole, and we never sell fish that we don't have.
 6. The readings are those of the printed doses, water changes and calendar. A dose adds exactly the ammonia in its mL.
 7. Waste never vanishes or comes from nowhere. It comes from fish, the tap or a dose, and only changes form, or leaves with a water change.
-8. If a plan with fish has no warning, every tank stays within my limits from the first delivery until 90 days after the readings end.
+8. If a plan with fish has no OVER A LIMIT warning, every tank stays within my limits from the first delivery until 90 days after the readings end.
 9. Each warning is true of the plan that's printed with it.
 10. Looking further never changes which bags are booked, or when.
 11. Ammonia is never dosed on or after the day that the first fish arrive.
 12. A confirmed bag is never put on any other date.
 13. A file with no confirmed date prints exactly what it would if there were no such field.
+14. Every deferred confirmed bag is in the CONFIRMED BAGS ARE DEFERRED warning, and no other bag is.
 
 ## Other rules
 - A level that's exactly at its limit is within it, and so is one that's over by up to a billionth of the limit, which rounding can cause. Limits are compared before readings are rounded for printing.
@@ -27,9 +26,9 @@
 - If tap water is over a limit, that substance only calls for a water change when a tank has more of it than the tap.
 - A test has to be more than a millionth of a mg/L past its trigger to call for a water change, so that rounding can't cause one.
 - The readings and water changes run past the calendar, to the end of the last delivery's look-ahead period.
-- The 90 days start on the day after the last printed reading, and stop early at 9999-12-31. They add no readings and no water changes to the output. A plan that schedules no bag has no warning, however bad its water is.
-- A warning has a row for each substance that goes over, in this order: ammonia, free ammonia, nitrite, nitrate. "Over" means what it does for a delivery, so a Peak that's barely over may be printed as equal to its Limit.
-- A warning's Tank is chosen before rounding. On a tie it's the first listed, even if another tank reaches that peak on an earlier day.
+- The 90 days start on the day after the last printed reading, and stop early at 9999-12-31. They add no readings and no water changes to the output. A plan that schedules no bag has no OVER A LIMIT warning, however bad its water is.
+- That warning has a row for each substance that goes over, in this order: ammonia, free ammonia, nitrite, nitrate. "Over" means what it does for a delivery, so a Peak that's barely over may be printed as equal to its Limit.
+- Its Tank is chosen before rounding. On a tie it's the first listed, even if another tank reaches that peak on an earlier day.
 - A calendar of more than 731 days, or a `look_ahead_days` over 365, is refused before any planning. If `last_day` is too late or too early and the look-ahead is too long as well, the mistake names `last_day`. A value that can't be read at all, such as a negative or 20-digit look-ahead, is reported before either.
 - A dose may overshoot `level` by a billionth of it, so that neither rounding nor the last trace of an old dose takes 1 mL off a whole number.
 - Only the morning straight after a dose can find the filter ready, and nitrate has no say in it. Dosing is over on that morning, so it has no dose, and may have the final change and a delivery.

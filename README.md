@@ -93,7 +93,18 @@ Confirmed bags are booked first, wherever they're listed, and the others are pla
 **A confirmed date doesn't override your limits, or fishless cycling.** A bag that would take the
 water over a limit is listed under DEFERRED, as last tried on that date. One that would come during
 dosing or before the final change is listed there too. Neither is moved to another date, and the
-readings leave them out. So **check DEFERRED, and ask the supplier to move any confirmed bag in it.**
+readings leave them out. **The supplier will still send them,** so this comes just after the plan's
+opening three lines, before any other warning, and even if nothing is scheduled:
+
+```text
+WARNING: CONFIRMED BAGS ARE DEFERRED
+Date            Tank  Species      Bags  Fish
+Mon 2027-03-01  A1    Zebra danio     4   100
+Ask the supplier to move these bags. The readings leave them out.
+```
+
+Each such delivery has a row that counts only its deferred bags, by date and then in the order of
+`deliveries`.
 
 If the confirmed bags don't all fit by themselves, those that do are booked by date, and then in the
 order of `deliveries`. The rest are tried again whenever other bags are booked for an earlier day,
@@ -206,6 +217,8 @@ Proved of every plan that the planner returns:
 - **Confirmed bags** are all booked if they fit together with no other fish. That leaves out any that
   are due before fishless cycling is finished. If they don't all fit that way, as is common with a
   new filter, it isn't proved that any is booked, or that other bags leave room for it.
+- **Deferred confirmed bags.** The list that their warning is printed from has every one of them, on
+  its date, and no other bag.
 - **Waiting.** Once any fishless cycling is finished, a bag only misses a day on which it may come if
   adding it to the bags booked so far would take the forecast over a limit. Those are the bags for
   earlier days, that day's for its own delivery and the ones above it, and any confirmed bags that
@@ -218,7 +231,7 @@ Proved of every plan that the planner returns:
   arrived, less its sales. The sales are that day's demand, or all of the fish if there are fewer.
   There's no demand before opening, and each week's from then on adds up to the weekly figure.
 
-Proved of the warnings that are found for a plan:
+Proved of the OVER A LIMIT warnings that are found for a plan:
 
 - **The 90 days** carry on that plan's forecast from its last evening, with no more bags. There are
   fewer only if the year 9999 ends first.
@@ -264,6 +277,8 @@ Only tested:
   365 days, and which field a refusal names.
 - Printing the plan. In generated stores, the main table is compared with each tank's table, the
   calendar, the water changes and the minute-by-minute model.
-- Printing the warning, and the order of its rows. Generated stores with no dosing are followed for
-  the 90 days in the minute-by-minute model, where each row, or the lack of one, holds to within 3%,
-  plus the peak's last printed digit. That model is told the days of the water changes.
+- Printing the warning about confirmed bags, and the order of its rows. In generated stores, it's
+  compared with the confirmed bags that the printed calendar lacks.
+- Printing the OVER A LIMIT warning, and the order of its rows. Generated stores with no dosing are
+  followed for the 90 days in the minute-by-minute model, where each row, or the lack of one, holds
+  to within 3%, plus the peak's last printed digit. That model is told the days of the water changes.

@@ -241,7 +241,7 @@ fn Plan.book_confirmed(edit self, from: Count) {
 }
 
 // The confirmed bags that aren't booked, from that day on, by date and then by order.
-fn Plan.waiting_confirmed(self, from: Count) -> List<Booking> {
+pub fn Plan.waiting_confirmed(self, from: Count) -> List<Booking> {
   claim every booking in result {
     is_confirmed(@schedule.model.store, booking) and booking.day >= from
   }

@@ -11,10 +11,13 @@ import ./water { Reading, Substance }
 pub fn format_plan(plan: Plan, shows_each_tank: Bool = false) -> Text {
   schedule = plan.schedule
   var sections: List<Text> = [summary(plan)]
-  warnings = aftermath.find_warnings(schedule)
-  if not warnings.is_empty() {
-    sections.push(warning_section(schedule.model.store, warnings))
+  unplanned = plan.waiting_confirmed(from: 0)
+  if not unplanned.is_empty() {
+    sections.push(confirmed_warning(schedule.model.store, unplanned))
   }
+
+  warnings = aftermath.find_warnings(schedule)
+  if not warnings.is_empty() { sections.push(limit_warning(schedule.model.store, warnings)) }
 
   sections += [calendar(schedule), deferred_bags(plan)]
   if schedule.model.store.dosing is not none { sections.push(doses(schedule)) }
@@ -40,7 +43,20 @@ fn summary(plan: Plan) -> Text {
   ])
 }
 
-fn warning_section(store: Store, warnings: [Warning]) -> Text {
+// The supplier will send these bags unless staff step in.
+fn confirmed_warning(store: Store, unplanned: [Booking]) -> Text {
+  var rows = List<List<Text>>()
+  for Booking { day, order, bags } in unplanned {
+    rows.push([day_name(store, day)] + bag_cells(store, store.orders[order], bags))
+  }
+
+  header: List<Text> = ["Date", "Tank", "Species", "Bags", "Fish"]
+  alignments: List<Align> = [:left, :left, :left, :right, :right]
+  section("WARNING: CONFIRMED BAGS ARE DEFERRED", header, rows, alignments)
+    + lines(["Ask the supplier to move these bags. The readings leave them out."])
+}
+
+fn limit_warning(store: Store, warnings: [Warning]) -> Text {
   var rows = List<List<Text>>()
   for Warning { substance, from, days, peak } in warnings {
     rows.push([
