@@ -95,6 +95,14 @@ fn above_calendar(plan: Str) -> Str { plan.cut_text("\nSTOCKING CALENDAR\n").0 }
 
 const example_file: Str = embed "../examples/riverside.json"
 
+test "a mistyped year in opening_day ends with 2, and isn't planned" with scenarios {
+  message = "is before first_day, and a store that's already open should enter its first_day"
+  with_tool(() => {
+    expect run_command("-", input: example_file.replace("2027-04-10", "2026-04-10"))
+      == CommandResult { exit_code: 2, stderr: "stocking-pace: opening_day: {message}\n" }
+  })
+}
+
 test "the example, unseeded and cut short, warns unless it looks six weeks ahead" with scenarios {
   file = example_file
     .replace("2027-05-02", "2027-03-14")
