@@ -59,6 +59,9 @@ pub fn read(contents: [u8]) -> Store {
     result.calendar_days <= 731 and result.look_ahead_days <= 365
   }
 
+  // No plan counts on sales that were under way before its tanks were filled.
+  claim if succeeds { time.days_between(result.first_day, result.opening_day) >= 0 }
+
   claim if succeeds and result.dosing is some(dosing) {
     result.limits.ammonia < dosing.level <= 5
       and 0 <= time.days_between(result.first_day, dosing.until) < result.calendar_days - 1
