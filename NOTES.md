@@ -30,6 +30,7 @@ None.
 - That warning has a row for each substance that goes over, in this order: ammonia, free ammonia, nitrite, nitrate. "Over" means what it does for a delivery, so a Peak that's barely over may be printed as equal to its Limit.
 - Its Tank is chosen before rounding. On a tie it's the first listed, even if another tank reaches that peak on an earlier day.
 - A calendar of more than 731 days, or a `look_ahead_days` over 365, is refused before any planning. If `last_day` is too late or too early and the look-ahead is too long as well, the mistake names `last_day`. A value that can't be read at all, such as a negative or 20-digit look-ahead, is reported before either.
+- An `opening_day` before `first_day` is reported only if the file has no other mistake. One after `last_day` is allowed.
 - A dose may overshoot `level` by a billionth of it, so that neither rounding nor the last trace of an old dose takes 1 mL off a whole number.
 - Only the morning straight after a dose can find the filter ready, and nitrate has no say in it. Dosing is over on that morning, so it has no dose, and may have the final change and a delivery.
 - The final change is made even if no dose was ever poured. If it falls after `last_day`, no bag is tried and it isn't listed.

@@ -41,7 +41,7 @@ nitrogen**. Numbers may have four decimal places. A field is required unless it 
 |-|-|
 | `store` | The store's name |
 | `first_day`, `last_day` | The calendar, in which fish may arrive. It starts with tap water and no fish, and has at most 731 days, counting both ends |
-| `opening_day` | The first day of sales |
+| `opening_day` | The first day of sales, on or after `first_day`. A store that's already open should enter its `first_day` |
 | `look_ahead_days` | How many days after a delivery's own day the limits have to hold, at least (0 to 365) |
 | `delivery_days` | The weekdays on which fish can come, such as `["tuesday"]` |
 | `water` | `temperature_c` (0 to 40) and `ph` |
@@ -244,8 +244,9 @@ Proved of the OVER A LIMIT warnings that are found for a plan:
   fish has none.
 
 Looking further can't change a booking, since it's only given the finished plan to read. It's also
-proved that no file is accepted with a calendar of over 731 days or a look-ahead of over 365, or with
-a dosing `level`, `until`, final change or `confirmed` date that doesn't agree with the rest of it.
+proved that no file is accepted with a calendar of over 731 days or a look-ahead of over 365, with
+an `opening_day` before `first_day`, or with a dosing `level`, `until`, final change or `confirmed`
+date that doesn't agree with the rest of it.
 
 The proofs of plans and warnings are about the model's water. They take as given how the tanks
 start, how much waste a day's fish make, what a step, a dose or a water change does, and how a kit

@@ -85,6 +85,7 @@ pub fn read(contents: [u8]) -> Store {
   check_confirmed_dates(file)
   (tanks, stocks) = list_tanks_and_stocks(file.tanks)
   orders = list_orders(file.deliveries, tanks, stocks)
+  check_opening_day(file)
 
   Store {
     name: file.store,
@@ -148,6 +149,13 @@ fn check_look_ahead(file: StoreFile) {
 
   if file.last_day.plus_days(file.look_ahead_days) is none {
     fail mistake("look_ahead_days", "runs past the year 9999")
+  }
+}
+
+fn check_opening_day(file: StoreFile) {
+  if file.opening_day < file.first_day {
+    problem = "is before first_day, and a store that's already open should enter its first_day"
+    fail mistake("opening_day", problem)
   }
 }
 

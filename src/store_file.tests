@@ -145,6 +145,9 @@ test complaint {
   "2027-03-28", "2029-02-28"                   => "accepted"
   "2027-03-28", "2029-03-01"                   => "last_day: makes a calendar of 732 days, and the most is 731"
   "2027-03-28", "2072-03-28"                   => "last_day: makes a calendar of 16465 days, and the most is 731"
+  "2027-03-15", "2027-02-28"                   => "opening_day: is before first_day, and a store that's already open should enter its first_day"
+  "2027-03-15", "2027-03-01"                   => "accepted"
+  "2027-03-15", "2028-03-15"                   => "accepted"
   `: 7,`, `: 365,`                             => "accepted"
   `: 7,`, `: 366,`                             => "look_ahead_days: must be at most 365"
   `: 7,`, `: 9223372036854775807,`             => "look_ahead_days: must be at most 365"
