@@ -666,3 +666,165 @@ test "a deferred confirmed bag gets its warning even if nothing is scheduled" {
 
   expect printed_plan(hillside_file(fields).replace("2027-03-20", "2027-03-01")) == expected
 }
+
+test "confirming the date that the plan gave keeps all of its bags" {
+  file = """
+    \{
+    "store": "S", "first_day": "2027-03-01", "last_day": "2027-05-02", "opening_day": "2027-04-29",
+    "look_ahead_days": 42, "delivery_days": ["monday", "thursday"],
+    "water": \{ "temperature_c": 27, "ph": 7.8 },
+    "limits": \{ "ammonia": 0.5, "free_ammonia": 0.02, "nitrite": 0.5, "nitrate": 40 },
+    "filter": \{ "liters": 200, "rated_food_grams_per_day": 40 },
+    "water_changes": \{ "percent": 25, "days": ["friday"] },
+    "tanks": [
+      \{ "name": "A1", "liters": 80, "flow_liters_per_hour": 480,
+        "fish": [\{ "species": "Neon", "food_mg_per_fish": 8, "sold_per_week": 10 }] },
+      \{ "name": "A2", "liters": 200, "flow_liters_per_hour": 480,
+        "fish": [\{ "species": "Ember", "food_mg_per_fish": 8, "sold_per_week": 20 }] },
+      \{ "name": "A3", "liters": 200, "flow_liters_per_hour": 480,
+        "fish": [\{ "species": "Cory", "food_mg_per_fish": 50, "sold_per_week": 10 }] }
+    ],
+    "deliveries": [
+      \{ "tank": "A1", "species": "Neon", "bags": 7, "fish_per_bag": 20 },
+      \{ "tank": "A2", "species": "Ember", "bags": 7, "fish_per_bag": 5 },
+      \{ "tank": "A3", "species": "Cory", "bags": 2, "fish_per_bag": 10,
+        "confirmed": "2027-04-26" },
+    ]
+    }
+    """
+  expected = """
+    Stocking plan for S
+    Mon 2027-03-01 to Sun 2027-05-02, opening on Thu 2027-04-29
+    Bags: 16 wanted, 16 scheduled (195 fish), 0 deferred
+
+    STOCKING CALENDAR
+    Date            Tank  Species  Bags  Fish  Notes
+    Mon 2027-03-01  A2    Ember       3    15
+    Mon 2027-03-29  A2    Ember       1     5
+    Thu 2027-04-08  A1    Neon        1    20
+    Thu 2027-04-15  A2    Ember       2    10
+    Mon 2027-04-19  A1    Neon        5   100
+    Mon 2027-04-19  A2    Ember       1     5
+    Thu 2027-04-22  A1    Neon        1    20
+    Mon 2027-04-26  A3    Cory        2    20  confirmed
+
+    DEFERRED
+    None
+
+    WATER CHANGES
+    Date            Change  Liters
+    Fri 2027-04-02     25%     170
+    Fri 2027-04-09     25%     170
+    Fri 2027-04-16     25%     170
+    Fri 2027-04-23     25%     170
+    Fri 2027-04-30     25%     170
+
+    EXPECTED TEST READINGS
+    Date            Ammonia  Free NH3  Nitrite  Nitrate  Fish  Food g  Stage 1  Stage 2  Notes
+    Limit               0.5      0.02      0.5       40
+    Mon 2027-03-01     0.00     0.000     0.00      0.0    15     0.1     0.1%     0.1%  delivery
+    Tue 2027-03-02     0.01     0.000     0.00      0.0    15     0.1     0.1%     0.1%
+    Wed 2027-03-03     0.02     0.001     0.00      0.0    15     0.1     0.1%     0.1%
+    Thu 2027-03-04     0.02     0.001     0.00      0.0    15     0.1     0.1%     0.1%
+    Fri 2027-03-05     0.03     0.001     0.00      0.0    15     0.1     0.1%     0.1%
+    Sat 2027-03-06     0.04     0.002     0.00      0.0    15     0.1     0.1%     0.1%
+    Sun 2027-03-07     0.05     0.002     0.00      0.0    15     0.1     0.1%     0.1%
+    Mon 2027-03-08     0.05     0.002     0.00      0.0    15     0.1     0.1%     0.1%
+    Tue 2027-03-09     0.06     0.002     0.00      0.0    15     0.1     0.1%     0.1%
+    Wed 2027-03-10     0.07     0.003     0.01      0.0    15     0.1     0.1%     0.1%
+    Thu 2027-03-11     0.08     0.003     0.01      0.0    15     0.1     0.1%     0.1%
+    Fri 2027-03-12     0.08     0.003     0.01      0.0    15     0.1     0.2%     0.1%
+    Sat 2027-03-13     0.09     0.004     0.01      0.0    15     0.1     0.2%     0.1%
+    Sun 2027-03-14     0.10     0.004     0.01      0.0    15     0.1     0.2%     0.1%
+    Mon 2027-03-15     0.10     0.004     0.02      0.0    15     0.1     0.2%     0.1%
+    Tue 2027-03-16     0.11     0.004     0.02      0.0    15     0.1     0.2%     0.1%
+    Wed 2027-03-17     0.12     0.005     0.02      0.0    15     0.1     0.3%     0.1%
+    Thu 2027-03-18     0.12     0.005     0.03      0.0    15     0.1     0.3%     0.1%
+    Fri 2027-03-19     0.13     0.005     0.03      0.0    15     0.1     0.4%     0.1%
+    Sat 2027-03-20     0.13     0.005     0.04      0.0    15     0.1     0.4%     0.1%
+    Sun 2027-03-21     0.14     0.006     0.05      0.0    15     0.1     0.5%     0.1%
+    Mon 2027-03-22     0.14     0.006     0.06      0.0    15     0.1     0.6%     0.1%
+    Tue 2027-03-23     0.15     0.006     0.07      0.0    15     0.1     0.7%     0.1%
+    Wed 2027-03-24     0.15     0.006     0.08      0.0    15     0.1     0.8%     0.1%
+    Thu 2027-03-25     0.15     0.006     0.10      0.0    15     0.1     0.9%     0.1%
+    Fri 2027-03-26     0.15     0.006     0.11      0.0    15     0.1     1.0%     0.1%
+    Sat 2027-03-27     0.15     0.006     0.13      0.0    15     0.1     1.2%     0.1%
+    Sun 2027-03-28     0.15     0.006     0.16      0.0    15     0.1     1.4%     0.1%
+    Mon 2027-03-29     0.15     0.006     0.18      0.0    20     0.2     1.6%     0.1%  delivery
+    Tue 2027-03-30     0.15     0.006     0.21      0.0    20     0.2     1.9%     0.2%
+    Wed 2027-03-31     0.14     0.006     0.25      0.0    20     0.2     2.2%     0.2%
+    Thu 2027-04-01     0.14     0.005     0.29      0.0    20     0.2     2.5%     0.2%
+    Fri 2027-04-02     0.13     0.005     0.33      0.0    20     0.2     2.8%     0.2%  change water
+    Sat 2027-04-03     0.09     0.004     0.29      0.0    20     0.2     3.1%     0.3%
+    Sun 2027-04-04     0.09     0.003     0.32      0.0    20     0.2     3.3%     0.3%
+    Mon 2027-04-05     0.08     0.003     0.36      0.1    20     0.2     3.6%     0.4%
+    Tue 2027-04-06     0.08     0.003     0.40      0.1    20     0.2     3.9%     0.4%
+    Wed 2027-04-07     0.07     0.003     0.43      0.1    20     0.2     4.2%     0.5%
+    Thu 2027-04-08     0.06     0.002     0.47      0.1    40     0.3     4.5%     0.6%  delivery
+    Fri 2027-04-09     0.06     0.003     0.50      0.1    40     0.3     4.7%     0.7%  change water
+    Sat 2027-04-10     0.05     0.002     0.40      0.1    40     0.3     5.0%     0.9%
+    Sun 2027-04-11     0.06     0.002     0.42      0.1    40     0.3     5.3%     1.0%
+    Mon 2027-04-12     0.06     0.002     0.45      0.2    40     0.3     5.6%     1.2%
+    Tue 2027-04-13     0.06     0.002     0.47      0.2    40     0.3     6.0%     1.5%
+    Wed 2027-04-14     0.06     0.002     0.49      0.3    40     0.3     6.3%     1.7%
+    Thu 2027-04-15     0.06     0.002     0.50      0.4    50     0.4     6.7%     2.1%  delivery
+    Fri 2027-04-16     0.06     0.002     0.50      0.4    50     0.4     7.0%     2.5%  change water
+    Sat 2027-04-17     0.05     0.002     0.37      0.4    50     0.4     7.4%     2.9%
+    Sun 2027-04-18     0.05     0.002     0.36      0.5    50     0.4     7.8%     3.3%
+    Mon 2027-04-19     0.05     0.002     0.35      0.6   155     1.2     8.4%     3.8%  delivery
+    Tue 2027-04-20     0.10     0.004     0.36      0.8   155     1.2     9.4%     4.5%
+    Wed 2027-04-21     0.12     0.005     0.40      0.9   155     1.2    10.7%     5.3%
+    Thu 2027-04-22     0.13     0.005     0.45      1.1   175     1.4    12.3%     6.4%  delivery
+    Fri 2027-04-23     0.14     0.005     0.49      1.4   175     1.4    13.8%     7.5%  change water
+    Sat 2027-04-24     0.11     0.005     0.40      1.3   175     1.4    15.4%     8.8%
+    Sun 2027-04-25     0.11     0.004     0.42      1.6   175     1.4    17.2%    10.4%
+    Mon 2027-04-26     0.10     0.004     0.41      2.0   195     2.4    19.5%    12.2%  delivery
+    Tue 2027-04-27     0.13     0.005     0.42      2.4   195     2.4    22.3%    14.5%
+    Wed 2027-04-28     0.14     0.005     0.44      3.0   195     2.4    25.4%    17.2%
+    Thu 2027-04-29     0.12     0.005     0.42      3.6   195     2.4    28.5%    20.2%  opening
+    Fri 2027-04-30     0.11     0.004     0.36      4.3   191     2.3    31.1%    22.6%  change water
+    Sat 2027-05-01     0.08     0.003     0.23      3.8   186     2.2    33.7%    25.0%
+    Sun 2027-05-02     0.08     0.003     0.20      4.4   179     2.1    36.1%    27.2%
+    Mon 2027-05-03     0.07     0.003     0.17      5.0   174     2.0    38.3%    29.2%  look-ahead
+    Tue 2027-05-04     0.06     0.002     0.14      5.6   167     1.9    40.2%    31.0%  look-ahead
+    Wed 2027-05-05     0.05     0.002     0.12      6.1   162     1.8    42.0%    32.6%  look-ahead
+    Thu 2027-05-06     0.05     0.002     0.10      6.6   155     1.7    43.5%    34.0%  look-ahead
+    Fri 2027-05-07     0.04     0.002     0.09      7.0   151     1.6    44.9%    35.2%  look-ahead
+    Sat 2027-05-08     0.04     0.001     0.08      7.4   146     1.5    46.1%    36.2%  look-ahead
+    Sun 2027-05-09     0.03     0.001     0.07      7.8   139     1.4    47.1%    37.2%  look-ahead
+    Mon 2027-05-10     0.03     0.001     0.06      8.1   134     1.3    48.0%    37.9%  look-ahead
+    Tue 2027-05-11     0.03     0.001     0.06      8.5   127     1.1    48.7%    38.6%  look-ahead
+    Wed 2027-05-12     0.03     0.001     0.05      8.8   124     1.1    49.2%    39.0%  look-ahead
+    Thu 2027-05-13     0.02     0.001     0.05      9.0   120     1.0    49.6%    39.4%  look-ahead
+    Fri 2027-05-14     0.02     0.001     0.04      9.3   119     1.0    49.9%    39.7%  look-ahead
+    Sat 2027-05-15     0.02     0.001     0.04      9.5   118     0.9    50.2%    40.0%  look-ahead
+    Sun 2027-05-16     0.02     0.001     0.04      9.7   116     0.9    50.5%    40.2%  look-ahead
+    Mon 2027-05-17     0.02     0.001     0.04     10.0   115     0.9    50.7%    40.5%  look-ahead
+    Tue 2027-05-18     0.02     0.001     0.04     10.2   113     0.9    51.0%    40.7%  look-ahead
+    Wed 2027-05-19     0.02     0.001     0.04     10.4   112     0.9    51.2%    40.9%  look-ahead
+    Thu 2027-05-20     0.02     0.001     0.04     10.6   110     0.9    51.4%    41.1%  look-ahead
+    Fri 2027-05-21     0.02     0.001     0.03     10.8   109     0.9    51.6%    41.2%  look-ahead
+    Sat 2027-05-22     0.02     0.001     0.03     11.0   108     0.9    51.7%    41.4%  look-ahead
+    Sun 2027-05-23     0.02     0.001     0.03     11.2   106     0.8    51.9%    41.5%  look-ahead
+    Mon 2027-05-24     0.02     0.001     0.03     11.4   105     0.8    52.0%    41.6%  look-ahead
+    Tue 2027-05-25     0.02     0.001     0.03     11.7   103     0.8    52.1%    41.7%  look-ahead
+    Wed 2027-05-26     0.02     0.001     0.03     11.9   102     0.8    52.2%    41.8%  look-ahead
+    Thu 2027-05-27     0.02     0.001     0.03     12.0   100     0.8    52.2%    41.9%  look-ahead
+    Fri 2027-05-28     0.02     0.001     0.03     12.2    99     0.8    52.3%    42.0%  look-ahead
+    Sat 2027-05-29     0.02     0.001     0.03     12.4    98     0.8    52.3%    42.0%  look-ahead
+    Sun 2027-05-30     0.02     0.001     0.03     12.6    96     0.8    52.3%    42.0%  look-ahead
+    Mon 2027-05-31     0.02     0.001     0.03     12.8    95     0.8    52.3%    42.1%  look-ahead
+    Tue 2027-06-01     0.02     0.001     0.03     13.0    93     0.7    52.3%    42.1%  look-ahead
+    Wed 2027-06-02     0.02     0.001     0.03     13.2    92     0.7    52.3%    42.1%  look-ahead
+    Thu 2027-06-03     0.02     0.001     0.03     13.3    90     0.7    52.2%    42.0%  look-ahead
+    Fri 2027-06-04     0.01     0.001     0.03     13.5    89     0.7    52.2%    42.0%  look-ahead
+    Sat 2027-06-05     0.01     0.001     0.03     13.7    88     0.7    52.1%    42.0%  look-ahead
+    Sun 2027-06-06     0.01     0.001     0.03     13.9    86     0.7    52.0%    41.9%  look-ahead
+    Mon 2027-06-07     0.01     0.001     0.03     14.0    85     0.7    51.9%    41.8%  look-ahead
+    Readings are in mg/L, for the highest tank, in the morning and before any water change.
+    Stage 1 (ammonia) and stage 2 (nitrite) are the filter's capacity, as a share of its rating.
+
+    """
+
+  expect printed_plan(file) == expected
+}
