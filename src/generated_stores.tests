@@ -117,6 +117,31 @@ pub fn Recipe.brisk_store(self) -> Store {
   made
 }
 
+// A store whose filter has hardly started, and which wants more small bags than that can take. So
+// what fits late in its calendar depends on the fish that came early.
+pub fn Recipe.crowded_store(self) -> Store {
+  var made = @store()
+  made.calendar_days = 28 + 4 * @weeks
+  made.look_ahead_days = 14 + @look_ahead_days
+  made.opening_day = made.date(made.calendar_days - 1 - @opening_week)
+  made.conditions = Conditions { temperature_c: pick(@warmth, [27, 25, 26, 28, 30]), ph: 7.6 }
+  made.tap_water = TapWater {}
+  made.filter.rated_food_grams_per_day = 20
+  made.filter.seeded_percent = pick(@seeded, [1, 0, 0.5, 2, 3])
+  for index, wish in @orders {
+    made.stocks[index].food_mg_per_fish = pick(wish.stock, [12, 8, 10, 15, 20])
+    made.orders[index] = Order {
+      stock: index,
+      bags: 3 + 2 * wish.bags,
+      fish_per_bag: 3 + wish.fish_per_bag / 2,
+      earliest: none,
+      latest: none,
+    }
+  }
+
+  made
+}
+
 // The same store, which grows its filter on bottled ammonia first.
 pub fn Recipe.dosed_store(self, dosing: DosingRecipe) -> Store {
   var made = @store()

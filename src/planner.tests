@@ -331,6 +331,52 @@ test "confirming every date of a plan, in any order, keeps its bags and its fore
   expect again.leftovers.all(leftover => leftover.bags == 0) and again.schedule.days == first.days
 }
 
+// Confirms each chosen order whose bags the plan put all on one day, for that day, and plans again.
+fn check_confirming_planned_dates(shop: Store, is_chosen: [Bool]) {
+  first = make_plan(shop)
+  var firm = copy shop
+  for index, order in shop.orders {
+    days = arrival_days(first, index)
+    if is_chosen[index] and days.size == order.bags and days.all(day => day == days[0]) {
+      firm.orders[index] = Order {
+        ..order,
+        earliest: none,
+        latest: none,
+        confirmed: shop.date(days[0]),
+      }
+    }
+  }
+
+  again = make_plan(firm)
+  for index, order in firm.orders {
+    expect order.confirmed is none or again.leftovers[index].bags == 0
+  }
+
+  expect again.schedule.bookings.sum(booking => booking.bags)
+    >= first.schedule.bookings.sum(booking => booking.bags)
+}
+
+test "confirming some of a plan's own dates doesn't defer those bags, or book fewer in all" (
+  recipe: Recipe,
+  dosing: DosingRecipe?,
+  is_chosen: [Bool; 4],
+) {
+  shop = if dosing is some(wishes) { recipe.dosed_store(wishes) } else { recipe.store() }
+  check_confirming_planned_dates(shop, is_chosen)
+}
+
+test "nor does confirming late dates whose bags need earlier fish to grow the filter" (
+  recipe: Recipe,
+  days_before_end: [u8; 2],
+) {
+  var shop = recipe.crowded_store()
+  for index, days in days_before_end {
+    shop.orders[index].earliest = shop.date(shop.calendar_days - 7 - Int(days) % 7)
+  }
+
+  check_confirming_planned_dates(shop, [true, true, false, false])
+}
+
 // This goes by the rules' own words, a stretch of days at a time, from the forecast's tests.
 test "dosing, the final change and the first try of a bag come when README.md says" (
   recipe: Recipe,
