@@ -18,6 +18,7 @@ None.
 12. A confirmed bag is never put on any other date.
 13. A file with no confirmed date prints exactly what it would if there were no such field.
 14. Every deferred confirmed bag is in the CONFIRMED BAGS ARE DEFERRED warning, and no other bag is.
+15. Starting with no confirmed dates, confirming deliveries for the dates on which the plan put all their bags defers none of them, and never books fewer bags in all.
 
 ## Other rules
 - A level that's exactly at its limit is within it, and so is one that's over by up to a billionth of the limit, which rounding can cause. Limits are compared before readings are rounded for printing.

@@ -88,7 +88,12 @@ Wed 2027-03-10  A2    Angelfish      1     5  confirmed
 Tue 2027-03-16  A2    Neon tetra     2    50
 ```
 
-Confirmed bags are booked first, wherever they're listed, and the others are planned around them.
+Two plans are considered. One **books ahead:** confirmed bags go first, wherever they're listed, and
+the others are planned around them. In the other, each confirmed delivery just **takes its turn** on
+its date, in the order of `deliveries`. You get whichever has more confirmed bags, then more bags in
+all, and on a tie the one that books ahead. So if you start with no confirmed dates, and confirm
+deliveries for the dates on which the plan put all their bags, none of those is deferred, and no
+fewer bags are booked.
 
 **A confirmed date doesn't override your limits, or fishless cycling.** A bag that would take the
 water over a limit is listed under DEFERRED, as last tried on that date. One that would come during
@@ -106,11 +111,11 @@ Ask the supplier to move these bags. The readings leave them out.
 Each such delivery has a row that counts only its deferred bags, by date and then in the order of
 `deliveries`.
 
-If the confirmed bags don't all fit by themselves, those that do are booked by date, and then in the
-order of `deliveries`. The rest are tried again whenever other bags are booked for an earlier day,
-since those grow the filter, and last on their own date. No room is saved for them until they fit,
-and this doesn't search for the earlier fish that would help most, so another order of `deliveries`
-may get them in.
+When booking ahead, if the confirmed bags don't all fit by themselves, those that do are booked by
+date, and then in the order of `deliveries`. The rest are tried again whenever other bags are booked
+for an earlier day, since those grow the filter, and last on their own date. No room is saved for
+them until they fit, and this doesn't search for the earlier fish that would help most, so another
+order of `deliveries` may get them in.
 
 ## Fishless cycling
 

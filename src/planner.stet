@@ -1,6 +1,7 @@
 // Decides which bags to try on which day. It walks through the calendar, and on each delivery day
 // books as many bags of each order as the water can take, in the order that staff listed them.
-// Confirmed bags are booked ahead of their turns, so that the others leave room for them.
+// Confirmed bags are booked ahead of their turns, so that the others leave room for them, unless
+// it's better to let them wait for their turns too.
 part proofs/planner
 
 import time
@@ -19,6 +20,9 @@ pub type Reason = no_delivery_day | fishless_cycling | refused(Refusal)
 
 // What one more bag would have done, on the last day that it was tried.
 pub data Refusal { tried_on: Count, breach: Breach }
+
+// When a confirmed bag is tried: as soon as it may fit, or only in its turn on its date.
+type Approach = ahead | in_turn
 
 pub spec fn bags_booked(bookings: [Booking], order: Int) -> Int {
   bookings.sum(booking => if booking.order == order { booking.bags } else { 0 })
@@ -156,21 +160,46 @@ pub fn make_plan(store: Store) -> Plan {
   // Other bags never crowd out confirmed ones that fit by themselves.
   claim keeps_confirmed_dates(result, result.schedule.cycling_days)
 
+  if store.orders.all(order => order.confirmed is none) { return take_turns(store, :in_turn) }
+
+  ahead = take_turns(store, :ahead)
+  if ahead.leftovers.all(leftover => leftover.bags == 0) { return ahead }
+
+  // A bag that's booked ahead can hold back the earlier fish that would have grown the filter.
+  in_turn = take_turns(store, :in_turn)
+  if in_turn.shortfall() < ahead.shortfall() { in_turn } else { ahead }
+}
+
+// How many confirmed bags are deferred, and then how many in all.
+fn Plan.shortfall(self) -> (Int, Int) {
+  var confirmed = 0
+  for index, order in @schedule.model.store.orders {
+    if order.confirmed is not none { confirmed += @leftovers[index].bags }
+  }
+
+  (confirmed, @leftovers.sum(leftover => leftover.bags))
+}
+
+fn take_turns(store: Store, approach: Approach) -> Plan {
+  claim identical(result.schedule.model.store, store)
+  claim is_fair_until(result.schedule, result.leftovers, store.calendar_days, 0)
+  claim if approach == :ahead { keeps_confirmed_dates(result, result.schedule.cycling_days) }
+
   leftovers = store.orders.map(order => Leftover { bags: order.bags, reason: :no_delivery_day })
   var plan = Plan { schedule: Schedule(store), leftovers }
-  plan.book_confirmed(plan.schedule.cycling_days)
+  if approach == :ahead { plan.book_confirmed(plan.schedule.cycling_days) }
   for day in 0..store.calendar_days {
     for index, order in store.orders {
       // The orders above this one have had their turn today, and the rest haven't.
       invariant is_fair_until(plan.schedule, plan.leftovers, day, index)
-      invariant keeps_confirmed_dates(plan, plan.schedule.cycling_days)
+      invariant if approach == :ahead { keeps_confirmed_dates(plan, plan.schedule.cycling_days) }
 
       spec before = plan
       if store.may_deliver(order, day) {
         if day < plan.schedule.cycling_days {
           plan.leftovers[index].reason = :fishless_cycling
         } else {
-          plan.book_what_fits(index, day)
+          plan.book_what_fits(index, day, approach)
         }
       }
 
@@ -183,7 +212,7 @@ pub fn make_plan(store: Store) -> Plan {
 
 // Books bags until none is left or a single one is refused. Each try is a whole forecast, so the
 // batch doubles after a success and halves after a refusal, which keeps a large order quick.
-fn Plan.book_what_fits(edit self, order: Size, day: Count) {
+fn Plan.book_what_fits(edit self, order: Size, day: Count, approach: Approach) {
   claim is_turn(old self, self, order, day)
   claim is_booked_or_refused(@leftovers[order], @schedule, order, day)
 
@@ -197,7 +226,7 @@ fn Plan.book_what_fits(edit self, order: Size, day: Count) {
         batch = if batch <= left / 2 { batch * 2 } else { left }
 
         // These fish grow the filter, so it may now take confirmed ones that it couldn't before.
-        @book_confirmed(day + 1)
+        if approach == :ahead { @book_confirmed(day + 1) }
       }
       some(breach) if batch == 1 => {
         @leftovers[order].reason = :refused(Refusal { tried_on: day, breach })

@@ -285,7 +285,7 @@ test "confirmed bags that fit by themselves all keep their dates, and others fil
   firm: ConfirmedRecipe,
 ) {
   shop = recipe.confirmed_store(firm)
-  plan = make_plan(shop)
+  plan = take_turns(shop, :ahead)
   var so_far = List<Booking>()
   for order, wanted in shop.orders {
     date = wanted.confirmed else continue
@@ -293,8 +293,10 @@ test "confirmed bags that fit by themselves all keep their dates, and others fil
   }
 
   if not would_fit(shop, so_far) { return }
+  printed = make_plan(shop)
   for Booking { day, order, bags } in so_far {
     expect arrival_days(plan, order) == List.filled(bags, Int(day))
+    expect arrival_days(printed, order) == List.filled(bags, Int(day))
   }
 
   for day in plan.schedule.cycling_days..shop.calendar_days {
@@ -375,6 +377,32 @@ test "nor does confirming late dates whose bags need earlier fish to grow the fi
   }
 
   check_confirming_planned_dates(shop, [true, true, false, false])
+}
+
+// A crowded store whose first order is confirmed for one of the last two weeks' days.
+fn with_late_confirmed_date(recipe: Recipe, days_before_end: u8) -> Store {
+  var shop = recipe.crowded_store()
+  shop.orders[0].confirmed = shop.date(shop.calendar_days - 1 - Int(days_before_end) % 14)
+  shop
+}
+
+test "the plan has the most confirmed bags, then the most in all, and on a tie it books ahead" (
+  recipe: Recipe,
+  days_before_end: u8,
+) {
+  shop = with_late_confirmed_date(recipe, days_before_end)
+  plans = [take_turns(shop, :ahead), take_turns(shop, :in_turn)]
+  counts = plans.map(plan => {
+    (arrival_days(plan, 0).size, plan.schedule.bookings.sum(booking => booking.bags))
+  })
+
+  best = plans[if counts[0] >= counts[1] { 0 } else { 1 }]
+  plan = make_plan(shop)
+  expect plan.schedule.bookings == best.schedule.bookings and plan.leftovers == best.leftovers
+
+  // The second plan books nothing before its turn.
+  turns = plans[1].schedule.bookings.map(booking => (booking.day, booking.order))
+  expect turns.is_sorted()
 }
 
 // This goes by the rules' own words, a stretch of days at a time, from the forecast's tests.
