@@ -97,6 +97,9 @@ pub fn Reference.pour(edit self, ml: F64) {
   @vessels[@store.tanks.size][0] += ml * F64(bottle.mg_per_ml) / kit_factors[0]
 }
 
+// The ammonia in all of the vessels, in mg of nitrogen.
+pub fn Reference.all_ammonia(self) -> F64 { @vessels.sum(mg => mg[0]) }
+
 // In mg of nitrogen per liter.
 fn Reference.levels(self, vessel: Int) -> [F64; 3] {
   (mg, liters) = (@vessels[vessel], @liters[vessel])

@@ -243,6 +243,30 @@ test "so do staff who pour the printed doses, and they never dose their fish" (
   follow_printed_plan(recipe.dosed_store(dosing))
 }
 
+test "staff who are told that the filter is ready find it full grown, or half of the ammonia gone" (
+  recipe: Recipe,
+  dosing: DosingRecipe,
+) {
+  shop = recipe.dosed_store(dosing)
+  output = format_plan(planner.make_plan(shop))
+  poured = printed_doses(shop, output)
+  ready =
+    main_table(output).find_where(row => row.any(cell => cell.starts_with("ready"))) else return
+
+  var plain = Reference(shop), after_dose = 0.0
+  for day in 0..ready {
+    if poured.first_where(dose => dose[1] == "{shop.date(day)}") is some(dose) {
+      plain.pour(F64(whole(dose[2])))
+    }
+
+    after_dose = plain.all_ammonia()
+    _ = plain.run_day(shop.date(day))
+  }
+
+  expect plain.all_ammonia() <= after_dose / 2.0 * (1.0 + step_error)
+    or plain.filter_percents()[0] >= 100.0 * (1.0 - growth_error)
+}
+
 // The rows of the table of doses, without the line below it.
 fn printed_doses(shop: Store, output: Str) -> List<List<Text>> {
   if shop.dosing is none { return [] }
