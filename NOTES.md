@@ -1,7 +1,7 @@
 # Notes
 
 ## Open questions
-None.
+- Is a filter "still growing" in rule 16 if Stage 1 is at its full rating and Stage 2 isn't? The ticket's own test for a ready morning names only Stage 1, so for now it isn't. Nitrite still has to be within its limit on that morning.
 
 ## Rules that must always hold
 1. A delivery is scheduled only if every tank stays within my limits through the look-ahead period.
@@ -19,6 +19,7 @@ None.
 13. A file with no confirmed date prints exactly what it would if there were no such field.
 14. Every deferred confirmed bag is in the CONFIRMED BAGS ARE DEFERRED warning, and no other bag is.
 15. Starting with no confirmed dates, confirming deliveries for the dates on which the plan put all their bags defers none of them, and never books fewer bags in all.
+16. A filter that's still growing is never called ready unless half the ammonia went overnight.
 
 ## Other rules
 - A level that's exactly at its limit is within it, and so is one that's over by up to a billionth of the limit, which rounding can cause. Limits are compared before readings are rounded for printing.

@@ -151,7 +151,13 @@ That file adds `ammonia_dosing`, which has:
    highest tank's ammonia test, times all liters including the sump's, over `mg_per_ml`, rounded
    down to whole mL.
 3. The filter is ready on the first morning straight after a dose when every tank is within the
-   ammonia, free ammonia and nitrite limits. If that never comes, the plan says so.
+   ammonia, free ammonia and nitrite limits, and one of these holds, before any rounding:
+   - The whole system, sump included, has at most half the mg of ammonia that it had just after
+     yesterday's dose.
+   - Stage 1 ended yesterday at its full rating.
+
+   If that never comes, the plan says so. **Too high a `level` may never give a ready filter,** since
+   even a full-grown one can only clear so much in a day. Try a lower one.
 4. On the first water change weekday after dosing, the final change takes the place of the usual
    one, whatever the tests say. Later changes follow the usual rule.
 5. No bag is tried while dosing lasts, or before the day of the final change, and one with no later

@@ -69,6 +69,13 @@ pub fn Aquarium.pour(edit self, plumbing: Plumbing, ammonia_mg: F64) {
   @sump.ammonia += water.nitrogen_in_ammonia(ammonia_mg) / plumbing.sump_liters
 }
 
+// The ammonia in every tank and in the sump, in mg of nitrogen.
+pub fn Aquarium.all_ammonia_mg(self, store: Store) -> F64 {
+  var mg = @sump.ammonia * F64(store.filter.liters)
+  for index, tank in store.tanks { mg += @tanks[index].ammonia * F64(tank.liters) }
+  mg
+}
+
 // These three are for claims, which can't call a method that edits its value.
 pub fn Aquarium.after_change(self, tap: Water, share: F64) -> Aquarium {
   var changed = copy self

@@ -18,12 +18,22 @@ pub data Chores {
   phase: Phase,
 }
 
-spec fn is_ready(phase: Phase, tests: [Reading], limits: Limits) -> Bool {
-  phase == :just_dosed and every reading in tests {
-    reading.ammonia <= water.most_allowed(limits.ammonia)
-      and reading.free_ammonia <= water.most_allowed(limits.free_ammonia)
-      and reading.nitrite <= water.most_allowed(limits.nitrite)
-  }
+// What the filter did overnight, which the tanks' tests can't show: a dose may be too small to go
+// over a limit, or may not have left the sump.
+pub data Overnight {
+  from_mg: F64,         // the whole system's ammonia just after yesterday's dose
+  to_mg: F64,           // and this morning
+  is_full_grown: Bool,  // Stage 1 ended yesterday at its full rating
+}
+
+spec fn is_ready(phase: Phase, tests: [Reading], overnight: Overnight, limits: Limits) -> Bool {
+  phase == :just_dosed
+    and (overnight.to_mg <= overnight.from_mg / 2.0 or overnight.is_full_grown)
+    and every reading in tests {
+      reading.ammonia <= water.most_allowed(limits.ammonia)
+        and reading.free_ammonia <= water.most_allowed(limits.free_ammonia)
+        and reading.nitrite <= water.most_allowed(limits.nitrite)
+    }
 }
 
 spec fn is_one_of(date: time.Date, weekdays: [Weekday]) -> Bool {
@@ -35,8 +45,14 @@ pub fn first_phase(store: Store) -> Phase {
 }
 
 // `phase` is yesterday's, and `tests` has this morning's for each tank.
-pub fn chores_for(store: Store, date: time.Date, phase: Phase, tests: [Reading]) -> Chores {
-  claim result.finds_filter_ready == is_ready(phase, tests, store.limits)
+pub fn chores_for(
+  store: Store,
+  date: time.Date,
+  phase: Phase,
+  tests: [Reading],
+  overnight: Overnight,
+) -> Chores {
+  claim result.finds_filter_ready == is_ready(phase, tests, overnight, store.limits)
   claim (result.phase == :just_dosed) == (result.dose is not none)
   claim if phase == :finished {
     result.phase == :finished and result.final_change_percent == 0
@@ -65,7 +81,9 @@ pub fn chores_for(store: Store, date: time.Date, phase: Phase, tests: [Reading])
   if phase == :finished { return Chores { phase } }
   dosing = store.dosing else panic("cycling is finished from the start in a store with no dosing")
 
-  finds_filter_ready = phase == :just_dosed and tests.all(reading => is_cleared(reading, store))
+  finds_filter_ready = phase == :just_dosed
+    and (overnight.is_full_grown or overnight.to_mg <= overnight.from_mg / 2.0)
+    and tests.all(reading => is_cleared(reading, store))
   if phase != :awaiting_change and not finds_filter_ready and date <= dosing.until {
     dose = dose_for(store, dosing, date, tests)
     return Chores { dose, phase: if dose is none { :dosing } else { :just_dosed } }

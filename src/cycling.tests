@@ -2,11 +2,12 @@ import ./samples { dosed_store, small_store, with_dosing }
 import ./store { Decimal4, TapWater }
 
 const clean = Reading { ammonia: 0.0, free_ammonia: 0.0, nitrite: 0.0, nitrate: 0.0 }
+const all_gone = Overnight { from_mg: 600.0, to_mg: 0.0, is_full_grown: false }
 
 // The sample doses on Mondays and Fridays through day 11, and changes water on Mondays and
 // Thursdays. Day 0 is a Monday.
 fn chores_on(day: Int, phase: Phase, tests: [Reading] = [clean, clean]) -> Chores {
-  chores_for(dosed_store(), dosed_store().date(day), phase, tests)
+  chores_for(dosed_store(), dosed_store().date(day), phase, tests, all_gone)
 }
 
 // Each mL adds 0.1 mg/L to the sample's 400 liters, and its level is 2.
@@ -38,7 +39,7 @@ test "the first dose is that of exact arithmetic" (on_tap: Hundredths, level: Hu
   })
 
   tap = water.from_tap(TapWater { ammonia: Decimal4.units(100 * on_tap) }).reading(0.01)
-  ml = chores_for(corner, corner.first_day, :dosing, [tap]).dose?.ml else 0.0
+  ml = chores_for(corner, corner.first_day, :dosing, [tap], all_gone).dose?.ml else 0.0
   expect ml == F64(max(level + 1 - on_tap, 0))
 }
 
@@ -64,6 +65,20 @@ test "the filter is ready if every tank has cleared yesterday's dose, whatever i
   expect chores_on(1, :just_dosed, [over, clean]) == Chores { phase: :dosing }
 }
 
+// Whether the filter is ready on the morning after a dose that left 600 mg in the system.
+fn is_ready_with(to_mg: F64, is_full_grown: Bool, nitrite: F64) -> Bool {
+  overnight = Overnight { from_mg: 600.0, to_mg, is_full_grown }
+  tests = [Reading { ..clean, nitrite }]
+  chores_for(dosed_store(), dosed_store().date(1), :just_dosed, tests, overnight).finds_filter_ready
+}
+
+test is_ready_with {
+  300.0, false, 0.0           => true
+  300.000_000_001, false, 0.0 => false
+  600.0, true, 0.0            => true
+  0.0, true, 0.501            => false
+}
+
 test "the final change is on the first change day after dosing, which may be the ready day" {
   final_change = Chores { final_change_percent: 75, phase: :finished }
   expect chores_on(7, :just_dosed) == Chores { ..final_change, finds_filter_ready: true }
@@ -75,8 +90,9 @@ test "the final change is on the first change day after dosing, which may be the
 
 test "with no final change, cycling is finished as soon as dosing is" {
   corner = with_dosing(dosing => dosing.final_change_percent = 0)
-  expect chores_for(corner, corner.date(12), :dosing, [clean]) == Chores { phase: :finished }
-  expect chores_for(corner, corner.date(1), :just_dosed, [clean])
+  expect chores_for(corner, corner.date(12), :dosing, [clean], all_gone)
+    == Chores { phase: :finished }
+  expect chores_for(corner, corner.date(1), :just_dosed, [clean], all_gone)
     == Chores { finds_filter_ready: true, phase: :finished }
 }
 

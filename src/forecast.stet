@@ -4,7 +4,7 @@ part proofs/forecast
 
 import time
 import ./aquarium { Aquarium, Plumbing, nitrogen_per_food }
-import ./cycling { Chores, Dose, Phase }
+import ./cycling { Chores, Dose, Overnight, Phase }
 import ./steps { steps_per_day }
 import ./store { Count, Percent, PositiveCount, Store, weekday_of }
 import ./water { FreeShare, Reading, Substance, Water }
@@ -18,8 +18,13 @@ pub type Model { pub readonly store: Store, plumbing: Plumbing, tap: Water, free
 // Whole bags of one order, which is a position in the store's orders, and the day that they arrive.
 pub data Booking { day: Count, order: Size, bags: PositiveCount }
 
-// What one day hands on to the next. `fish` has a count for each of the store's stocks.
-pub data State { aquarium: Aquarium, fish: List<Count>, cycling: Phase }
+// What one day hands on to the next.
+pub data State {
+  aquarium: Aquarium,
+  fish: List<Count>,  // for each of the store's stocks
+  cycling: Phase,
+  starting_ammonia_mg: F64,  // in the whole system, just after that day's dose or water change
+}
 
 pub data Day {
   tests: List<Reading>,  // for each tank, in the morning and before any water change
@@ -76,7 +81,7 @@ pub spec fn Model.after_chores(self, morning: Aquarium, today: Day) -> Aquarium 
 pub spec fn Model.does_chores(self, day: Count, morning: State, today: Day) -> Bool {
   opaque
   tests = @readings(morning.aquarium.tanks)
-  chores = cycling.chores_for(@store, @store.date(day), morning.cycling, tests)
+  chores = cycling.chores_for(@store, @store.date(day), morning.cycling, tests, @overnight(morning))
   today.evening.cycling == chores.phase
     and today.finds_filter_ready == chores.finds_filter_ready
     and identical(today.dose, chores.dose)
@@ -155,8 +160,10 @@ pub fn Model.first_morning(self) -> State {
   claim result.fish.size == @store.stocks.size and every count in result.fish { count == 0 }
   claim result.cycling == if @store.dosing is none { :finished } else { :dosing }
 
+  aquarium = Aquarium(@store, @plumbing)
   State {
-    aquarium: Aquarium(@store, @plumbing),
+    starting_ammonia_mg: aquarium.all_ammonia_mg(@store),
+    aquarium,
     fish: List.filled(@store.stocks.size, 0),
     cycling: cycling.first_phase(@store),
   }
@@ -198,10 +205,11 @@ pub fn Model.run_day(self, day: Count, morning: State, arrivals: [Booking]) -> D
   var aquarium = morning.aquarium
 
   tests = @readings(aquarium.tanks)
-  chores = cycling.chores_for(@store, date, morning.cycling, tests)
+  chores = cycling.chores_for(@store, date, morning.cycling, tests, @overnight(morning))
   change_percent = @percent_to_change(date, tests, chores)
   if change_percent > 0 { aquarium.change_water(@tap, F64(change_percent) / 100.0) }
   if chores.dose is some(dose) { aquarium.pour(@plumbing, dose.ammonia_mg) }
+  starting_ammonia_mg = aquarium.all_ammonia_mg(@store)
 
   var fish = @with_arrivals(morning.fish, arrivals)
   food_mg = @food_mg_by_tank(fish)
@@ -231,7 +239,7 @@ pub fn Model.run_day(self, day: Count, morning: State, arrivals: [Booking]) -> D
     peaks: @readings(peaks),
     food_mg: food_mg.sum(),
     sold,
-    evening: State { aquarium, fish, cycling: chores.phase },
+    evening: State { aquarium, fish, cycling: chores.phase, starting_ammonia_mg },
   }
 
   proof @safe_peaks_mean_safe_water(morning, arrivals, today)
@@ -242,6 +250,14 @@ pub fn Model.run_day(self, day: Count, morning: State, arrivals: [Booking]) -> D
 pub fn Model.filter_percents(self, state: State) -> (F64, F64) {
   percent = 100.0 / @plumbing.habitat.most_capacity
   (state.aquarium.ammonia_capacity * percent, state.aquarium.nitrite_capacity * percent)
+}
+
+fn Model.overnight(self, morning: State) -> Overnight {
+  Overnight {
+    from_mg: morning.starting_ammonia_mg,
+    to_mg: morning.aquarium.all_ammonia_mg(@store),
+    is_full_grown: morning.aquarium.ammonia_capacity >= @plumbing.habitat.most_capacity,
+  }
 }
 
 fn Model.readings(self, tanks: [Water]) -> List<Reading> {

@@ -423,9 +423,22 @@ test "dosing, the final change and the first try of a bag come when README.md sa
   ]))
   numbers = List.filled_by(days.size, day => day)
 
-  ready = numbers.find_where(
-    day => day > 0 and days[day - 1].dose is not none and plain.shows_ready(tests[day])
-  )
+  mornings =
+    [plan.schedule.model.first_morning().aquarium] + days.map(today => today.evening.aquarium)
+  ammonia = mornings.map(now => (now.tanks + [now.sump]).map(sample => sample.ammonia))
+
+  ready = numbers.find_where(day => {
+    day > 0
+      and days[day - 1].dose is some(dose)
+      and plain.shows_ready(tests[day])
+      and plain.has_done_enough(
+        ammonia[day - 1],
+        dose.ml,
+        ammonia[day],
+        mornings[day].ammonia_capacity,
+      )
+  })
+
   expect days.map(today => today.finds_filter_ready) == numbers.map(day => ready == day)
 
   end = ready else numbers.count(day => shop.date(day) <= dosing.until)

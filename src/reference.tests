@@ -170,6 +170,19 @@ pub fn Reference.shows_ready(self, tests: [[F64; 4]]) -> Bool {
   @share_of_limits(tests.map(levels => [levels[0], levels[1], levels[2], 0.0])) <= 1.0 + 1e-9
 }
 
+// Whether the filter has done enough to be ready, from the mg/L of ammonia nitrogen in each vessel
+// on two mornings, the mL that were poured in between, and Stage 1's capacity on the second.
+pub fn Reference.has_done_enough(self, before: [F64], ml: F64, after: [F64], stage_1: F64) -> Bool {
+  bottle = @store.dosing else panic("the store has no bottle")
+  var had = ml * F64(bottle.mg_per_ml) * 14.007 / 17.031, has = 0.0
+  for vessel, liters in @liters {
+    had += before[vessel] * liters
+    has += after[vessel] * liters
+  }
+
+  2.0 * has <= had or stage_1 >= @rating() * (1.0 - 1e-12)
+}
+
 // Feeds the fish for a day, and then sells some. Returns each tank's highest readings, from now
 // until the last minute of the day. Very fast plumbing needs more than one step a minute.
 pub fn Reference.run_day(edit self, date: time.Date, steps_per_minute: Int = 1) -> List<[F64; 4]> {
