@@ -828,3 +828,101 @@ test "confirming the date that the plan gave keeps all of its bags" {
 
   expect printed_plan(file) == expected
 }
+
+test "an ordinary bag doesn't crowd out a confirmed one, however the bags are listed" {
+  danios = each(
+    `{ "tank": "A2", "species": "Danio", "bags": 3, "fish_per_bag": 5 },`,
+    `{ "tank": "A2", "species": "Danio", "bags": 1, "fish_per_bag": 5 },`.repeat(3),
+  )
+  file = """
+    \{
+    "store": "S", "first_day": "2027-03-01", "last_day": "2027-03-28", "opening_day": "2027-03-25",
+    "look_ahead_days": 21, "delivery_days": ["thursday", "friday"],
+    "water": \{ "temperature_c": 27, "ph": 7.8 },
+    "limits": \{ "ammonia": 0.5, "free_ammonia": 0.02, "nitrite": 0.5, "nitrate": 40 },
+    "filter": \{ "liters": 100, "rated_food_grams_per_day": 20, "seeded_percent": 1 },
+    "water_changes": \{ "percent": 50, "days": ["wednesday"] },
+    "tanks": [
+      \{ "name": "A1", "liters": 200, "flow_liters_per_hour": 480,
+        "fish": [\{ "species": "Neon", "food_mg_per_fish": 8, "sold_per_week": 5 }] },
+      \{ "name": "A2", "liters": 200, "flow_liters_per_hour": 480,
+        "fish": [\{ "species": "Danio", "food_mg_per_fish": 12, "sold_per_week": 5 }] }
+    ],
+    "deliveries": [
+      \{ "tank": "A1", "species": "Neon", "bags": 7, "fish_per_bag": 5, "confirmed": "2027-03-19" },
+      {danios}
+    ]
+    }
+    """
+  expected = """
+    Stocking plan for S
+    Mon 2027-03-01 to Sun 2027-03-28, opening on Thu 2027-03-25
+    Bags: 10 wanted, 9 scheduled (45 fish), 1 deferred
+
+    STOCKING CALENDAR
+    Date            Tank  Species  Bags  Fish  Notes
+    Thu 2027-03-04  A2    Danio       2    10
+    Fri 2027-03-19  A1    Neon        7    35  confirmed
+
+    DEFERRED
+    Tank  Species  Bags  Fish  Why
+    A2    Danio       1     5  last tried 2027-03-26: too much nitrite in A1 by 2027-03-30
+
+    WATER CHANGES
+    Date            Change  Liters
+    Wed 2027-03-24     50%     250
+    Wed 2027-03-31     50%     250
+
+    EXPECTED TEST READINGS
+    Date            Ammonia  Free NH3  Nitrite  Nitrate  Fish  Food g  Stage 1  Stage 2  Notes
+    Limit               0.5      0.02      0.5       40
+    Mon 2027-03-01     0.00     0.000     0.00      0.0     0     0.0     1.0%     1.0%
+    Tue 2027-03-02     0.00     0.000     0.00      0.0     0     0.0     1.0%     1.0%
+    Wed 2027-03-03     0.00     0.000     0.00      0.0     0     0.0     0.9%     0.9%
+    Thu 2027-03-04     0.00     0.000     0.00      0.0    10     0.1     0.9%     0.9%  delivery
+    Fri 2027-03-05     0.01     0.000     0.00      0.0    10     0.1     0.9%     0.9%
+    Sat 2027-03-06     0.02     0.001     0.00      0.0    10     0.1     1.0%     0.9%
+    Sun 2027-03-07     0.03     0.001     0.01      0.0    10     0.1     1.0%     0.9%
+    Mon 2027-03-08     0.04     0.002     0.01      0.0    10     0.1     1.0%     0.9%
+    Tue 2027-03-09     0.05     0.002     0.01      0.0    10     0.1     1.1%     0.9%
+    Wed 2027-03-10     0.06     0.002     0.02      0.0    10     0.1     1.2%     0.9%
+    Thu 2027-03-11     0.06     0.003     0.03      0.0    10     0.1     1.2%     0.9%
+    Fri 2027-03-12     0.07     0.003     0.03      0.0    10     0.1     1.3%     0.9%
+    Sat 2027-03-13     0.08     0.003     0.04      0.0    10     0.1     1.5%     0.9%
+    Sun 2027-03-14     0.08     0.003     0.05      0.0    10     0.1     1.6%     0.9%
+    Mon 2027-03-15     0.09     0.004     0.06      0.0    10     0.1     1.8%     0.9%
+    Tue 2027-03-16     0.09     0.004     0.08      0.0    10     0.1     2.0%     0.9%
+    Wed 2027-03-17     0.10     0.004     0.09      0.0    10     0.1     2.2%     1.0%
+    Thu 2027-03-18     0.10     0.004     0.11      0.0    10     0.1     2.4%     1.0%
+    Fri 2027-03-19     0.10     0.004     0.12      0.1    45     0.4     2.7%     1.1%  delivery
+    Sat 2027-03-20     0.12     0.005     0.15      0.1    45     0.4     3.1%     1.2%
+    Sun 2027-03-21     0.15     0.006     0.17      0.1    45     0.4     3.6%     1.3%
+    Mon 2027-03-22     0.16     0.006     0.21      0.1    45     0.4     4.3%     1.5%
+    Tue 2027-03-23     0.17     0.007     0.26      0.1    45     0.4     5.1%     1.7%
+    Wed 2027-03-24     0.18     0.007     0.31      0.2    45     0.4     5.7%     1.8%  change water
+    Thu 2027-03-25     0.10     0.004     0.20      0.1    45     0.4     6.3%     2.0%  opening
+    Fri 2027-03-26     0.11     0.005     0.24      0.1    45     0.4     7.2%     2.2%
+    Sat 2027-03-27     0.12     0.005     0.30      0.2    43     0.4     8.1%     2.6%
+    Sun 2027-03-28     0.12     0.005     0.35      0.2    41     0.4     9.1%     3.0%
+    Mon 2027-03-29     0.11     0.004     0.40      0.3    41     0.4    10.2%     3.6%  look-ahead
+    Tue 2027-03-30     0.10     0.004     0.45      0.4    39     0.3    11.3%     4.2%  look-ahead
+    Wed 2027-03-31     0.09     0.004     0.48      0.5    37     0.3    11.8%     4.7%  change water, look-ahead
+    Thu 2027-04-01     0.05     0.002     0.24      0.3    35     0.3    12.4%     5.3%  look-ahead
+    Fri 2027-04-02     0.05     0.002     0.25      0.4    35     0.3    13.0%     5.9%  look-ahead
+    Sat 2027-04-03     0.05     0.002     0.24      0.5    33     0.3    13.6%     6.6%  look-ahead
+    Sun 2027-04-04     0.04     0.002     0.23      0.7    31     0.3    14.2%     7.3%  look-ahead
+    Mon 2027-04-05     0.04     0.002     0.22      0.8    31     0.3    14.7%     8.0%  look-ahead
+    Tue 2027-04-06     0.04     0.001     0.19      0.9    29     0.2    15.2%     8.7%  look-ahead
+    Wed 2027-04-07     0.03     0.001     0.17      1.0    27     0.2    15.6%     9.4%  look-ahead
+    Thu 2027-04-08     0.03     0.001     0.14      1.1    25     0.2    15.9%     9.9%  look-ahead
+    Fri 2027-04-09     0.03     0.001     0.12      1.3    25     0.2    16.2%    10.4%  look-ahead
+    Readings are in mg/L, for the highest tank, in the morning and before any water change.
+    Stage 1 (ammonia) and stage 2 (nitrite) are the filter's capacity, as a share of its rating.
+
+    """
+
+  // Each delivery has a row of its own on the calendar.
+  two_rows = "Thu 2027-03-04  A2    Danio       1     5\n".repeat(2)
+  expect printed_plan(file).replace(two_rows, "Thu 2027-03-04  A2    Danio       2    10\n")
+    == expected
+}
