@@ -405,6 +405,30 @@ test "the plan has the most confirmed bags, then the most in all, and on a tie i
   expect turns.is_sorted()
 }
 
+// The same store, with an order for each bag that isn't confirmed.
+fn listed_singly(shop: Store) -> Store {
+  orders = shop.orders.flat_map(order => {
+    if order.confirmed is none {
+      List.filled(order.bags, Order { ..order, bags: 1 })
+    } else {
+      [order]
+    }
+  })
+
+  Store { ..shop, orders }
+}
+
+test "booking ahead gets the same confirmed bags in if the others are listed singly" (
+  recipe: Recipe,
+  days_before_end: u8,
+) {
+  // There are too many to fit by themselves, and they're so small that any room lost shows.
+  var shop = with_late_confirmed_date(recipe, days_before_end)
+  shop.orders[0] = Order { ..shop.orders[0], bags: 100, fish_per_bag: 1 }
+  expect arrival_days(take_turns(shop, :ahead), 0)
+    == arrival_days(take_turns(listed_singly(shop), :ahead), 0)
+}
+
 // This goes by the rules' own words, a stretch of days at a time, from the forecast's tests.
 test "dosing, the final change and the first try of a bag come when README.md says" (
   recipe: Recipe,
