@@ -112,10 +112,11 @@ Each such delivery has a row that counts only its deferred bags, by date and the
 `deliveries`.
 
 When booking ahead, if the confirmed bags don't all fit by themselves, those that do are booked by
-date, and then in the order of `deliveries`. The rest are tried again whenever other bags are booked
-for an earlier day, since those grow the filter, and last on their own date. No room is saved for
-them until they fit, and this doesn't search for the earlier fish that would help most, so another
-order of `deliveries` may get them in.
+date, and then in the order of `deliveries`. The rest are tried again after each single bag that's
+booked for an earlier day, since those grow the filter, and last on their own date. Past a
+delivery's first 100 bags of a day, they're only tried between batches of growing size, which keeps
+a huge order quick. No room is saved for them until they fit, and this doesn't search for the
+earlier fish that would help most, so another order of `deliveries` may get them in.
 
 ## Fishless cycling
 

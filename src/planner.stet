@@ -9,6 +9,9 @@ import ./forecast { Booking }
 import ./schedule { Breach, Schedule }
 import ./store { Count, Order, Store }
 
+// While confirmed bags are waiting, this many of an order's bags for a day are booked one by one.
+const single_bags = 100
+
 // `leftovers` has an entry for each of the store's orders.
 pub data Plan { schedule: Schedule, leftovers: List<Leftover> }
 
@@ -216,6 +219,7 @@ fn Plan.book_what_fits(edit self, order: Size, day: Count, approach: Approach) {
   claim is_turn(old self, self, order, day)
   claim is_booked_or_refused(@leftovers[order], @schedule, order, day)
 
+  wanted = @leftovers[order].bags
   var batch = 1
   while @leftovers[order].bags > 0 {
     invariant is_turn(old self, self, order, day)
@@ -224,9 +228,12 @@ fn Plan.book_what_fits(edit self, order: Size, day: Count, approach: Approach) {
       none => {
         left = @leftovers[order].bags
         batch = if batch <= left / 2 { batch * 2 } else { left }
+        if approach == :in_turn { continue }
 
-        // These fish grow the filter, so it may now take confirmed ones that it couldn't before.
-        if approach == :ahead { @book_confirmed(day + 1) }
+        // These fish grow the filter, so it may now take confirmed ones that it couldn't before. A
+        // larger batch could both make that room and use it up.
+        @book_confirmed(day + 1)
+        if wanted - left < single_bags and not @waiting_confirmed(day + 1).is_empty() { batch = 1 }
       }
       some(breach) if batch == 1 => {
         @leftovers[order].reason = :refused(Refusal { tried_on: day, breach })

@@ -172,6 +172,19 @@ test "room is kept for a confirmed bag as soon as earlier fish have grown the fi
   expect arrival_days(plan, 1) == [23] and plan.leftovers[0].bags > 0
 }
 
+test "a confirmed bag may be let in by a booking on the very day before it" {
+  var corner = small_store()
+  corner.filter.seeded_percent = 5
+  large = Order { ..corner.orders[0], bags: 1, fish_per_bag: 55, confirmed: corner.date(9) }
+  expect arrival_days(make_plan(Store { ..corner, orders: [large] }), 0) == []
+
+  // Left to themselves, these would use up all of that room on the same day.
+  eve = corner.date(8)
+  small = Order { ..corner.orders[0], bags: 99, fish_per_bag: 1, earliest: eve, latest: eve }
+  plan = make_plan(Store { ..corner, orders: [small, large] })
+  expect arrival_days(plan, 0) == [8, 8, 8, 8, 8] and arrival_days(plan, 1) == [9]
+}
+
 test "confirmed bags that only fit together are booked before any other is tried" {
   var corner = small_store()
   corner.filter.seeded_percent = 3
@@ -197,6 +210,22 @@ test "a trillion bags take few tries" {
   plan = make_plan(corner)
   expect plan.schedule.bookings.size < 200
   expect 0 < plan.leftovers[0].bags < 999_999_000_000
+}
+
+test "while a confirmed bag waits, each day's first 100 of a trillion go singly, and no more" {
+  var corner = Store { ..small_store(), calendar_days: 10 }
+  corner.filter.seeded_percent = 10  // It grows fast enough to take more on the second Tuesday.
+  corner.stocks[0].food_mg_per_fish = 0.0001
+  corner.orders = [
+    Order { ..corner.orders[0], bags: 1_000_000_000_000, fish_per_bag: 1 },
+    Order { ..corner.orders[1], fish_per_bag: 9999, confirmed: corner.date(9) },
+  ]
+
+  bookings = take_turns(corner, :ahead).schedule.bookings
+  for day in [1, 8] {
+    batches = bookings.filter(booking => booking.day == day).map(booking => Int(booking.bags))
+    expect batches.first_items(101) == List.filled(100, 1) + [2] and batches.size < 200
+  }
 }
 
 // Goes through the plan's bookings again. Whenever it left a bag for later, that bag mustn't fit.
