@@ -137,6 +137,13 @@ spec fn keeps_confirmed_dates(plan: Plan, from: Int) -> Bool {
   }) or any attempt: Attempt { attempt.shows_too_many(plan.schedule.model, from) }
 }
 
+// The deferred bags of the first `count` orders, leaving out those that aren't confirmed.
+spec fn confirmed_left(orders: [Order], leftovers: [Leftover], count: Int) -> Int {
+  if count <= 0 or count > orders.size or count > leftovers.size { return 0 }
+  confirmed_left(orders, leftovers, count - 1)
+    + if orders[count - 1].confirmed is none { 0 } else { leftovers[count - 1].bags }
+}
+
 pub fn make_plan(store: Store) -> Plan {
   // The limits that the schedule keeps are this store's.
   claim identical(result.schedule.model.store, store)
@@ -170,13 +177,21 @@ pub fn make_plan(store: Store) -> Plan {
 
   // A bag that's booked ahead can hold back the earlier fish that would have grown the filter.
   in_turn = take_turns(store, :in_turn)
+  proof a_better_plan_keeps_confirmed_dates(ahead, in_turn)
   if in_turn.shortfall() < ahead.shortfall() { in_turn } else { ahead }
 }
 
 // How many confirmed bags are deferred, and then how many in all.
 fn Plan.shortfall(self) -> (Int, Int) {
+  spec orders = @schedule.model.store.orders
+  require @leftovers.size == @schedule.model.store.orders.size
+  claim result.0 == confirmed_left(orders, @leftovers, orders.size)
+  claim result.1 == @leftovers.sum(leftover => leftover.bags)
+
   var confirmed = 0
   for index, order in @schedule.model.store.orders {
+    invariant confirmed == confirmed_left(orders, @leftovers, index)
+
     if order.confirmed is not none { confirmed += @leftovers[index].bags }
   }
 
@@ -185,6 +200,7 @@ fn Plan.shortfall(self) -> (Int, Int) {
 
 fn take_turns(store: Store, approach: Approach) -> Plan {
   claim identical(result.schedule.model.store, store)
+  claim result.schedule.cycling_days == Schedule(store).cycling_days
   claim is_fair_until(result.schedule, result.leftovers, store.calendar_days, 0)
   claim if approach == :ahead { keeps_confirmed_dates(result, result.schedule.cycling_days) }
 

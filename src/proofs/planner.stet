@@ -122,3 +122,56 @@ proof fn later_bookings_change_nothing(
     a_past_turn_stands(before, after, day, order)
   }
 }
+
+// If one plan books every confirmed bag that's due, so does any that defers no more confirmed bags,
+// since neither can book one that comes before cycling is finished.
+proof fn a_better_plan_keeps_confirmed_dates(kept: Plan, better: Plan) {
+  spec store = kept.schedule.model.store
+  spec from = kept.schedule.cycling_days
+  spec count = store.orders.size
+
+  require identical(better.schedule.model.store, store) and better.schedule.cycling_days == from
+  require is_fair_until(kept.schedule, kept.leftovers, store.calendar_days, 0)
+  require is_fair_until(better.schedule, better.leftovers, store.calendar_days, 0)
+  require keeps_confirmed_dates(kept, from)
+
+  claim if confirmed_left(store.orders, better.leftovers, count)
+      <= confirmed_left(store.orders, kept.leftovers, count) {
+    keeps_confirmed_dates(better, from)
+  }
+
+  prove identical(better.schedule.model, kept.schedule.model)
+  prove every index, order in store.orders {
+    if order.confirmed is not none and not is_due(store, order, from) {
+      bags_booked(better.schedule.bookings, index) == 0
+        and bags_booked(kept.schedule.bookings, index) == 0
+    }
+  }
+
+  if every index, order in store.orders {
+    if is_due(store, order, from) { kept.leftovers[index].bags == 0 }
+  } {
+    fewer_of_each_is_fewer_in_all(store.orders, kept.leftovers, better.leftovers, count)
+  }
+}
+
+proof fn fewer_of_each_is_fewer_in_all(
+  orders: [Order],
+  few: [Leftover],
+  many: [Leftover],
+  count: Int,
+) {
+  require 0 <= count <= orders.size and few.size == orders.size and many.size == orders.size
+  require every index, order in orders {
+    order.confirmed is none or few[index].bags <= many[index].bags
+  }
+
+  claim confirmed_left(orders, few, count) <= confirmed_left(orders, many, count)
+  claim if confirmed_left(orders, few, count) == confirmed_left(orders, many, count) {
+    every index in 0..count {
+      orders[index].confirmed is none or few[index].bags == many[index].bags
+    }
+  }
+
+  if count > 0 { fewer_of_each_is_fewer_in_all(orders, few, many, count - 1) }
+}
