@@ -221,7 +221,8 @@ Proved of every plan that the planner returns:
   is changed while dosing lasts, or before the day of the final change. The day that the filter is
   ready, the end of dosing, and the final change's day and percent are those of rules 1, 3 and 4
   above. A dose only comes while dosing lasts, on one of its weekdays, with no tank's test over
-  `pause_nitrite`.
+  `pause_nitrite`. The filter is only called ready with Stage 1 under its rating if half of the
+  ammonia went overnight. Adding up the system's ammonia is only tested.
 - **The bags.** For each wanted delivery, the whole bags that are booked and those that are deferred
   add up to the number wanted.
 - **The dates.** A confirmed bag comes only on its date. Other fish come only on a day of the
@@ -229,6 +230,9 @@ Proved of every plan that the planner returns:
 - **Confirmed bags** are all booked if they fit together with no other fish. That leaves out any that
   are due before fishless cycling is finished. If they don't all fit that way, as is common with a
   new filter, it isn't proved that any is booked, or that other bags leave room for it.
+- **The choice of plan.** The plan that takes turns never has more confirmed bags than the one that
+  you get, or as many and more bags in all. With a confirmed date, you get the one that books ahead
+  unless yours is better in that way.
 - **Deferred confirmed bags.** The list that their warning is printed from has every one of them, on
   its date, and no other bag.
 - **Waiting.** Once any fishless cycling is finished, a bag only misses a day on which it may come if
@@ -278,14 +282,18 @@ Only tested:
 - The size of a dose, that none is skipped, and that it adds the ammonia in its mL. Generated stores
   are checked against a separate statement of the rules, and their printed doses are poured in the
   minute-by-minute model. Readings there hold to within the wider bound for doses, and the limits
-  hold to within the same 3% once fish have come.
+  hold to within the same 3% once fish have come. On a ready morning there, half of the ammonia has
+  gone, to within 3%, or Stage 1 is within 6% of its rating.
 - The time between two steps. In generated stores with oversized filters, fast pumps and no dosing,
   no peak is more than 3% and 0.0001 mg/L below that model's, when it takes 2-second steps.
 - Which of those weekdays need a usual water change, and its percent, by examples and against a
   separate statement of the rule.
 - Which confirmed bags go first if they don't all fit, and trying the rest again as the filter
   grows, by examples. Generated stores with confirmed dates are followed in the minute-by-minute
-  model too, and their calendar's notes and the order of its rows are checked.
+  model too, and their calendar's notes and the order of its rows are checked. In generated stores
+  with a new filter, booking ahead gets the same confirmed bags in if the others are listed singly.
+- That confirming a plan's own dates defers none of those bags and books no fewer in all, and that
+  the plan that takes turns books nothing ahead, in generated stores.
 - Reading the file, with an example that has every field. That includes accepting exactly 731 and
   365 days, and which field a refusal names.
 - Printing the plan. In generated stores, the main table is compared with each tank's table, the

@@ -193,6 +193,12 @@ pub fn Model.run_day(self, day: Count, morning: State, arrivals: [Booking]) -> D
 
   claim if morning.cycling == :finished { result.evening.cycling == :finished }
 
+  // Tomorrow's ammonia is compared with what the system really had after today's chores.
+  claim identical(
+    result.evening.starting_ammonia_mg,
+    @after_chores(morning.aquarium, result).all_ammonia_mg(@store),
+  )
+
   // The tests, the peaks and the evening are all those of the same water.
   claim @tracks_water(morning, arrivals, result)
 
@@ -244,6 +250,25 @@ pub fn Model.run_day(self, day: Count, morning: State, arrivals: [Booking]) -> D
 
   proof @safe_peaks_mean_safe_water(morning, arrivals, today)
   today
+}
+
+// A filter that's still growing is never called ready unless half the ammonia went overnight.
+pub proof fn Model.a_ready_filter_has_done_its_work(
+  self,
+  day: Size,
+  morning: State,
+  arrivals: [Booking],
+  next_arrivals: [Booking],
+) {
+  claim if @run_day(day, morning, arrivals) returns today
+      and @run_day(day + 1, today.evening, next_arrivals) returns tomorrow
+      and tomorrow.finds_filter_ready {
+    dosed = @after_chores(morning.aquarium, today)
+    left = today.evening.aquarium
+    today.dose is not none
+      and (left.ammonia_capacity >= @plumbing.habitat.most_capacity
+        or left.all_ammonia_mg(@store) <= dosed.all_ammonia_mg(@store) / 2.0)
+  }
 }
 
 // How far the ammonia and the nitrite colonies have grown toward the filter's rating.

@@ -139,9 +139,22 @@ spec fn keeps_confirmed_dates(plan: Plan, from: Int) -> Bool {
 
 // The deferred bags of the first `count` orders, leaving out those that aren't confirmed.
 spec fn confirmed_left(orders: [Order], leftovers: [Leftover], count: Int) -> Int {
+  claim result >= 0
+  claim if (every leftover in leftovers { leftover.bags == 0 }) { result == 0 }
+
   if count <= 0 or count > orders.size or count > leftovers.size { return 0 }
   confirmed_left(orders, leftovers, count - 1)
     + if orders[count - 1].confirmed is none { 0 } else { leftovers[count - 1].bags }
+}
+
+// It defers fewer confirmed bags than the other plan, or as many of those and fewer bags in all.
+spec fn is_better(plan: Plan, other: Plan) -> Bool {
+  orders = plan.schedule.model.store.orders
+  ours = confirmed_left(orders, plan.leftovers, orders.size)
+  theirs = confirmed_left(orders, other.leftovers, orders.size)
+  ours < theirs
+    or ours == theirs
+      and plan.leftovers.sum(left => left.bags) < other.leftovers.sum(left => left.bags)
 }
 
 pub fn make_plan(store: Store) -> Plan {
@@ -169,6 +182,12 @@ pub fn make_plan(store: Store) -> Plan {
 
   // Other bags never crowd out confirmed ones that fit by themselves.
   claim keeps_confirmed_dates(result, result.schedule.cycling_days)
+
+  // Taking turns would be no better, and only a better plan replaces the one that books ahead.
+  claim if take_turns(store, :in_turn) returns other { not is_better(other, result) }
+  claim if (any order in store.orders { order.confirmed is not none }) {
+    identical(result, take_turns(store, :ahead)) or is_better(result, take_turns(store, :ahead))
+  }
 
   if store.orders.all(order => order.confirmed is none) { return take_turns(store, :in_turn) }
 
