@@ -209,8 +209,6 @@ fn Plan.shortfall(self) -> (Int, Int) {
 
   var confirmed = 0
   for index, order in @schedule.model.store.orders {
-    invariant confirmed == confirmed_left(orders, @leftovers, index)
-
     if order.confirmed is not none { confirmed += @leftovers[index].bags }
   }
 

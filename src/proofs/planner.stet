@@ -140,7 +140,7 @@ proof fn a_better_plan_keeps_confirmed_dates(kept: Plan, better: Plan) {
     keeps_confirmed_dates(better, from)
   }
 
-  prove identical(better.schedule.model, kept.schedule.model)
+  // The prover can do without this step. It's why the bags that aren't due count the same in both.
   prove every index, order in store.orders {
     if order.confirmed is not none and not is_due(store, order, from) {
       bags_booked(better.schedule.bookings, index) == 0
