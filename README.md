@@ -25,7 +25,7 @@ Tue 2027-03-16  A1    Zebra danio          1    25
 The file may be `-` for standard input. The exit code is 0 for a plan, even with deferred bags or a
 warning, 2 for a mistake in the input, and 3 if the plan couldn't be written, or 141 if a pipe was
 closed. A store with 60 tanks and 12 weeks takes a few seconds, and one with 200 tanks and a year
-takes about a minute.
+takes a minute or more. [Confirmed dates](#confirmed-dates) can make it much slower.
 
 The rates are typical ones, and haven't been fitted to a real store. Keep testing the water, and
 hold deliveries back if it's worse than the forecast. A plan goes right up to the limits, so enter
@@ -57,11 +57,13 @@ nitrogen**. Numbers may have four decimal places. A field is required unless it 
 
 ## How it plans
 
-- On each delivery day it goes down `deliveries`, and books as many bags of each as fit. So list the
-  most wanted first. A bag that doesn't fit is tried again on the next delivery day, and doesn't
-  hold up the ones below it, and no room is saved for one whose `earliest` date is still to come.
-  **List a delivery that has a `latest` date near the top,** or bags that could wait may crowd it
-  out. This doesn't search for the plan with the most fish.
+- On each delivery day it goes down `deliveries`, and books bags of each until one more doesn't fit.
+  So list the most wanted first. A bag that doesn't fit is tried again on the next delivery day, and
+  doesn't hold up the ones below it, and no room is saved for one whose `earliest` date is still to
+  come. **List a delivery that has a `latest` date near the top,** or bags that could wait may crowd
+  it out. This doesn't search for the plan with the most fish.
+- **Booking stops when one more bag doesn't fit, even if several together would.** That's rare, but
+  more fish can bring on a water change that fewer wouldn't.
 - A bag fits if every tank stays within every limit from that morning until its look-ahead period
   ends **and** until `last_day`, since nitrite peaks weeks after the fish that caused it arrive.
   The limits also have to hold through the look-ahead of any confirmed bag that's already booked.
@@ -117,6 +119,11 @@ booked for an earlier day, since those grow the filter, and last on their own da
 delivery's first 100 bags of a day, they're only tried between batches of growing size, which keeps
 a huge order quick. No room is saved for them until they fit, and this doesn't search for the
 earlier fish that would help most, so another order of `deliveries` may get them in.
+
+**Late confirmed dates can make a large store take many minutes, and leave little room for other
+bags.** Each bag that's booked has the waiting confirmed ones tried again, and those that are booked
+ahead can hold back the fish that would have grown the filter. With half of its deliveries confirmed
+for the last week, a store with 100 tanks and half a year takes about 2 minutes instead of 15 seconds.
 
 ## Fishless cycling
 
