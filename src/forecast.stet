@@ -213,6 +213,9 @@ pub fn Model.run_day(self, day: Count, morning: State, arrivals: [Booking]) -> D
   tests = @readings(aquarium.tanks)
   chores = cycling.chores_for(@store, date, morning.cycling, tests, @overnight(morning))
   change_percent = @percent_to_change(date, tests, chores)
+
+  // Without this step, the claim about weekdays needs a long search.
+  prove if change_percent > 0 { @store.falls_on(day, @store.water_changes.days) }
   if change_percent > 0 { aquarium.change_water(@tap, F64(change_percent) / 100.0) }
   if chores.dose is some(dose) { aquarium.pour(@plumbing, dose.ammonia_mg) }
   starting_ammonia_mg = aquarium.all_ammonia_mg(@store)
