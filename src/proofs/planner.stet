@@ -2,6 +2,65 @@
 // one more day, and can't change what was booked by the end of an earlier turn.
 part of planner
 
+// No bag is left, or the water can't take one more on this day.
+spec fn is_booked_or_refused(
+  leftover: Leftover,
+  schedule: Schedule,
+  order: Size,
+  day: Count,
+) -> Bool {
+  next = Booking { day, order, bags: 1 }
+  leftover.bags == 0
+    or leftover.reason is :refused(refusal)
+      and refusal.tried_on == day
+      and refusal.breach.is_caused_by(schedule.model, schedule.bookings, next)
+}
+
+// Bookings are only added at the end, and their bags come out of the leftovers.
+spec fn only_books(before: Plan, after: Plan) -> Bool {
+  (had, has) = (before.schedule.bookings, after.schedule.bookings)
+  identical(after.schedule.model, before.schedule.model)
+    and after.schedule.cycling_days == before.schedule.cycling_days
+    and had.size <= has.size
+    and (every at, booking in had { has[at] == booking })
+    and after.leftovers.size == before.leftovers.size
+    and every order, left in after.leftovers {
+      left.bags <= before.leftovers[order].bags
+        and bags_booked(has, order) + left.bags
+          == bags_booked(had, order) + before.leftovers[order].bags
+    }
+}
+
+// Nothing has been booked yet.
+spec fn is_untouched(plan: Plan) -> Bool {
+  orders = plan.schedule.model.store.orders
+  plan.schedule.bookings == []
+    and plan.leftovers.size == orders.size
+    and every index, order in orders { plan.leftovers[index].bags == order.bags }
+}
+
+spec fn keeps_reasons(before: Plan, after: Plan) -> Bool {
+  every order, left in after.leftovers { left.reason == before.leftovers[order].reason }
+}
+
+spec fn is_confirmed_from(store: Store, booking: Booking, from: Int) -> Bool {
+  is_confirmed(store, booking) and from <= booking.day < store.calendar_days
+}
+
+// The only new bookings are for this order on this day, or are confirmed for a later one. No other
+// order's reason changes.
+spec fn is_turn(before: Plan, after: Plan, order: Int, day: Int) -> Bool {
+  only_books(before, after)
+    and (every other, left in after.leftovers {
+      other == order or left.reason == before.leftovers[other].reason
+    })
+    and every at in before.schedule.bookings.size..after.schedule.bookings.size {
+      booking = after.schedule.bookings[at]
+      booking.order == order and booking.day == day
+        or is_confirmed_from(after.schedule.model.store, booking, day + 1)
+    }
+}
+
 spec fn is_settled(leftover: Leftover, schedule: Schedule, order: Size, days: Count) -> Bool {
   never_waits_needlessly(schedule, order, days) and has_true_reason(leftover, schedule, order, days)
 }
