@@ -130,7 +130,7 @@ fn Plan.book_what_fits(edit self, order: Size, day: Count, approach: Approach) {
   while @leftovers[order].bags > 0 {
     invariant is_turn(old self, self, order, day)
 
-    match @book(Booking { day, order, bags: batch }) {
+    match @book([Booking { day, order, bags: batch }]) {
       none => {
         left = @leftovers[order].bags
         batch = if batch <= left / 2 { batch * 2 } else { left }
@@ -161,22 +161,17 @@ fn Plan.book_confirmed(edit self, from: Count) {
   claim if is_untouched(old self) { keeps_confirmed_dates(self, from) }
 
   waiting = @waiting_confirmed(from)
-  prove if waiting.size > 0 {
-    every order: Int {
-      bags_booked(waiting[1..] + [waiting[0]], order) == bags_booked(waiting, order)
-    }
-  }
+  if waiting.is_empty() { return }
 
   // All of them may fit where fewer wouldn't, since more fish can bring on a water change.
-  first = waiting.first() else return
-  _breach = @book(first, waiting[1..]) else return
-  spec attempt = Attempt { first, later: waiting[1..], breach: _breach }
+  _breach = @book(waiting) else return
+  spec attempt = Attempt { bookings: waiting, breach: _breach }
   prove if is_untouched(old self) { attempt.shows_too_many(@schedule.model, from) }
 
   for Booking { day, order, bags } in waiting {
     var batch: Count = bags
     while batch > 0 {
-      fits = @book(Booking { day, order, bags: batch }) is none
+      fits = @book([Booking { day, order, bags: batch }]) is none
       batch = if fits { min(batch, @leftovers[order].bags) } else { batch / 2 }
     }
   }
@@ -215,18 +210,16 @@ pub fn Plan.waiting_confirmed(self, from: Count) -> List<Booking> {
 }
 
 // Moves these bags from the leftovers to the schedule, if the water can take them all.
-fn Plan.book(edit self, first: Booking, later: [Booking] = []) -> Breach? {
+fn Plan.book(edit self, added: [Booking]) -> Breach? {
   claim only_books(old self, self) and keeps_reasons(old self, self)
-  claim every booking in later + [first] { booking.day < @schedule.model.store.calendar_days }
+  claim every booking in added { booking.day < @schedule.model.store.calendar_days }
   claim if result is some(breach) {
-    identical(self, old self)
-      and breach.is_caused_by(@schedule.model, @schedule.bookings + later, first)
+    identical(self, old self) and breach.is_caused_by(@schedule.model, @schedule.bookings, added)
   } else {
-    @schedule.bookings == (old @schedule).bookings + later + [first]
+    @schedule.bookings == (old @schedule).bookings + added
   }
 
-  if @schedule.book(first, later) is some(breach) { return breach }
-  added = later + [first]
+  if @schedule.book(added) is some(breach) { return breach }
   for at, booking in added {
     invariant @leftovers.size == (old @leftovers).size and keeps_reasons(old self, self)
     invariant every order, left in @leftovers {

@@ -240,12 +240,12 @@ test "a bag only waits if the water can't take it, and its reason is the last re
     for index, order in shop.orders {
       for booking in plan.schedule.bookings {
         if booking.day != day or booking.order != index { continue }
-        expect again.book(booking) is none
+        expect again.book([booking]) is none
         leftovers[index].bags -= booking.bags
       }
 
       if leftovers[index].bags == 0 or not shop.may_deliver(order, day) { continue }
-      breach = again.book(Booking { day, order: index, bags: 1 }) else panic("another bag fits")
+      breach = again.book([Booking { day, order: index, bags: 1 }]) else panic("another bag fits")
       leftovers[index].reason = :refused(Refusal { tried_on: day, breach })
     }
   }

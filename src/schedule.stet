@@ -94,13 +94,15 @@ pub spec fn is_watched(store: Store, bookings: [Booking], day: Int) -> Bool {
 // Any number of days, for a claim that some forecast exists.
 pub spec data Forecast { days: List<Day> }
 
-// With this booking added to the others, the breach is the first that would come from its day on.
-pub spec fn Breach.is_caused_by(self, model: Model, others: [Booking], booking: Booking) -> Bool {
+// With these bookings added to the others, the breach is the first that would come from the day of
+// the first one on.
+pub spec fn Breach.is_caused_by(self, model: Model, others: [Booking], added: [Booking]) -> Bool {
   opaque
-  bookings = others + [booking]
-  booking.day <= @day
+  bookings = others + added
+  added.size > 0
+    and added[0].day <= @day
     and is_watched(model.store, bookings, @day)
-    and any forecast: Forecast { @ends(forecast.days, model, bookings, booking.day) }
+    and any forecast: Forecast { @ends(forecast.days, model, bookings, added[0].day) }
 }
 
 // These days are the forecast for the bookings, and are safe from `since` until the breach.
@@ -117,16 +119,16 @@ proof fn Breach.is_shown_by(
   forecast: Forecast,
   model: Model,
   others: [Booking],
-  booking: Booking,
+  added: [Booking],
 ) {
-  require booking.day <= @day and is_watched(model.store, others + [booking], @day)
-  require @ends(forecast.days, model, others + [booking], booking.day)
-  claim @is_caused_by(model, others, booking)
+  require added.size > 0 and added[0].day <= @day and is_watched(model.store, others + added, @day)
+  require @ends(forecast.days, model, others + added, added[0].day)
+  claim @is_caused_by(model, others, added)
 }
 
-proof fn earlier_arrivals_stay(booked: [Booking], later: [Booking], first: Booking, day: Int) {
-  require day < first.day and every booking in later { first.day <= booking.day }
-  claim (booked + later + [first]).filter(booking => booking.day == day)
+proof fn earlier_arrivals_stay(booked: [Booking], added: [Booking], day: Int) {
+  require every booking in added { day < booking.day }
+  claim (booked + added).filter(booking => booking.day == day)
     == booked.filter(booking => booking.day == day)
 }
 
@@ -154,59 +156,56 @@ pub fn Schedule.new(store: Store) -> Schedule {
   Schedule { model, bookings: [], days, cycling_days }
 }
 
-// Adds the booking, along with any `later` ones, if the water can take them all. Otherwise it
-// changes nothing, and says what would go wrong.
+// Adds the bookings if the water can take them all. Otherwise it changes nothing, and says what
+// would go wrong. The earliest has to be first, since the forecast is run again from its day.
 //
 // The water is checked to the end of the calendar even if the look-ahead period ends sooner, since
 // nitrite peaks weeks after the fish that caused it arrive.
-pub fn Schedule.book(edit self, booking: Booking, later: [Booking] = []) -> Breach? {
-  require @cycling_days <= booking.day < @model.store.calendar_days
-  require every other in later { booking.day <= other.day < @model.store.calendar_days }
+pub fn Schedule.book(edit self, added: [Booking]) -> Breach? {
+  require added.size > 0 and @cycling_days <= added[0].day
+  require every booking in added { added[0].day <= booking.day < @model.store.calendar_days }
 
   claim identical(@model, old @model) and @cycling_days == old @cycling_days
-  claim if result is none {
-    @bookings == old @bookings + later + [booking]
-  } else {
-    identical(self, old self)
-  }
+  claim if result is none { @bookings == old @bookings + added } else { identical(self, old self) }
 
   // It's only refused for a real breach, on the day, in the tank and of the substance that's named.
-  claim if result is some(breach) { breach.is_caused_by(@model, @bookings + later, booking) }
+  claim if result is some(breach) { breach.is_caused_by(@model, @bookings, added) }
 
-  bookings = @bookings + later + [booking]
-  last_day = later.map(other => other.day).max() else booking.day
+  bookings = @bookings + added
+  first_day = added[0].day
+  last_day = added.map(booking => booking.day).max() else first_day
   end = max(@days.size, last_day + @model.store.look_ahead_days + 1)
-  var rest = List<Day>(), morning = morning_after(@model, @days[..booking.day])
+  var rest = List<Day>(), morning = morning_after(@model, @days[..first_day])
   spec start = morning
-  prove every at in 0..booking.day {
+  prove every at in 0..first_day {
     bookings.filter(other => other.day == at) == @bookings.filter(other => other.day == at)
   } by {
-    earlier_arrivals_stay(@bookings, later, booking, at)
+    earlier_arrivals_stay(@bookings, added, at)
   }
 
-  prove follows(@model, @bookings, @days, booking.day)
-  prove @model.does_chores(booking.day, start, @days[booking.day])
-  for day in booking.day..end {
-    invariant rest.size == day - booking.day
+  prove follows(@model, @bookings, @days, first_day)
+  prove @model.does_chores(first_day, start, @days[first_day])
+  for day in first_day..end {
+    invariant rest.size == day - first_day
     invariant identical(morning, if rest.size == 0 { start } else { rest[rest.size - 1].evening })
     invariant every done in rest { done.evening.cycling == :finished and done.dose is none }
-    invariant every at in booking.day..day {
-      follows(@model, bookings, @days[..booking.day] + rest, at)
+    invariant every at in first_day..day {
+      follows(@model, bookings, @days[..first_day] + rest, at)
     }
 
     today = @model.run_day(day, morning, arrivals_on(bookings, day))
-    prove today.evening.cycling == :finished by { cases day == booking.day }
+    prove today.evening.cycling == :finished by { cases day == first_day }
     if find_breach(today, day, @model.store.limits) is some(breach) {
-      spec forecast = Forecast { days: @days[..booking.day] + rest + [today] }
+      spec forecast = Forecast { days: @days[..first_day] + rest + [today] }
 
       // The days so far are the forecast that shows the breach: the old ones, the new ones and
       // today.
       prove is_watched(@model.store, bookings, day)
-      prove every at in 0..booking.day { follows(@model, bookings, forecast.days, at) }
-      prove every at in booking.day..day { follows(@model, bookings, forecast.days, at) }
+      prove every at in 0..first_day { follows(@model, bookings, forecast.days, at) }
+      prove every at in first_day..day { follows(@model, bookings, forecast.days, at) }
       prove follows(@model, bookings, forecast.days, day)
-      prove breach.ends(forecast.days, @model, bookings, booking.day)
-      proof breach.is_shown_by(forecast, @model, @bookings + later, booking)
+      prove breach.ends(forecast.days, @model, bookings, first_day)
+      proof breach.is_shown_by(forecast, @model, @bookings, added)
       return breach
     }
 
@@ -215,7 +214,7 @@ pub fn Schedule.book(edit self, booking: Booking, later: [Booking] = []) -> Brea
   }
 
   @bookings = bookings
-  @days.truncate(booking.day)
+  @days.truncate(first_day)
   @days.append(rest)
   none
 }

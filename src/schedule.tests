@@ -5,7 +5,7 @@ fn danios(day: Int, bags: Int) -> Booking { Booking { day, order: 0, bags } }
 
 test "a light delivery is booked, and the forecast follows it" {
   var schedule = Schedule(small_store())
-  expect schedule.book(danios(1, 1)) is none
+  expect schedule.book([danios(1, 1)]) is none
   expect schedule.bookings == [danios(1, 1)]
   expect schedule.days.size == 28
   expect schedule.days[0].food_mg == 0.0 and schedule.days[1].food_mg == 120.0
@@ -14,21 +14,21 @@ test "a light delivery is booked, and the forecast follows it" {
 test "a heavy delivery is refused with its first breach, and changes nothing" {
   var schedule = Schedule(small_store())
   before = copy schedule
-  expect schedule.book(Booking { day: 1, order: 1, bags: 1 })
+  expect schedule.book([Booking { day: 1, order: 1, bags: 1 }])
     == Breach { day: 1, tank: 1, substance: :ammonia }
   expect schedule == before
 }
 
 test "when a breach reaches several tanks, the worst is named" {
   var schedule = Schedule(small_store())
-  expect schedule.book(Booking { day: 1, order: 1, bags: 2 })?.tank == 1
+  expect schedule.book([Booking { day: 1, order: 1, bags: 2 }])?.tank == 1
 }
 
 test "at a high pH, free ammonia refuses what total ammonia would allow" {
   var corner = small_store()
   corner.conditions.ph = 8.8
   var schedule = Schedule(corner)
-  expect schedule.book(danios(1, 1))?.substance == :free_ammonia
+  expect schedule.book([danios(1, 1)])?.substance == :free_ammonia
 }
 
 // With no flow and no water changes, a bag of danios adds 0.0537 mg/L of ammonia to its tank each
@@ -43,27 +43,27 @@ fn stagnant(look_ahead_days: Int) -> Schedule {
 
 test "the look-ahead period is the delivery's day and that many more, even past the calendar" {
   var short = stagnant(8), long = stagnant(9)
-  expect short.book(danios(27, 1)) is none and short.days.size == 36
-  expect long.book(danios(27, 1)) == Breach { day: 36, tank: 0, substance: :ammonia }
+  expect short.book([danios(27, 1)]) is none and short.days.size == 36
+  expect long.book([danios(27, 1)]) == Breach { day: 36, tank: 0, substance: :ammonia }
 }
 
 test "a breach after the look-ahead period, but inside the calendar, also refuses a delivery" {
   var schedule = stagnant(2)
-  expect schedule.book(danios(18, 1))?.day == 27
-  expect schedule.book(danios(19, 1)) is none
+  expect schedule.book([danios(18, 1)])?.day == 27
+  expect schedule.book([danios(19, 1)]) is none
 }
 
 test "an earlier delivery can't spoil the look-ahead period of a later one" {
   var schedule = stagnant(8)
-  expect schedule.book(danios(27, 1)) is none
-  expect schedule.book(danios(26, 1))?.day == 31
+  expect schedule.book([danios(27, 1)]) is none
+  expect schedule.book([danios(26, 1)])?.day == 31
 }
 
 test "bookings that are made together are all added or all refused, by the last one's look-ahead" {
   var short = stagnant(2), long = stagnant(4)
-  expect short.book(danios(25, 1), [danios(27, 1)]) is none
+  expect short.book([danios(25, 1), danios(27, 1)]) is none
   expect short.bookings.size == 2 and short.days.size == 30
-  expect long.book(danios(25, 1), [danios(27, 1)])?.day == 30
+  expect long.book([danios(25, 1), danios(27, 1)])?.day == 30
   expect long == stagnant(4)
 }
 
@@ -72,13 +72,13 @@ test "a breach that no morning's test would show still refuses a delivery" {
   just_after_change.limits.ammonia = 0.599
   just_after_change.limits.nitrite = 5
   var schedule = Schedule(just_after_change)
-  expect schedule.book(danios(1, 1)) is some(Breach { day: 3, substance: :ammonia, .. })
+  expect schedule.book([danios(1, 1)]) is some(Breach { day: 3, substance: :ammonia, .. })
 
   var at_midday = store_with_ammonia_on_tap()
   at_midday.limits.ammonia = 5
   at_midday.limits.nitrite = 0.3
   schedule = Schedule(at_midday)
-  expect schedule.book(danios(1, 1)) is some(Breach { day: 3, substance: :nitrite, .. })
+  expect schedule.book([danios(1, 1)]) is some(Breach { day: 3, substance: :nitrite, .. })
 }
 
 test "a spike in the hour after a water change refuses a delivery" {
@@ -94,7 +94,7 @@ test "a spike in the hour after a water change refuses a delivery" {
   expect plain.share_of_limits(plain.run_day(corner.date(3))) > 1.1
 
   var schedule = Schedule(corner)
-  expect schedule.book(danios(1, 1)) == Breach { day: 3, tank: 0, substance: :nitrite }
+  expect schedule.book([danios(1, 1)]) == Breach { day: 3, tank: 0, substance: :nitrite }
 }
 
 test "the worst tank is the one with most of the substance that's named" {

@@ -13,7 +13,7 @@ spec fn is_booked_or_refused(
   leftover.bags == 0
     or leftover.reason is :refused(refusal)
       and refusal.tried_on == day
-      and refusal.breach.is_caused_by(schedule.model, schedule.bookings, next)
+      and refusal.breach.is_caused_by(schedule.model, schedule.bookings, [next])
 }
 
 // Bookings are only added at the end, and their bags come out of the leftovers.

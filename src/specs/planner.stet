@@ -13,13 +13,10 @@ pub spec fn booked_by(bookings: [Booking], day: Int, order: Int) -> [Booking] {
 // One more bag, at the end of this order's turn on this day, would have caused this breach.
 pub spec fn stops_next_bag(breach: Breach, schedule: Schedule, day: Count, order: Size) -> Bool {
   opaque
+  next = Booking { day, order, bags: 1 }
   any made in 0..schedule.bookings.size + 1 {
     ends_turn(schedule, made, day, order)
-      and breach.is_caused_by(schedule.model, schedule.bookings[..made], Booking {
-        day,
-        order,
-        bags: 1,
-      })
+      and breach.is_caused_by(schedule.model, schedule.bookings[..made], [next])
   }
 }
 
@@ -88,19 +85,18 @@ spec fn is_due(store: Store, order: Order, from: Int) -> Bool {
 }
 
 // Bookings that were tried together, and what they would have caused.
-spec data Attempt { first: Booking, later: List<Booking>, breach: Breach }
+spec data Attempt { bookings: List<Booking>, breach: Breach }
 
 // These are all of the bags that are due from that day on, each on its confirmed date, and with no
 // other fish they take the water over a limit.
 spec fn Attempt.shows_too_many(self, model: forecast.Model, from: Int) -> Bool {
   opaque
   store = model.store
-  tried = @later + [@first]
-  (every booking in tried { is_confirmed(store, booking) })
+  (every booking in @bookings { is_confirmed(store, booking) })
     and (every index, order in store.orders {
-      bags_booked(tried, index) == if is_due(store, order, from) { order.bags } else { 0 }
+      bags_booked(@bookings, index) == if is_due(store, order, from) { order.bags } else { 0 }
     })
-    and @breach.is_caused_by(model, @later, @first)
+    and @breach.is_caused_by(model, [], @bookings)
 }
 
 // Every confirmed bag from that day on is booked, unless together they're too many for the water.
