@@ -12,7 +12,7 @@ import ./forecast { Booking }
 import ./schedule { Breach, Schedule }
 import ./store { Count, Order, Store }
 
-// While confirmed bags are waiting, this many of an order's bags for a day are booked one by one.
+// While later confirmed bags are being retried, this many of a turn's bags are booked one by one.
 const single_bags = 100
 
 // `leftovers` has an entry for each of the store's orders.
@@ -30,6 +30,7 @@ pub data Refusal { tried_on: Count, breach: Breach }
 // When a confirmed bag is tried: as soon as it may fit, or only in its turn on its date.
 type Approach = ahead | in_turn
 
+// Plans by each approach that could make a difference, and returns the better plan.
 pub fn make_plan(store: Store) -> Plan {
   // The limits that the schedule keeps are this store's.
   claim identical(result.schedule.model.store, store)
@@ -88,6 +89,7 @@ fn Plan.shortfall(self) -> (Int, Int) {
   (confirmed, @leftovers.sum(leftover => leftover.bags))
 }
 
+// Goes through the calendar, and gives each order a turn on each day that it may come.
 fn take_turns(store: Store, approach: Approach) -> Plan {
   claim identical(result.schedule.model.store, store)
   claim result.schedule.cycling_days == Schedule(store).cycling_days
@@ -96,7 +98,7 @@ fn take_turns(store: Store, approach: Approach) -> Plan {
 
   leftovers = store.orders.map(order => Leftover { bags: order.bags, reason: :no_delivery_day })
   var plan = Plan { schedule: Schedule(store), leftovers }
-  if approach == :ahead { plan.book_confirmed(plan.schedule.cycling_days) }
+  if approach == :ahead { plan.book_confirmed(from: plan.schedule.cycling_days) }
   for day in 0..store.calendar_days {
     for index, order in store.orders {
       // The orders above this one have had their turn today, and the rest haven't.
@@ -119,8 +121,9 @@ fn take_turns(store: Store, approach: Approach) -> Plan {
   plan
 }
 
-// Books bags until none is left or a single one is refused. Each try is a whole forecast, so the
-// batch doubles after a success and halves after a refusal, which keeps a large order quick.
+// An order's turn on a day, which books its bags until none is left or a single one is refused.
+// Each try is a whole forecast, so it tries batches. They start at one bag and halve after a
+// refusal, and `next_batch` gives the size after a success.
 fn Plan.book_what_fits(edit self, order: Size, day: Count, approach: Approach) {
   claim is_turn(old self, self, order, day)
   claim is_booked_or_refused(@leftovers[order], @schedule, order, day)
@@ -132,14 +135,12 @@ fn Plan.book_what_fits(edit self, order: Size, day: Count, approach: Approach) {
 
     match @book([Booking { day, order, bags: batch }]) {
       none => {
-        left = @leftovers[order].bags
-        batch = if batch <= left / 2 { batch * 2 } else { left }
-        if approach == :in_turn { continue }
+        // These fish grow the filter, so it may now take confirmed ones that it couldn't before.
+        if approach == :ahead { @book_confirmed(from: day + 1) }
 
-        // These fish grow the filter, so it may now take confirmed ones that it couldn't before. A
-        // larger batch could both make that room and use it up.
-        @book_confirmed(day + 1)
-        if wanted - left < single_bags and not @waiting_confirmed(day + 1).is_empty() { batch = 1 }
+        left = @leftovers[order].bags
+        is_retrying = approach == :ahead and not @unbooked_confirmed(from: day + 1).is_empty()
+        batch = next_batch(batch, booked: wanted - left, left, is_retrying)
       }
       some(breach) if batch == 1 => {
         @leftovers[order].reason = :refused(Refusal { tried_on: day, breach })
@@ -148,6 +149,15 @@ fn Plan.book_what_fits(edit self, order: Size, day: Count, approach: Approach) {
       some(_) => batch /= 2
     }
   }
+}
+
+// How many bags to try after a batch of this many has fitted. `booked` counts this turn's bags.
+//
+// Doubling keeps a large order quick. But while confirmed bags are being retried, a larger batch
+// could both make room for them and use it up, so the first bags go singly.
+fn next_batch(batch: Count, booked: Int, left: Count, is_retrying: Bool) -> Count {
+  if is_retrying and booked < single_bags { return 1 }
+  if batch <= left / 2 { batch * 2 } else { left }
 }
 
 // Books the confirmed bags that fit, of those that are due on the day `from` or later. Any that are
@@ -160,25 +170,30 @@ fn Plan.book_confirmed(edit self, from: Count) {
 
   claim if is_untouched(old self) { keeps_confirmed_dates(self, from) }
 
-  waiting = @waiting_confirmed(from)
-  if waiting.is_empty() { return }
+  unbooked = @unbooked_confirmed(from)
+  if unbooked.is_empty() { return }
 
   // All of them may fit where fewer wouldn't, since more fish can bring on a water change.
-  _breach = @book(waiting) else return
-  spec attempt = Attempt { bookings: waiting, breach: _breach }
+  _breach = @book(unbooked) else return
+  spec attempt = Attempt { bookings: unbooked, breach: _breach }
   prove if is_untouched(old self) { attempt.shows_too_many(@schedule.model, from) }
 
-  for Booking { day, order, bags } in waiting {
-    var batch: Count = bags
-    while batch > 0 {
-      fits = @book([Booking { day, order, bags: batch }]) is none
-      batch = if fits { min(batch, @leftovers[order].bags) } else { batch / 2 }
-    }
+  for booking in unbooked { @book_by_halving(booking) }
+}
+
+// Tries all of an order's unbooked bags, and half as many after each refusal. A turn starts from
+// one bag and stops if that's refused, which would miss confirmed bags that only fit together.
+fn Plan.book_by_halving(edit self, wanted: Booking) {
+  var batch: Count = wanted.bags
+  while batch > 0 {
+    fits = @book([Booking { ..wanted, bags: batch }]) is none
+    batch = if fits { min(batch, @leftovers[wanted.order].bags) } else { batch / 2 }
   }
 }
 
-// The confirmed bags that aren't booked, from that day on, by date and then by order.
-pub fn Plan.waiting_confirmed(self, from: Count) -> List<Booking> {
+// The confirmed bags that aren't booked, from that day on, by date and then by order. While a plan
+// is being made they may still be booked, and in a finished one they're deferred.
+pub fn Plan.unbooked_confirmed(self, from: Count) -> List<Booking> {
   claim every booking in result {
     is_confirmed(@schedule.model.store, booking) and booking.day >= from
   }
@@ -191,22 +206,22 @@ pub fn Plan.waiting_confirmed(self, from: Count) -> List<Booking> {
   }
 
   store = @schedule.model.store
-  var waiting = List<Booking>()
+  var unbooked = List<Booking>()
   for order, leftover in @leftovers {
     invariant order <= store.orders.size
     invariant every other, left in @leftovers {
-      bags_booked(waiting, other)
+      bags_booked(unbooked, other)
         == if other < order and is_due(store, store.orders[other], from) { left.bags } else { 0 }
     }
 
     date = store.orders[order].confirmed else continue
     day = time.days_between(store.first_day, date)
     if day >= from and leftover.bags > 0 {
-      waiting.push(Booking { day, order, bags: leftover.bags })
+      unbooked.push(Booking { day, order, bags: leftover.bags })
     }
   }
 
-  waiting.sorted_by(booking => booking.day)
+  unbooked.sorted_by(booking => booking.day)
 }
 
 // Moves these bags from the leftovers to the schedule, if the water can take them all.

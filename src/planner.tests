@@ -185,6 +185,14 @@ test "a confirmed bag may be let in by a booking on the very day before it" {
   expect arrival_days(plan, 0) == [8, 8, 8, 8, 8] and arrival_days(plan, 1) == [9]
 }
 
+// A plan as it stands before the first turn, when it books ahead.
+fn with_confirmed_booked(shop: Store) -> Plan {
+  leftovers = shop.orders.map(order => Leftover { bags: order.bags, reason: :no_delivery_day })
+  var plan = Plan { schedule: Schedule(shop), leftovers }
+  plan.book_confirmed(from: 0)
+  plan
+}
+
 test "confirmed bags that only fit together are booked before any other is tried" {
   var corner = small_store()
   corner.filter.seeded_percent = 3
@@ -192,14 +200,34 @@ test "confirmed bags that only fit together are booked before any other is tried
   small = Order { ..large, fish_per_bag: 9, confirmed: corner.date(13) }
   expect arrival_days(make_plan(Store { ..corner, orders: [large] }), 0) == []
 
-  var plan = Plan {
-    schedule: Schedule(Store { ..corner, orders: [large, small] }),
-    leftovers: List.filled(2, Leftover { bags: 1, reason: :no_delivery_day }),
-  }
-
-  plan.book_confirmed(0)
+  plan = with_confirmed_booked(Store { ..corner, orders: [large, small] })
   expect arrival_days(plan, 0) == [10] and arrival_days(plan, 1) == [13]
   expect plan.leftovers.all(leftover => leftover.bags == 0)
+}
+
+// Its two confirmed bags fit together, though one alone doesn't.
+fn store_with_pair_of_bags() -> Store {
+  var corner = Store { ..small_store(), look_ahead_days: 28 }
+  corner.opening_day = corner.first_day
+  corner.conditions.temperature_c = 22
+  corner.limits.ammonia = 1
+  corner.water_changes = store.WaterChanges { percent: 50, days: [:tuesday, :wednesday] }
+  corner.tanks = [store.Tank { name: "Top", liters: 40, flow_liters_per_hour: 120 }]
+  corner.stocks = [
+    store.Stock { tank: 0, species: "Cory", food_mg_per_fish: 50, sold_per_week: 20 },
+  ]
+  corner.orders = [Order { ..corner.orders[0], bags: 2, confirmed: corner.date(11) }]
+  corner
+}
+
+test "an order's confirmed bags that only fit together are booked, though another's never fit" {
+  corner = store_with_pair_of_bags()
+  pair = corner.orders[0]
+  expect arrival_days(make_plan(Store { ..corner, orders: [Order { ..pair, bags: 1 }] }), 0) == []
+
+  too_large = Order { ..pair, fish_per_bag: 9999 }
+  plan = with_confirmed_booked(Store { ..corner, orders: [pair, too_large] })
+  expect arrival_days(plan, 0) == [11, 11] and arrival_days(plan, 1) == []
 }
 
 test "a trillion bags take few tries" {

@@ -11,9 +11,9 @@ import ./water { Reading, Substance }
 pub fn format_plan(plan: Plan, shows_each_tank: Bool = false) -> Text {
   schedule = plan.schedule
   var sections: List<Text> = [summary(plan)]
-  unplanned = plan.waiting_confirmed(from: 0)
-  if not unplanned.is_empty() {
-    sections.push(confirmed_warning(schedule.model.store, unplanned))
+  deferred = plan.unbooked_confirmed(from: 0)
+  if not deferred.is_empty() {
+    sections.push(confirmed_warning(schedule.model.store, deferred))
   }
 
   warnings = aftermath.find_warnings(schedule)
@@ -44,9 +44,9 @@ fn summary(plan: Plan) -> Text {
 }
 
 // The supplier will send these bags unless staff step in.
-fn confirmed_warning(store: Store, unplanned: [Booking]) -> Text {
+fn confirmed_warning(store: Store, deferred: [Booking]) -> Text {
   var rows = List<List<Text>>()
-  for Booking { day, order, bags } in unplanned {
+  for Booking { day, order, bags } in deferred {
     rows.push([day_name(store, day)] + bag_cells(store, store.orders[order], bags))
   }
 
