@@ -1,14 +1,9 @@
 // Whole plans with confirmed dates, as the owner wrote them out.
-import ./planner
-import ./report
-import ./store_file
-
-fn printed_plan(file: Str) -> Text { report.format_plan(planner.make_plan(store_file.read(file))) }
-
-fn hillside_plan(fields: Str) -> Text { printed_plan(hillside_file(fields)) }
+import ./printouts { printed_plan }
+import ./samples { riverside_fishless_file }
 
 // `fields` has the rest of the store.
-fn hillside_file(fields: Str) -> Text {
+fn platy_and_angelfish_file(fields: Str) -> Text {
   """
     \{
     "store": "Hillside", "first_day": "2027-03-01", "last_day": "2027-03-28",
@@ -95,7 +90,7 @@ test "a confirmed Wednesday is no delivery day for other bags" {
 
     """
 
-  expect hillside_plan(fields) == expected
+  expect printed_plan(platy_and_angelfish_file(fields)) == expected
 }
 
 test "bags that come first leave room for confirmed ones" {
@@ -164,7 +159,7 @@ test "bags that come first leave room for confirmed ones" {
 
     """
 
-  expect hillside_plan(fields) == expected
+  expect printed_plan(platy_and_angelfish_file(fields)) == expected
 }
 
 test "rows are by date and then as listed, and either end of the calendar may be confirmed" {
@@ -246,7 +241,7 @@ test "rows are by date and then as listed, and either end of the calendar may be
 
     """
 
-  expect hillside_plan(fields) == expected
+  expect printed_plan(platy_and_angelfish_file(fields)) == expected
 }
 
 test "a confirmed delivery needs no delivery days at all, and null isn't confirmed" {
@@ -313,7 +308,7 @@ test "a confirmed delivery needs no delivery days at all, and null isn't confirm
 
     """
 
-  expect hillside_plan(fields) == expected
+  expect printed_plan(platy_and_angelfish_file(fields)) == expected
 }
 
 test "a delivery may be confirmed for after fishless cycling" {
@@ -392,14 +387,14 @@ test "a delivery may be confirmed for after fishless cycling" {
 
     """
 
-  expect hillside_plan(fields) == expected
+  expect printed_plan(platy_and_angelfish_file(fields)) == expected
 }
 
-const fishless_file: Str = embed "../examples/riverside_fishless.json"
-
 test "bags that are confirmed for a morning of dosing get a warning" {
-  file =
-    fishless_file.replace(`"fish_per_bag": 25`, `"fish_per_bag": 25, "confirmed": "2027-03-01"`)
+  file = riverside_fishless_file.replace(
+    `"fish_per_bag": 25`,
+    `"fish_per_bag": 25, "confirmed": "2027-03-01"`,
+  )
   expected = """
     Stocking plan for Riverside
     Mon 2027-03-01 to Sun 2027-05-02, opening on Sat 2027-04-10
@@ -541,7 +536,7 @@ test "that warning comes first, and counts only deferred bags, by date and then 
         "confirmed": "2027-03-10" },
     ]
     """
-  file = hillside_file(fields)
+  file = platy_and_angelfish_file(fields)
     .replace("2027-03-28", "2027-03-12")
     .replace(`"look_ahead_days": 7`, `"look_ahead_days": 2`)
     .replace(`"seeded_percent": 10`, `"seeded_percent": 0`)
@@ -664,7 +659,8 @@ test "a deferred confirmed bag gets its warning even if nothing is scheduled" {
 
     """
 
-  expect printed_plan(hillside_file(fields).replace("2027-03-20", "2027-03-01")) == expected
+  expect printed_plan(platy_and_angelfish_file(fields).replace("2027-03-20", "2027-03-01"))
+    == expected
 }
 
 test "confirming the date that the plan gave keeps all of its bags" {

@@ -1,14 +1,9 @@
 // Whole plans with fishless cycling, as the owner wrote them out.
-import ./planner
-import ./report
-import ./store_file
-
-fn printed_plan(file: Str, shows_each_tank: Bool = false) -> Text {
-  report.format_plan(planner.make_plan(store_file.read(file)), shows_each_tank)
-}
+import ./printouts { printed_plan }
+import ./samples { riverside_fishless_file }
 
 // `fields` has the rest of the store.
-fn hillside_file(fields: Str) -> Text {
+fn guppy_and_goldfish_file(fields: Str) -> Text {
   """
     \{
     "store": "Hillside", "first_day": "2027-03-01", "look_ahead_days": 3,
@@ -110,7 +105,7 @@ test "dosing pauses for nitrite, and may end before the filter is ready" {
 
     """
 
-  expect printed_plan(hillside_file(fields)) == expected
+  expect printed_plan(guppy_and_goldfish_file(fields)) == expected
 }
 
 test "with no final change, fish may come on the morning that the filter is ready" {
@@ -195,7 +190,7 @@ test "with no final change, fish may come on the morning that the filter is read
 
     """
 
-  expect printed_plan(hillside_file(fields), shows_each_tank: true) == expected
+  expect printed_plan(guppy_and_goldfish_file(fields), shows_each_tank: true) == expected
 }
 
 test "the filter may be ready the morning after until, and fish then wait for the final change" {
@@ -258,7 +253,7 @@ test "the filter may be ready the morning after until, and fish then wait for th
 
     """
 
-  expect printed_plan(hillside_file(fields)) == expected
+  expect printed_plan(guppy_and_goldfish_file(fields)) == expected
 }
 
 test "the final change is made even if no dose was poured" {
@@ -312,10 +307,8 @@ test "the final change is made even if no dose was poured" {
 
     """
 
-  expect printed_plan(hillside_file(fields)) == expected
+  expect printed_plan(guppy_and_goldfish_file(fields)) == expected
 }
-
-const example_file: Str = embed "../examples/riverside_fishless.json"
 
 test "the example gets all of its bags by growing an unseeded filter on ammonia" {
   expected = """
@@ -438,7 +431,7 @@ test "the example gets all of its bags by growing an unseeded filter on ammonia"
 
     """
 
-  expect printed_plan(example_file) == expected
+  expect printed_plan(riverside_fishless_file) == expected
 }
 
 test "a level that's barely over the limit doesn't make a new filter ready overnight" {
@@ -565,7 +558,7 @@ test "a level that's barely over the limit doesn't make a new filter ready overn
 
     """
 
-  expect printed_plan(example_file.replace(`"level": 1`, `"level": 0.52`)) == expected
+  expect printed_plan(riverside_fishless_file.replace(`"level": 1`, `"level": 0.52`)) == expected
 }
 
 test "a small filter at its full rating is ready, though it didn't clear half of the dose" {

@@ -1,6 +1,9 @@
-// A small store that tests start from.
+// The stores that tests start from.
 import ./store { Dosing, Store, TapWater, WaterChanges }
 import ./store_file
+
+pub const riverside_file: Str = embed "../examples/riverside.json"
+pub const riverside_fishless_file: Str = embed "../examples/riverside_fishless.json"
 
 // It runs for four weeks from a Monday. Each field has its own line, so that tests can replace it.
 pub const small_file = """
