@@ -122,11 +122,13 @@ test "comments, trailing commas and a byte-order mark are allowed" {
   expect read(file) == small_store()
 }
 
-// The message for the small file with one change.
-fn complaint(from: Str, to: Str) -> Text {
-  _ = read(small_file.replace(from, to)) catch e { return e.message }
+fn complaint_about(file: Str) -> Text {
+  _ = read(file) catch e { return e.message }
   "accepted"
 }
+
+// The message for the small file with one change.
+fn complaint(from: Str, to: Str) -> Text { complaint_about(small_file.replace(from, to)) }
 
 test complaint {
   `"temperature_c": 25`, `"temperature_c": 77` => "water.temperature_c: line 8: must be 0 to 40"
@@ -163,7 +165,7 @@ test complaint {
 // The message for the dosed file with one change.
 fn dosing_complaint(from: Str, to: Str) -> Text {
   expect dosed_file.contains(from)
-  complaint(small_file, dosed_file.replace(from, to))
+  complaint_about(dosed_file.replace(from, to))
 }
 
 test dosing_complaint {
@@ -246,13 +248,13 @@ test "last_day is named if the look-ahead is too long as well" {
   file = small_file
     .replace("2027-03-28", each("2027-02-28", "2029-03-01", "9999-12-31"))
     .replace(": 7,", each(": 366,", ": 9223372036854775807,"))
-  expect complaint(small_file, file).starts_with("last_day: ")
+  expect complaint_about(file).starts_with("last_day: ")
 }
 
 test "a look-ahead past the year 9999 is only blamed if the calendar is short enough" {
   file = small_file.replace("2027-03-28", "9999-12-25")
-  expect complaint(small_file, file).starts_with("last_day: ")
-  expect complaint(small_file, file.replace("2027-03", "9999-12"))
+  expect complaint_about(file).starts_with("last_day: ")
+  expect complaint_about(file.replace("2027-03", "9999-12"))
     == "look_ahead_days: runs past the year 9999"
 }
 
@@ -267,7 +269,7 @@ test "a comment may stand at any space, and a broken one is reported there" (cho
   line = before.count("\n") + 1
   column = at - (before.find_last('\n') else -1)
   for broken in ["/* note", "/ note\n"] {
-    expect complaint(small_file, "{before}{broken}{after}")
+    expect complaint_about("{before}{broken}{after}")
       == "the file has a stray '/', or a comment that isn't closed, at line {line}, column {column}"
   }
 }
