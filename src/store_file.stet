@@ -85,6 +85,9 @@ pub fn read(contents: [u8]) -> Store {
   check_confirmed_dates(file)
   (tanks, stocks) = list_tanks_and_stocks(file.tanks)
   orders = list_orders(file.deliveries, tanks, stocks)
+
+  // This comes last, so that a file with any other mistake gets the same message whatever its
+  // opening day is.
   check_opening_day(file)
 
   Store {

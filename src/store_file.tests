@@ -251,6 +251,20 @@ test "last_day is named if the look-ahead is too long as well" {
   expect complaint_about(file).starts_with("last_day: ")
 }
 
+test "an opening day before the first day is only reported if the file has no other mistake" {
+  (from, to) = each(
+    ("2027-03-28", "2027-02-28"),
+    (": 7,", ": 366,"),
+    ("2027-03-12", "2027-03-28"),
+    (`"bags": 2`, `"bags": 2, "confirmed": "2027-03-29"`),
+    (`"name": "Low"`, `"name": "TOP"`),
+    (`"tank": "Low"`, `"tank": "Side"`),
+  )
+  opens_early = dosed_file.replace("2027-03-15", "2026-03-15")
+  expect complaint_about(opens_early).starts_with("opening_day: ")
+  expect complaint_about(opens_early.replace(from, to)) == dosing_complaint(from, to)
+}
+
 test "a look-ahead past the year 9999 is only blamed if the calendar is short enough" {
   file = small_file.replace("2027-03-28", "9999-12-25")
   expect complaint_about(file).starts_with("last_day: ")
