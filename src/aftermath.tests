@@ -16,7 +16,7 @@ test "the 90 days are those of a longer calendar with the same bookings" (recipe
   expect planned.days + days_after(planned) == days
 }
 
-test "the days stop at the end of the year 9999" {
+test "the 90 days stop at the end of the year 9999" {
   (days_left, followed) = each((0, 0), (1, 1), (89, 89), (90, 90), (91, 90))
   first_day = time.Date.of(9999, 12, 31)?.plus_days(-days_left) else panic("not a date")
   late = Store { ..small_store(), first_day, calendar_days: 1 }
@@ -46,7 +46,7 @@ test "a level may be over its limit by a billionth, as it may for a delivery" {
   expect nitrite_warning([[0.5, 0.500_000_000_6, 0.0]])?.days == 1
 }
 
-test "a tie goes to the first tank in the list, whichever day it peaks on" {
+test "a warning's tie goes to the first tank in the list, whichever day it peaks on" {
   expect nitrite_warning([[0.1, 0.9, 0.9]])?.peak.tank == 1
   expect nitrite_warning([[0.1, 0.1, 0.9], [0.1, 0.9, 0.1]])?.peak.tank == 1
   expect nitrite_warning([[0.1, 0.9, 0.1], [0.1, 0.1, 0.9]])?.peak.tank == 1

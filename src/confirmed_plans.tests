@@ -162,7 +162,7 @@ test "bags that come first leave room for confirmed ones" {
   expect printed_plan(platy_and_angelfish_file(fields)) == expected
 }
 
-test "rows are by date and then as listed, and either end of the calendar may be confirmed" {
+test "the calendar is by date and then as listed, and either of its ends may be confirmed" {
   fields = """
     "delivery_days": ["tuesday"],
     "deliveries": [
@@ -523,7 +523,7 @@ test "bags that are confirmed for a morning of dosing get a warning" {
   expect printed_plan(file) == expected
 }
 
-test "that warning comes first, and counts only deferred bags, by date and then as listed" {
+test "the warning about confirmed bags is first, and has the deferred ones by date, then as listed" {
   fields = """
     "delivery_days": ["tuesday"],
     "deliveries": [

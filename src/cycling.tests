@@ -96,7 +96,7 @@ test "with no final change, cycling is finished as soon as dosing is" {
     == Chores { finds_filter_ready: true, phase: :finished }
 }
 
-test "once it's finished there's nothing to do, and a store with no dosing starts that way" {
+test "finished cycling has no chores, and a store with no dosing starts that way" {
   expect chores_on(each(0..14), :finished) == Chores { phase: :finished }
   expect first_phase(small_store()) == :finished and first_phase(dosed_store()) == :dosing
 }

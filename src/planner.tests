@@ -424,7 +424,7 @@ test "confirming some of a plan's own dates doesn't defer those bags, or book fe
   check_confirming_planned_dates(shop, is_chosen)
 }
 
-test "nor does confirming late dates whose bags need earlier fish to grow the filter" (
+test "confirming a plan's late dates loses no bag, though they need earlier fish to grow the filter" (
   recipe: Recipe,
   days_before_end: [u8; 2],
 ) {

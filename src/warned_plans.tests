@@ -64,7 +64,7 @@ pub fn slow_tank_file() -> Text {
   platy_file("B", fields)
 }
 
-test "each substance that goes over has a row, and no other section changes" {
+test "a warning has a row for each substance that goes over, and no other section changes" {
   expected = """
     Stocking plan for Corner
     Mon 2027-03-01 to Tue 2027-03-02, opening on Sat 2027-03-20
