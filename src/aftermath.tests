@@ -1,19 +1,15 @@
 import ./planner
 import ./generated_stores { Recipe }
+import ./runs { run_days }
 import ./samples { small_store }
 import ./store { Store, TapWater }
 import ./water { Reading }
 
 test "the 90 days are those of a longer calendar with the same bookings" (recipe: Recipe) {
   planned = planner.make_plan(recipe.store()).schedule
-  longer = forecast.Model(Store { ..recipe.store(), calendar_days: planned.days.size + 90 })
-  var days = List<Day>(), morning = longer.first_morning()
-  for day in 0..longer.store.calendar_days {
-    days.push(longer.run_day(day, morning, planned.bookings.filter(booking => booking.day == day)))
-    morning = days[day].evening
-  }
-
-  expect planned.days + days_after(planned) == days
+  longer = Store { ..recipe.store(), calendar_days: planned.days.size + 90 }
+  expect planned.days + days_after(planned)
+    == run_days(longer, planned.bookings, longer.calendar_days)
 }
 
 test "the 90 days stop at the end of the year 9999" {

@@ -1,19 +1,8 @@
 import ./generated_stores { Recipe }
-import ./reference { Reference, step_error }
+import ./reference { Reference, last_digits, step_error }
+import ./runs { run_days, run_reference_days }
 import ./samples { dosed_store, small_store, store_with_ammonia_on_tap, with_dosing }
 import ./store { Amount, Decimal4, Filter, Limits, PositiveAmount, TapWater, Weekday }
-
-fn run_days(store: Store, bookings: [Booking], count: Int) -> List<Day> {
-  model = Model(store)
-  var days = List<Day>(), state = model.first_morning()
-  for day in 0..count {
-    today = model.run_day(day, state, bookings.filter(booking => booking.day == day))
-    state = today.evening
-    days.push(today)
-  }
-
-  days
-}
 
 fn change_days(days: [Day]) -> List<Int> {
   List.filled_by(days.size, day => day).filter(day => days[day].changes_water())
@@ -204,25 +193,18 @@ test "the peaks are those of a model with 2-second steps, however fast the water
 ) {
   shop = recipe.brisk_store()
   bookings = List.filled_by(4, order => Booking { day: order / 2, order, bags: 5 })
-  var plain = Reference(shop)
+  plain_days = run_reference_days(shop, bookings, 2, steps_per_minute: 30)
   for day, today in run_days(shop, bookings, 2) {
-    tests = List.filled_by(shop.tanks.size, tank => plain.test_kit(tank))
-    if today.changes_water() { plain.change_water(F64(shop.water_changes.percent) / 100.0) }
-    for arrival in bookings.filter(booking => booking.day == day) {
-      bag = shop.orders[arrival.order]
-      plain.fish[bag.stock] += arrival.bags * bag.fish_per_bag
-    }
-
-    for tank, highest in plain.run_day(shop.date(day), steps_per_minute: 30) {
+    for tank, highest in plain_days[day].peaks {
       for index, substance in Substance.all {
-        peak = max(tests[tank][index], highest[index])
+        peak = highest[index]
         forecast = today.peaks[tank].level(substance)
 
         // The file can't give a limit more finely than 0.0001 mg/L.
         expect forecast >= peak * (1.0 - step_error) - 0.0001
 
         // What's left of yesterday's spike reads a little high, since steps lag a falling level.
-        expect forecast <= peak * (1.0 + step_error) + [0.01, 0.001, 0.01, 0.1][index]
+        expect forecast <= peak * (1.0 + step_error) + last_digits[index]
       }
     }
   }

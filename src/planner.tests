@@ -1,6 +1,7 @@
 import random
 import ./generated_stores { ConfirmedRecipe, DosingRecipe, Recipe }
 import ./reference { Reference, step_error }
+import ./runs { run_days, run_reference_days }
 import ./samples { small_store, with_dosing }
 import ./store { Order, TapWater }
 
@@ -287,7 +288,7 @@ test "a deferred bag would have caused its breach in the minute-by-minute model 
 ) {
   shop = recipe.store()
   plan = make_plan(shop)
-  model = plan.schedule.model
+  plain = Reference(shop)
   for order, leftover in plan.leftovers {
     :refused(Refusal { tried_on, breach }) = leftover.reason else continue
     if leftover.bags == 0 { continue }
@@ -295,46 +296,28 @@ test "a deferred bag would have caused its breach in the minute-by-minute model 
       booking => (booking.day, booking.order) <= (tried_on, order)
     ) + [Booking { day: tried_on, order, bags: 1 }]
 
-    var plain = Reference(shop), morning = model.first_morning()
-    for day in 0..=breach.day {
-      arrivals = bookings.filter(booking => booking.day == day)
-      today = model.run_day(day, morning, arrivals)
-      morning = today.evening
-
-      tests = List.filled_by(shop.tanks.size, tank => plain.test_kit(tank))
-      if today.changes_water() { plain.change_water(F64(shop.water_changes.percent) / 100.0) }
-      for arrival in arrivals {
-        bag = shop.orders[arrival.order]
-        plain.fish[bag.stock] += arrival.bags * bag.fish_per_bag
-      }
-
-      peaks = plain.run_day(shop.date(day))
-      if day == breach.day {
-        substance = Int(breach.substance)
-        named = max(tests[breach.tank][substance], peaks[breach.tank][substance])
-        expect named > plain.limits()[substance] * (1.0 - step_error)
-        expect (tests + peaks).all(levels => levels[substance] <= named * (1.0 + step_error))
-      } else if day >= tried_on {
-        expect plain.share_of_limits(tests + peaks) <= 1.0 + step_error
-      }
+    days = run_reference_days(shop, bookings, breach.day + 1)
+    for day in tried_on..breach.day {
+      expect plain.share_of_limits(days[day].peaks) <= 1.0 + step_error
     }
+
+    substance = Int(breach.substance)
+    peaks = days[breach.day].peaks.map(levels => levels[substance])
+    named = peaks[breach.tank]
+    expect named > plain.limits()[substance] * (1.0 - step_error)
+    expect peaks.all(peak => peak <= named * (1.0 + step_error))
   }
 }
 
 // Whether these bookings keep the water within the limits, by a forecast that starts from scratch.
 fn would_fit(shop: Store, bookings: [Booking]) -> Bool {
-  model = forecast.Model(shop)
   first = bookings.map(booking => booking.day).min() else return true
   last = bookings.map(booking => booking.day).max() else return true
-  var morning = model.first_morning()
-  for day in 0..max(shop.calendar_days, last + shop.look_ahead_days + 1) {
-    today = model.run_day(day, morning, bookings.filter(booking => booking.day == day))
-    is_over = today.peaks.any(peak => peak.over_limit(shop.limits) is not none)
-    if day >= first and (is_over or today.evening.cycling != :finished) { return false }
-    morning = today.evening
-  }
-
-  true
+  days = run_days(shop, bookings, max(shop.calendar_days, last + shop.look_ahead_days + 1))
+  days[first..].all(today => {
+    today.evening.cycling == :finished
+      and today.peaks.all(peak => peak.over_limit(shop.limits) is none)
+  })
 }
 
 test "confirmed bags that fit by themselves all keep their dates, and others fill the room left" (

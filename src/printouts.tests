@@ -1,5 +1,6 @@
 // Prints a plan and reads its tables back, for tests that look at its text.
 import time
+import ./forecast { Booking }
 import ./planner
 import ./report
 import ./store { Store }
@@ -45,4 +46,13 @@ pub fn order_in(store: Store, cells: [Text]) -> Size {
       and stock.species == cells[1]
       and whole(cells[2]) * order.fish_per_bag == whole(cells[3])
   }) else panic("no order has such bags: {cells}")
+}
+
+// The rows of the calendar, as bookings.
+pub fn printed_bookings(store: Store, output: Str) -> List<Booking> {
+  printed_rows(output, "STOCKING CALENDAR").map(row => Booking {
+    day: time.days_between(store.first_day, time.Date.read(row[1]) else panic("not a date")),
+    order: order_in(store, row[2..]),
+    bags: whole(row[4]),
+  })
 }

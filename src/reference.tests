@@ -1,6 +1,7 @@
 // A slow, plain model of a store, to check the real one against. It's written from README.md's
 // description, steps a minute at a time in the most obvious way, and calls none of the real code.
 import time
+import ./forecast { Booking }
 import ./store { Store }
 
 // The mg of nitrogen in one vessel, as ammonia, nitrite and nitrate.
@@ -19,12 +20,26 @@ pub const growth_error = 0.06
 // of the most that any tank has had so far.
 pub const dose_error = 0.03
 
+// What a 1 in the last printed digit is worth, for each of a kit's readings.
+pub const last_digits = [0.01, 0.001, 0.01, 0.1]
+
+// What staff do on one morning, after the test.
+pub data Work { change_percent: F64 = 0.0, dose_ml: F64? = none, arrivals: List<Booking> = [] }
+
+// Each list has an entry for each tank.
+pub data ReferenceDay {
+  tests: List<[F64; 4]>,
+  peaks: List<[F64; 4]>,  // the highest of the day, including its test
+  fish: List<Int>,        // those that are fed, before the day's sales
+  food_grams: F64,
+}
+
 pub type Reference {
   store: Store,
   vessels: List<Vessel>,  // the tanks, and then the sump
   liters: List<F64>,
   capacities: [F64; 2],  // in mg of nitrogen a day
-  pub fish: List<Int>,
+  fish: List<Int>,
 }
 
 pub fn Reference.new(store: Store) -> Reference {
@@ -45,7 +60,7 @@ pub fn Reference.new(store: Store) -> Reference {
 
 pub fn Reference.all_liters(self) -> F64 { @liters.sum() }
 
-pub fn Reference.fish_in(self, tank: Int) -> Int {
+fn Reference.fish_in(self, tank: Int) -> Int {
   var fish = 0
   for index, stock in @store.stocks {
     if stock.tank == tank { fish += @fish[index] }
@@ -54,7 +69,7 @@ pub fn Reference.fish_in(self, tank: Int) -> Int {
   fish
 }
 
-pub fn Reference.food_grams(self) -> F64 {
+fn Reference.food_grams(self) -> F64 {
   var mg = 0.0
   for index, stock in @store.stocks { mg += F64(@fish[index]) * F64(stock.food_mg_per_fish) }
   mg / 1000.0
@@ -107,7 +122,7 @@ fn Reference.levels(self, vessel: Int) -> [F64; 3] {
 }
 
 // Ammonia, free ammonia, nitrite and nitrate, as a kit reads them.
-pub fn Reference.test_kit(self, tank: Int) -> [F64; 4] { @read_kit(@levels(tank)) }
+fn Reference.test_kit(self, tank: Int) -> [F64; 4] { @read_kit(@levels(tank)) }
 
 fn Reference.read_kit(self, levels: [F64; 3]) -> [F64; 4] {
   [ammonia, nitrite, nitrate] = levels
@@ -181,6 +196,31 @@ pub fn Reference.has_done_enough(self, before: [F64], ml: F64, after: [F64], sta
   }
 
   2.0 * has <= had or stage_1 >= @rating() * (1.0 - 1e-12)
+}
+
+// A whole day: the test, any water change, dose and deliveries, the feeding and the sales.
+pub fn Reference.follow_day(
+  edit self,
+  date: time.Date,
+  work: Work,
+  steps_per_minute: Int = 1,
+) -> ReferenceDay {
+  tests = List.filled_by(@store.tanks.size, tank => @test_kit(tank))
+  @change_water(work.change_percent / 100.0)
+  if work.dose_ml is some(ml) { @pour(ml) }
+  for arrival in work.arrivals {
+    bag = @store.orders[arrival.order]
+    @fish[bag.stock] += arrival.bags * bag.fish_per_bag
+  }
+
+  fish = List.filled_by(@store.tanks.size, tank => @fish_in(tank))
+  food_grams = @food_grams()
+  var peaks = @run_day(date, steps_per_minute)
+  for tank, levels in tests {
+    for index, level in levels { peaks[tank][index] = max(peaks[tank][index], level) }
+  }
+
+  ReferenceDay { tests, peaks, fish, food_grams }
 }
 
 // Feeds the fish for a day, and then sells some. Returns each tank's highest readings, from now

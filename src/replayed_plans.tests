@@ -1,18 +1,18 @@
 // Follows the printed plans of generated stores in the minute-by-minute model, as staff would.
 import time
-import ./forecast { Booking }
 import ./generated_stores { ConfirmedRecipe, DosingRecipe, Recipe }
 import ./planner
 import ./printouts {
-  main_table, number, order_in, printed_doses, printed_rows, warning_title, whole,
+  main_table, number, printed_bookings, printed_doses, printed_rows, warning_title, whole,
 }
-import ./reference { Reference, dose_error, growth_error, step_error }
+import ./reference { Reference, Work, dose_error, growth_error, last_digits, step_error }
 import ./report
+import ./runs { run_reference_days }
 import ./store { Store }
 
 fn follow_printed_plan(shop: Store) {
   output = report.format_plan(planner.make_plan(shop), shows_each_tank: true)
-  deliveries = printed_rows(output, "STOCKING CALENDAR")
+  bookings = printed_bookings(shop, output)
   changes = printed_rows(output, "WATER CHANGES")
   poured = printed_doses(shop, output)
   tanks = shop.tanks.map(tank => printed_rows(output, "TANK {tank.name}"))
@@ -22,13 +22,10 @@ fn follow_printed_plan(shop: Store) {
   var lag = [0.0; 4]  // How much higher each substance may read, because of doses.
   for day, row in days {
     date = shop.date(day)
-    tests = List.filled_by(tanks.size, tank => plain.test_kit(tank))
-    for tank, rows in tanks {
-      for index, level in tests[tank] {
-        printed = number(rows[day][2 + index])
-        error = level * step_error + [0.01, 0.001, 0.01, 0.1][index]
-        expect level - error <= printed <= level + error + lag[index]
-      }
+    var work = Work { arrivals: bookings.filter(booking => booking.day == day) }
+    if not work.arrivals.is_empty() {
+      has_had_fish = true
+      expect day + shop.look_ahead_days < days.size
     }
 
     if changes.first_where(change => change[1] == "{date}") is some(change) {
@@ -37,34 +34,35 @@ fn follow_printed_plan(shop: Store) {
       expect number(change[2])
         == if is_final { F64(final_percent) } else { F64(shop.water_changes.percent) }
       expect number(change[3]).is_near(plain.all_liters() * number(change[2]) / 100.0, 0.5)
-      plain.change_water(number(change[2]) / 100.0)
-    }
-
-    for delivery in deliveries.filter(delivery => delivery[1] == "{date}") {
-      plain.fish[shop.orders[order_in(shop, delivery[2..])].stock] += whole(delivery[5])
-      has_had_fish = true
-      expect day + shop.look_ahead_days < days.size
+      work.change_percent = number(change[2])
     }
 
     if poured.first_where(dose => dose[1] == "{date}") is some(dose) {
       expect not has_had_fish
-      plain.pour(F64(whole(dose[2])))
+      work.dose_ml = F64(whole(dose[2]))
     }
 
-    for tank, rows in tanks { expect whole(rows[day][6]) == plain.fish_in(tank) }
-    expect number(row[7]).is_near(plain.food_grams(), 0.0501)
+    today = plain.follow_day(date, work)
+    expect number(row[7]).is_near(today.food_grams, 0.0501)
+    for tank, rows in tanks {
+      expect whole(rows[day][6]) == today.fish[tank]
+      for index, level in today.tests[tank] {
+        printed = number(rows[day][2 + index])
+        error = level * step_error + last_digits[index]
+        expect level - error <= printed <= level + error + lag[index]
+      }
+    }
 
-    highest = tests + plain.run_day(date)
     if not poured.is_empty() {
-      for levels in highest {
+      for levels in today.peaks {
         for index, level in levels { lag[index] = max(lag[index], level * dose_error) }
       }
     }
 
-    worst = plain.share_of_limits(highest)
+    worst = plain.share_of_limits(today.peaks)
     if has_had_fish { expect worst <= 1.0 + step_error }
     if row.has("OVER") {
-      lagged = highest.map(levels => [
+      lagged = today.peaks.map(levels => [
         levels[0] + lag[0],
         levels[1] + lag[1],
         levels[2] + lag[2],
@@ -128,31 +126,8 @@ test "staff who are told that the filter is ready find it full grown, or half of
 // Each tank's peaks on the 90 days after a printed plan's readings, in the minute-by-minute model.
 // The later water changes aren't printed, so their days come from the real forecast.
 fn later_peaks(shop: Store, output: Str) -> List<List<[F64; 4]>> {
-  deliveries = printed_rows(output, "STOCKING CALENDAR")
-  model = forecast.Model(shop)
-  var plain = Reference(shop), morning = model.first_morning(), days = List<List<[F64; 4]>>()
-  for day in 0..main_table(output).size + 90 {
-    arrivals = deliveries
-      .filter(row => row[1] == "{shop.date(day)}")
-      .map(row => Booking { day, order: order_in(shop, row[2..]), bags: whole(row[4]) })
-    today = model.run_day(day, morning, arrivals)
-    morning = today.evening
-
-    var peaks = List.filled_by(shop.tanks.size, tank => plain.test_kit(tank))
-    if today.changes_water() { plain.change_water(F64(shop.water_changes.percent) / 100.0) }
-    for arrival in arrivals {
-      bag = shop.orders[arrival.order]
-      plain.fish[bag.stock] += arrival.bags * bag.fish_per_bag
-    }
-
-    for tank, levels in plain.run_day(shop.date(day)) {
-      for index, level in levels { peaks[tank][index] = max(peaks[tank][index], level) }
-    }
-
-    days.push(peaks)
-  }
-
-  copy days.last_items(90)
+  days = run_reference_days(shop, printed_bookings(shop, output), main_table(output).size + 90)
+  days.last_items(90).map(today => today.peaks)
 }
 
 test "staff who carry on for 90 days see what the warning says, and nothing worse" (
@@ -193,7 +168,7 @@ test "staff who carry on for 90 days see what the warning says, and nothing wors
     expect number(printed_limit) == limit
 
     most = highest.max() else panic("no days")
-    expect number(peak).is_near(most, most * step_error + [0.01, 0.001, 0.01, 0.1][index])
+    expect number(peak).is_near(most, most * step_error + last_digits[index])
     named = shop.tanks.find_where(tank => tank.name == name) else panic("no such tank")
     expect days.any(tanks => tanks[named][index] >= most * (1.0 - step_error))
   }
