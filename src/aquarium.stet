@@ -64,13 +64,13 @@ pub fn Aquarium.change_water(edit self, tap: Water, share: F64) {
   @sump = @sump.mixed_with(tap, share)
 }
 
-// Pours this many mg of NH3 into the sump.
-pub fn Aquarium.pour(edit self, plumbing: Plumbing, ammonia_mg: F64) {
-  @sump.ammonia += water.nitrogen_in_ammonia(ammonia_mg) / plumbing.sump_liters
+// Pours a dose into the sump.
+pub fn Aquarium.pour(edit self, plumbing: Plumbing, nh3_mg: F64) {
+  @sump.ammonia += water.nitrogen_in_nh3(nh3_mg) / plumbing.sump_liters
 }
 
-// The ammonia in every tank and in the sump, in mg of nitrogen.
-pub fn Aquarium.all_ammonia_mg(self, store: Store) -> F64 {
+// The ammonia in every tank and in the sump.
+pub fn Aquarium.ammonia_nitrogen_mg(self, store: Store) -> F64 {
   var mg = @sump.ammonia * F64(store.filter.liters)
   for index, tank in store.tanks { mg += @tanks[index].ammonia * F64(tank.liters) }
   mg
@@ -83,9 +83,9 @@ pub fn Aquarium.after_change(self, tap: Water, share: F64) -> Aquarium {
   changed
 }
 
-pub fn Aquarium.after_pouring(self, plumbing: Plumbing, ammonia_mg: F64) -> Aquarium {
+pub fn Aquarium.after_pouring(self, plumbing: Plumbing, nh3_mg: F64) -> Aquarium {
   var dosed = copy self
-  dosed.pour(plumbing, ammonia_mg)
+  dosed.pour(plumbing, nh3_mg)
   dosed
 }
 
@@ -110,28 +110,28 @@ pub spec fn Aquarium.after_steps(self, plumbing: Plumbing, waste: [F64], steps: 
 pub fn Aquarium.step(edit self, plumbing: Plumbing, waste: [F64], step: Int) {
   Step { days, links } = plumbing.steps[step]
   var liters = plumbing.sump_liters
-  var ammonia_mg = @sump.ammonia * liters
-  var nitrite_mg = @sump.nitrite * liters
-  var nitrate_mg = @sump.nitrate * liters
+  var ammonia_nitrogen_mg = @sump.ammonia * liters
+  var nitrite_nitrogen_mg = @sump.nitrite * liters
+  var nitrate_nitrogen_mg = @sump.nitrate * liters
   for index, link in links {
     edit tank = @tanks[index]
     tank.ammonia += waste[index] * days / link.liters
     lent = link.liters * link.turnover
     liters += lent
-    ammonia_mg += tank.ammonia * lent
-    nitrite_mg += tank.nitrite * lent
-    nitrate_mg += tank.nitrate * lent
+    ammonia_nitrogen_mg += tank.ammonia * lent
+    nitrite_nitrogen_mg += tank.nitrite * lent
+    nitrate_nitrogen_mg += tank.nitrate * lent
   }
 
-  first = plumbing.habitat.feed(:ammonia, @ammonia_capacity, ammonia_mg, liters, days)
-  nitrite_mg += first.converted
-  second = plumbing.habitat.feed(:nitrite, @nitrite_capacity, nitrite_mg, liters, days)
+  first = plumbing.habitat.feed(:ammonia, @ammonia_capacity, ammonia_nitrogen_mg, liters, days)
+  nitrite_nitrogen_mg += first.converted
+  second = plumbing.habitat.feed(:nitrite, @nitrite_capacity, nitrite_nitrogen_mg, liters, days)
   @ammonia_capacity = first.capacity
   @nitrite_capacity = second.capacity
   @sump = Water {
     ammonia: first.level,
     nitrite: second.level,
-    nitrate: (nitrate_mg + second.converted) / liters,
+    nitrate: (nitrate_nitrogen_mg + second.converted) / liters,
   }
 
   for index, link in links {

@@ -1,5 +1,6 @@
 // Fishless cycling: staff feed the filter bottled ammonia until it's ready or time is up, and then
-// do one large water change. This decides what they do on a morning, from that morning's tests.
+// do one large water change. This decides what they do on a morning. It goes by that morning's
+// tests, and to call the filter ready, also by what the model says that the filter did overnight.
 import time
 import ./store { Dosing, Limits, Percent, Store, Weekday, weekday_of }
 import ./water { Reading }
@@ -8,7 +9,7 @@ import ./water { Reading }
 pub type Phase = dosing | just_dosed | awaiting_change | finished
 
 // `ml` is a whole number. It's a float because a file's liters can ask for more than an Int holds.
-pub data Dose { ml: F64, ammonia_mg: F64 }
+pub data Dose { ml: F64, nh3_mg: F64 }
 
 // What cycling has staff find and do on one morning, and the phase that this leaves it in.
 pub data Chores {
@@ -21,14 +22,14 @@ pub data Chores {
 // What the filter did overnight, which the tanks' tests can't show: a dose may be too small to go
 // over a limit, or may not have left the sump.
 pub data Overnight {
-  from_mg: F64,         // the whole system's ammonia just after yesterday's dose
-  to_mg: F64,           // and this morning
-  is_full_grown: Bool,  // Stage 1 ended yesterday at its full rating
+  from_nitrogen_mg: F64,  // the whole system's ammonia just after yesterday's dose
+  to_nitrogen_mg: F64,    // and this morning
+  is_full_grown: Bool,    // Stage 1 ended yesterday at its full rating
 }
 
 spec fn is_ready(phase: Phase, tests: [Reading], overnight: Overnight, limits: Limits) -> Bool {
   phase == :just_dosed
-    and (overnight.to_mg <= overnight.from_mg / 2.0 or overnight.is_full_grown)
+    and (overnight.to_nitrogen_mg <= overnight.from_nitrogen_mg / 2.0 or overnight.is_full_grown)
     and every reading in tests {
       reading.ammonia <= water.most_allowed(limits.ammonia)
         and reading.free_ammonia <= water.most_allowed(limits.free_ammonia)
@@ -75,14 +76,14 @@ pub fn chores_for(
       and is_one_of(date, dosing.days)
       and (every reading in tests { reading.nitrite <= water.most_allowed(dosing.pause_nitrite) })
       and dose.ml >= 1.0
-      and identical(dose.ammonia_mg, dose.ml * F64(dosing.mg_per_ml))
+      and identical(dose.nh3_mg, dose.ml * F64(dosing.mg_per_ml))
   }
 
   if phase == :finished { return Chores { phase } }
   dosing = store.dosing else panic("cycling is finished from the start in a store with no dosing")
 
   finds_filter_ready = phase == :just_dosed
-    and (overnight.is_full_grown or overnight.to_mg <= overnight.from_mg / 2.0)
+    and (overnight.is_full_grown or overnight.to_nitrogen_mg <= overnight.from_nitrogen_mg / 2.0)
     and tests.all(reading => is_cleared(reading, store))
   if phase != :awaiting_change and not finds_filter_ready and date <= dosing.until {
     dose = dose_for(store, dosing, date, tests)
@@ -113,5 +114,5 @@ fn dose_for(store: Store, dosing: Dosing, date: time.Date, tests: [Reading]) -> 
   // old dose takes 1 mL off a dose that's a whole number.
   shortfall = F64(dosing.level) * water.room_for_rounding - highest
   ml = (shortfall * store.all_liters() / F64(dosing.mg_per_ml)).floor()
-  if ml >= 1.0 { Dose { ml, ammonia_mg: ml * F64(dosing.mg_per_ml) } } else { none }
+  if ml >= 1.0 { Dose { ml, nh3_mg: ml * F64(dosing.mg_per_ml) } } else { none }
 }

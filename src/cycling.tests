@@ -2,7 +2,7 @@ import ./samples { dosed_store, small_store, with_dosing }
 import ./store { Decimal4, TapWater }
 
 const clean = Reading { ammonia: 0.0, free_ammonia: 0.0, nitrite: 0.0, nitrate: 0.0 }
-const all_gone = Overnight { from_mg: 600.0, to_mg: 0.0, is_full_grown: false }
+const all_gone = Overnight { from_nitrogen_mg: 600.0, to_nitrogen_mg: 0.0, is_full_grown: false }
 
 // The sample doses on Mondays and Fridays through day 11, and changes water on Mondays and
 // Thursdays. Day 0 is a Monday.
@@ -47,7 +47,7 @@ test "doses come on their weekdays, from the first day through until" {
   days = List.filled_by(28, day => day).filter(day => chores_on(day, :dosing).dose is not none)
   expect days == [0, 4, 7, 11]
   expect chores_on(0, :dosing)
-    == Chores { dose: Dose { ml: 20.0, ammonia_mg: 800.0 }, phase: :just_dosed }
+    == Chores { dose: Dose { ml: 20.0, nh3_mg: 800.0 }, phase: :just_dosed }
   expect chores_on(3, :dosing) == Chores { phase: :dosing }
 }
 
@@ -66,8 +66,8 @@ test "the filter is ready if every tank has cleared yesterday's dose, whatever i
 }
 
 // Whether the filter is ready on the morning after a dose that left 600 mg in the system.
-fn is_ready_with(to_mg: F64, is_full_grown: Bool, nitrite: F64) -> Bool {
-  overnight = Overnight { from_mg: 600.0, to_mg, is_full_grown }
+fn is_ready_with(to_nitrogen_mg: F64, is_full_grown: Bool, nitrite: F64) -> Bool {
+  overnight = Overnight { from_nitrogen_mg: 600.0, to_nitrogen_mg, is_full_grown }
   tests = [Reading { ..clean, nitrite }]
   chores_for(dosed_store(), dosed_store().date(1), :just_dosed, tests, overnight).finds_filter_ready
 }

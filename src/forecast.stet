@@ -23,7 +23,7 @@ pub data State {
   aquarium: Aquarium,
   fish: List<Count>,  // for each of the store's stocks
   cycling: Phase,
-  starting_ammonia_mg: F64,  // in the whole system, just after that day's dose or water change
+  starting_ammonia_nitrogen_mg: F64,  // in the whole system, just after that day's dose or change
 }
 
 pub data Day {
@@ -74,7 +74,7 @@ pub spec fn Model.after_chores(self, morning: Aquarium, today: Day) -> Aquarium 
   opaque
   share = F64(today.change_percent) / 100.0
   changed = if today.changes_water() { morning.after_change(@tap, share) } else { morning }
-  if today.dose is some(dose) { changed.after_pouring(@plumbing, dose.ammonia_mg) } else { changed }
+  if today.dose is some(dose) { changed.after_pouring(@plumbing, dose.nh3_mg) } else { changed }
 }
 
 // Cycling's part in the day is what that morning's water calls for, whatever fish arrive.
@@ -90,7 +90,7 @@ pub spec fn Model.does_chores(self, day: Count, morning: State, today: Day) -> B
 
 // What each tank gets in a day, from the morning's fish and those that arrive.
 pub spec fn Model.waste_of_day(self, morning: State, arrivals: [Booking]) -> [F64] {
-  @waste_mg_by_tank(@food_mg_by_tank(@with_arrivals(morning.fish, arrivals)))
+  @waste_nitrogen_mg_by_tank(@food_mg_by_tank(@with_arrivals(morning.fish, arrivals)))
 }
 
 // The tests are the morning's water, and the evening's is a day of steps after any change or dose.
@@ -162,7 +162,7 @@ pub fn Model.first_morning(self) -> State {
 
   aquarium = Aquarium(@store, @plumbing)
   State {
-    starting_ammonia_mg: aquarium.all_ammonia_mg(@store),
+    starting_ammonia_nitrogen_mg: aquarium.ammonia_nitrogen_mg(@store),
     aquarium,
     fish: List.filled(@store.stocks.size, 0),
     cycling: cycling.first_phase(@store),
@@ -195,8 +195,8 @@ pub fn Model.run_day(self, day: Count, morning: State, arrivals: [Booking]) -> D
 
   // Tomorrow's ammonia is compared with what the system really had after today's chores.
   claim identical(
-    result.evening.starting_ammonia_mg,
-    @after_chores(morning.aquarium, result).all_ammonia_mg(@store),
+    result.evening.starting_ammonia_nitrogen_mg,
+    @after_chores(morning.aquarium, result).ammonia_nitrogen_mg(@store),
   )
 
   // The tests, the peaks and the evening are all those of the same water.
@@ -217,12 +217,12 @@ pub fn Model.run_day(self, day: Count, morning: State, arrivals: [Booking]) -> D
   // Without this step, the claim about weekdays needs a long search.
   prove if change_percent > 0 { @store.falls_on(day, @store.water_changes.days) }
   if change_percent > 0 { aquarium.change_water(@tap, F64(change_percent) / 100.0) }
-  if chores.dose is some(dose) { aquarium.pour(@plumbing, dose.ammonia_mg) }
-  starting_ammonia_mg = aquarium.all_ammonia_mg(@store)
+  if chores.dose is some(dose) { aquarium.pour(@plumbing, dose.nh3_mg) }
+  starting_ammonia_nitrogen_mg = aquarium.ammonia_nitrogen_mg(@store)
 
   var fish = @with_arrivals(morning.fish, arrivals)
   food_mg = @food_mg_by_tank(fish)
-  var peaks = @run_steps(edit aquarium, @waste_mg_by_tank(food_mg))
+  var peaks = @run_steps(edit aquarium, @waste_nitrogen_mg_by_tank(food_mg))
   spec after_test = peaks
   raise_peaks(edit peaks, morning.aquarium.tanks)
   prove every tank in 0..peaks.size, substance: Substance, limit: F64 {
@@ -248,7 +248,7 @@ pub fn Model.run_day(self, day: Count, morning: State, arrivals: [Booking]) -> D
     peaks: @readings(peaks),
     food_mg: food_mg.sum(),
     sold,
-    evening: State { aquarium, fish, cycling: chores.phase, starting_ammonia_mg },
+    evening: State { aquarium, fish, cycling: chores.phase, starting_ammonia_nitrogen_mg },
   }
 
   proof @safe_peaks_mean_safe_water(morning, arrivals, today)
@@ -270,7 +270,7 @@ pub proof fn Model.a_ready_filter_has_done_its_work(
     left = today.evening.aquarium
     today.dose is not none
       and (left.ammonia_capacity >= @plumbing.habitat.most_capacity
-        or left.all_ammonia_mg(@store) <= dosed.all_ammonia_mg(@store) / 2.0)
+        or left.ammonia_nitrogen_mg(@store) <= dosed.ammonia_nitrogen_mg(@store) / 2.0)
   }
 }
 
@@ -282,8 +282,8 @@ pub fn Model.filter_percents(self, state: State) -> (F64, F64) {
 
 fn Model.overnight(self, morning: State) -> Overnight {
   Overnight {
-    from_mg: morning.starting_ammonia_mg,
-    to_mg: morning.aquarium.all_ammonia_mg(@store),
+    from_nitrogen_mg: morning.starting_ammonia_nitrogen_mg,
+    to_nitrogen_mg: morning.aquarium.ammonia_nitrogen_mg(@store),
     is_full_grown: morning.aquarium.ammonia_capacity >= @plumbing.habitat.most_capacity,
   }
 }
@@ -376,7 +376,7 @@ fn Model.food_mg_by_tank(self, fish: [Count]) -> List<F64> {
   food_mg
 }
 
-fn Model.waste_mg_by_tank(self, food_mg: [F64]) -> List<F64> {
+fn Model.waste_nitrogen_mg_by_tank(self, food_mg: [F64]) -> List<F64> {
   food_mg.map(mg => mg * nitrogen_per_food(@store))
 }
 

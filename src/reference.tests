@@ -113,7 +113,7 @@ pub fn Reference.pour(edit self, ml: F64) {
 }
 
 // The ammonia in all of the vessels, in mg of nitrogen.
-pub fn Reference.all_ammonia(self) -> F64 { @vessels.sum(mg => mg[0]) }
+pub fn Reference.ammonia_nitrogen_mg(self) -> F64 { @vessels.sum(mg => mg[0]) }
 
 // In mg of nitrogen per liter.
 fn Reference.levels(self, vessel: Int) -> [F64; 3] {

@@ -115,11 +115,11 @@ test "staff who are told that the filter is ready find it full grown, or half of
       plain.pour(F64(whole(dose[2])))
     }
 
-    after_dose = plain.all_ammonia()
+    after_dose = plain.ammonia_nitrogen_mg()
     _ = plain.run_day(shop.date(day))
   }
 
-  expect plain.all_ammonia() <= after_dose / 2.0 * (1.0 + step_error)
+  expect plain.ammonia_nitrogen_mg() <= after_dose / 2.0 * (1.0 + step_error)
     or plain.filter_percents()[0] >= 100.0 * (1.0 - growth_error)
 }
 

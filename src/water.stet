@@ -33,8 +33,9 @@ pub fn from_tap(tap: TapWater) -> Water {
   }
 }
 
-// The mg of nitrogen in this many mg of NH3.
-pub fn nitrogen_in_ammonia(mg: F64) -> F64 { mg / ammonia_per_nitrogen }
+// A bottle's ammonia is in mg of NH3, and the model's is in mg of the nitrogen in that. Names tell
+// them apart by ending in `nh3_mg` or `nitrogen_mg`.
+pub fn nitrogen_in_nh3(nh3_mg: F64) -> F64 { nh3_mg / ammonia_per_nitrogen }
 
 // Replaces a share of this water, from 0 to 1, with the other.
 pub fn Water.mixed_with(self, other: Water, share: F64) -> Water {
