@@ -8,6 +8,12 @@ import ./schedule { Schedule }
 import ./store { Order, Store, weekday_of }
 import ./water { Reading, Substance }
 
+data Column { heading: Text, align: Align }
+
+fn left(heading: Str) -> Column { Column { heading, align: :left } }
+
+fn right(heading: Str) -> Column { Column { heading, align: :right } }
+
 pub fn format_plan(plan: Plan, shows_each_tank: Bool = false) -> Text {
   schedule = plan.schedule
   var sections: List<Text> = [summary(plan)]
@@ -50,9 +56,7 @@ fn confirmed_warning(store: Store, deferred: [Booking]) -> Text {
     rows.push([day_name(store, day)] + bag_cells(store, store.orders[order], bags))
   }
 
-  header: List<Text> = ["Date", "Tank", "Species", "Bags", "Fish"]
-  alignments: List<Align> = [:left, :left, :left, :right, :right]
-  section("WARNING: CONFIRMED BAGS ARE DEFERRED", header, rows, alignments)
+  section("WARNING: CONFIRMED BAGS ARE DEFERRED", [left("Date")] + bag_columns(), rows)
     + lines(["Ask the supplier to move these bags. The readings leave them out."])
 }
 
@@ -69,16 +73,21 @@ fn limit_warning(store: Store, warnings: [Warning]) -> Text {
     ])
   }
 
-  header: List<Text> = ["Substance", "From", "Days", "Peak", "Limit", "Tank"]
-  alignments: List<Align> = [:left, :left, :right, :right, :right]
-  section("WARNING: OVER A LIMIT AFTER THIS PLAN ENDS", header, rows, alignments)
+  columns = [
+    left("Substance"),
+    left("From"),
+    right("Days"),
+    right("Peak"),
+    right("Limit"),
+    left("Tank"),
+  ]
+  section("WARNING: OVER A LIMIT AFTER THIS PLAN ENDS", columns, rows)
     + lines(["Before ordering, plan again with a longer look-ahead or more water changes."])
 }
 
 fn calendar(schedule: Schedule) -> Text {
   store = schedule.model.store
   var rows = List<List<Text>>()
-  var header: List<Text> = ["Date", "Tank", "Species", "Bags", "Fish"]
 
   // The planner may book one order's bags for a day in several batches, and confirmed ones early.
   bookings = schedule.bookings.sorted_by(booking => (booking.day, booking.order))
@@ -86,15 +95,14 @@ fn calendar(schedule: Schedule) -> Text {
     Booking { day, order, .. } = batches[0]
     bags = batches.sum(booking => booking.bags)
     var row = [day_name(store, day)] + bag_cells(store, store.orders[order], bags)
-    if store.orders[order].confirmed is not none {
-      row.push("confirmed")
-      header.push_unique("Notes")
-    }
-
+    if store.orders[order].confirmed is not none { row.push("confirmed") }
     rows.push(row)
   }
 
-  section("STOCKING CALENDAR", header, rows, [:left, :left, :left, :right, :right])
+  has_notes = bookings.any(booking => store.orders[booking.order].confirmed is not none)
+  var columns = [left("Date")] + bag_columns()
+  if has_notes { columns.push(left("Notes")) }
+  section("STOCKING CALENDAR", columns, rows)
 }
 
 fn deferred_bags(plan: Plan) -> Text {
@@ -105,8 +113,11 @@ fn deferred_bags(plan: Plan) -> Text {
     rows.push(bag_cells(store, store.orders[index], leftover.bags) + [reason(store, leftover)])
   }
 
-  header: List<Text> = ["Tank", "Species", "Bags", "Fish", "Why"]
-  section("DEFERRED", header, rows, [:left, :left, :right, :right])
+  section("DEFERRED", bag_columns() + [left("Why")], rows)
+}
+
+fn bag_columns() -> List<Column> {
+  [left("Tank"), left("Species"), right("Bags"), right("Fish")]
 }
 
 fn bag_cells(store: Store, order: Order, bags: Int) -> List<Text> {
@@ -137,8 +148,7 @@ fn doses(schedule: Schedule) -> Text {
     none => "Dosing ends before the filter is ready."
   }
 
-  header: List<Text> = ["Date", "mL"]
-  section("AMMONIA DOSES", header, rows, [:left, :right]) + lines([outcome])
+  section("AMMONIA DOSES", [left("Date"), right("mL")], rows) + lines([outcome])
 }
 
 fn water_changes(schedule: Schedule) -> Text {
@@ -151,8 +161,7 @@ fn water_changes(schedule: Schedule) -> Text {
     rows.push([day_name(store, day), "{percent.text().without_trailing_zeros()}%", liters])
   }
 
-  header: List<Text> = ["Date", "Change", "Liters"]
-  section("WATER CHANGES", header, rows, [:left, :right, :right])
+  section("WATER CHANGES", [left("Date"), right("Change"), right("Liters")], rows)
 }
 
 fn readings(schedule: Schedule) -> Text {
@@ -171,14 +180,14 @@ fn readings(schedule: Schedule) -> Text {
     rows.push([day_name(store, day)] + highest_levels(today.tests) + load + notes(schedule, day))
   }
 
-  load_headings: List<Text> = ["Fish", "Food g", "Stage 1", "Stage 2"]
-  header: List<Text> = ["Date"] + substance_headings() + load_headings + ["Notes"]
+  load_columns = [right("Fish"), right("Food g"), right("Stage 1"), right("Stage 2")]
+  columns = [left("Date")] + substance_columns() + load_columns + [left("Notes")]
   legend = lines([
     "Readings are in mg/L, for the highest tank, in the morning and before any water change.",
     "Stage 1 (ammonia) and stage 2 (nitrite) are the filter's capacity, as a share of its rating.",
   ])
 
-  section("EXPECTED TEST READINGS", header, rows, [:left] + List.filled(8, Align.right)) + legend
+  section("EXPECTED TEST READINGS", columns, rows) + legend
 }
 
 // Returns one cell, or none if there's nothing to say.
@@ -210,8 +219,8 @@ fn tank_readings(schedule: Schedule, tank: Size) -> Text {
     rows.push([day_name(store, day)] + highest_levels([today.tests[tank]]) + ["{fish}"])
   }
 
-  header: List<Text> = ["Date"] + substance_headings() + ["Fish"]
-  section("TANK {store.tanks[tank].name}", header, rows, [:left] + List.filled(5, Align.right))
+  columns = [left("Date")] + substance_columns() + [right("Fish")]
+  section("TANK {store.tanks[tank].name}", columns, rows)
 }
 
 fn limit_cell(store: Store, substance: Substance) -> Text {
@@ -235,11 +244,12 @@ fn fish_in(store: Store, today: Day, is_counted_tank: fn(Size) -> Bool) -> Int {
   fish
 }
 
-fn substance_headings() -> List<Text> { Substance.all.map(substance => Text(substance.heading)) }
+fn substance_columns() -> List<Column> { Substance.all.map(substance => right(substance.heading)) }
 
-fn section(title: Str, header: List<Text>, rows: List<List<Text>>, alignments: [Align]) -> Text {
+fn section(title: Str, columns: [Column], rows: List<List<Text>>) -> Text {
   if rows.is_empty() { return lines([title, "None"]) }
-  lines([title]) + unicode.format_table([header] + rows, alignments)
+  header = columns.map(column => column.heading)
+  lines([title]) + unicode.format_table([header] + rows, columns.map(column => column.align))
 }
 
 // A name in a line can't break the layout or reach the terminal as a control code.
