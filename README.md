@@ -1,14 +1,18 @@
 # Store Aquarium Stocking Pace
 
-A new store's display tanks share one filter, which takes weeks to grow. This command forecasts the
-tanks' ammonia, nitrite and nitrate, and spreads the fish deliveries so that the filter keeps up. It
-prints a stocking calendar, the bags that had to be deferred and why, the water change days, and
-the test readings to expect each morning. It warns if the water would go bad after the plan ends.
-It can also plan to [grow the filter on bottled ammonia](#fishless-cycling) before any fish come.
+This command plans when a new pet store's fish should arrive. The store's display tanks share one
+filter, which takes weeks to grow, and fish that come too soon poison their own water. You describe
+the store and the bags of fish that you want. The command forecasts the tanks' ammonia, nitrite and
+nitrate, and spreads the deliveries so that the filter keeps up.
 
-    stet build                                     # writes tmp/main
-    tmp/main examples/riverside.json
-    tmp/main examples/riverside.json --each-tank   # adds each tank's own readings
+## Making a plan
+
+From the project's top folder, build the command and give it the example store:
+
+```sh
+stet build
+tmp/main examples/riverside.json
+```
 
 ```text
 Stocking plan for Riverside
@@ -20,7 +24,31 @@ Date            Tank  Species           Bags  Fish
 Tue 2027-03-02  A1    Zebra danio          2    50
 Tue 2027-03-16  A1    Zebra danio          1    25
 ...
+DEFERRED
+Tank  Species    Bags  Fish  Why
+B2    Angelfish     2    20  last tried 2027-04-09: too much nitrite in A1 by 2027-04-09
+
+WATER CHANGES
+Date            Change  Liters
+Thu 2027-03-18     25%     320
+...
+EXPECTED TEST READINGS
+Date            Ammonia  Free NH3  Nitrite  Nitrate  Fish  Food g  Stage 1  Stage 2  Notes
+Limit               0.5      0.02      0.5       40
+Mon 2027-03-01     0.00     0.000     0.00      5.0     0     0.0     1.0%     1.0%
+Tue 2027-03-02     0.00     0.000     0.00      5.0    50     0.6     1.0%     1.0%  delivery
+...
 ```
+
+The plan gives the stocking calendar, the bags that had to be deferred and why, the days for water
+changes, and the test readings to expect each morning. Stage 1 and Stage 2 show how far the filter
+has grown: the first clears ammonia, and the second nitrite. Add `--each-tank` to see each tank's
+own readings too.
+
+A plan can also allow for a supplier's [confirmed dates](#confirmed-dates), or
+[grow the filter on bottled ammonia](#fishless-cycling) before any fish come. It warns you if the
+water would go bad [after it ends](#after-the-plan-ends). Its main rules are
+[proved, and the chemistry is only tested](#whats-proved-and-whats-tested).
 
 The file may be `-` for standard input. The exit code is 0 for a plan, even with deferred bags or a
 warning, 2 for a mistake in the input, and 3 if the plan couldn't be written, or 141 if a pipe was
@@ -74,20 +102,27 @@ nitrogen**. Numbers may have four decimal places. A field is required unless it 
 
 ## Confirmed dates
 
-When a supplier gives you a firm date, put it in that delivery's `confirmed`:
+When a supplier gives you a firm date, put it in that delivery's `confirmed`. It may be any date from
+`first_day` through `last_day`, and `null` is the same as none. The delivery can't also have an
+`earliest` or a `latest` date. It needn't be one of the `delivery_days`, and doesn't become one for
+other bags.
 
-    { "tank": "A2", "species": "Angelfish", "bags": 1, "fish_per_bag": 5, "confirmed": "2027-03-10" }
+This gives the example's angelfish a confirmed Wednesday in place of their `latest` date. A calendar
+that has a confirmed row gains a Notes column:
 
-It may be any date from `first_day` through `last_day`, and `null` is the same as none. The delivery
-can't also have an `earliest` or a `latest` date. It needn't be one of the `delivery_days`, and
-doesn't become one for other bags. If the calendar has a confirmed row, it gains a column:
+```sh
+sed 's/"latest": "2027-04-09"/"confirmed": "2027-04-07"/' examples/riverside.json | tmp/main -
+```
 
 ```text
+...
 STOCKING CALENDAR
-Date            Tank  Species     Bags  Fish  Notes
-Tue 2027-03-02  A1    Platy          1    20
-Wed 2027-03-10  A2    Angelfish      1     5  confirmed
-Tue 2027-03-16  A2    Neon tetra     2    50
+Date            Tank  Species           Bags  Fish  Notes
+...
+Tue 2027-04-06  A2    Guppy                1    30
+Wed 2027-04-07  B2    Angelfish            2    20  confirmed
+Fri 2027-04-09  A2    Guppy                1    30
+...
 ```
 
 Two plans are considered. One **books ahead:** confirmed bags go first, wherever they're listed, and
@@ -100,14 +135,21 @@ fewer bags are booked.
 **A confirmed date doesn't override your limits, or fishless cycling.** A bag that would take the
 water over a limit is listed under DEFERRED, as last tried on that date. One that would come during
 dosing or before the final change is listed there too. Neither is moved to another date, and the
-readings leave them out. **The supplier will still send them,** so this comes just after the plan's
-opening three lines, before any other warning, and even if nothing is scheduled:
+readings leave them out. **The supplier will still send them,** so a warning comes just after the
+plan's opening three lines, before any other, and even if nothing is scheduled. March 10 is too soon
+for the angelfish:
+
+```sh
+sed 's/"latest": "2027-04-09"/"confirmed": "2027-03-10"/' examples/riverside.json | tmp/main -
+```
 
 ```text
+...
 WARNING: CONFIRMED BAGS ARE DEFERRED
-Date            Tank  Species      Bags  Fish
-Mon 2027-03-01  A1    Zebra danio     4   100
+Date            Tank  Species    Bags  Fish
+Wed 2027-03-10  B2    Angelfish     2    20
 Ask the supplier to move these bags. The readings leave them out.
+...
 ```
 
 Each such delivery has a row that counts only its deferred bags, by date and then in the order of
@@ -121,7 +163,7 @@ a huge order quick. No room is saved for them until they fit, and this doesn't s
 earlier fish that would help most, so another order of `deliveries` may get them in.
 
 **Late confirmed dates can make a large store take many minutes, and leave little room for other
-bags.** Each bag that's booked has the waiting confirmed ones tried again, and those that are booked
+bags.** Each bag that's booked has the unbooked confirmed ones tried again, and those that are booked
 ahead can hold back the fish that would have grown the filter. With half of its deliveries confirmed
 for the last week, a store with 100 tanks and half a year takes about 2 minutes instead of 15 seconds.
 
@@ -130,9 +172,14 @@ for the last week, a store with 100 tanks and half a year takes about 2 minutes 
 With no seeded media, the example defers 18 of its 25 bags. If its filter is fed bottled ammonia
 first, all of them fit:
 
-    tmp/main examples/riverside_fishless.json
+```sh
+tmp/main examples/riverside_fishless.json
+```
 
 ```text
+...
+Bags: 25 wanted, 25 scheduled (586 fish), 0 deferred
+...
 AMMONIA DOSES
 Date            mL
 Mon 2027-03-01  32
@@ -140,6 +187,7 @@ Mon 2027-03-08   1
 ...
 Mon 2027-04-05  31
 The filter is ready on Tue 2027-04-06.
+...
 ```
 
 That file adds `ammonia_dosing`, which has:
@@ -185,13 +233,20 @@ in generated stores, against a minute-by-minute model. In the example, the large
 If a plan schedules any bag, its water is followed for 90 more days after the last printed reading,
 though never past the year 9999. No fish arrive, and feeding, sales and water changes go on by the
 usual rules. Those changes aren't listed, so keep testing and changing the water. If any tank would
-be over a limit at any time in those days, this comes just before the calendar:
+be over a limit at any time in those days, a warning comes just before the calendar. The example
+gets one if its calendar is cut to two weeks:
+
+```sh
+sed 's/2027-05-02/2027-03-14/' examples/riverside.json | tmp/main -
+```
 
 ```text
+...
 WARNING: OVER A LIMIT AFTER THIS PLAN ENDS
 Substance  From            Days  Peak  Limit  Tank
-nitrite    Wed 2027-03-24    20  1.13    0.5  A1
+nitrite    Wed 2027-03-17     8  0.68    0.5  A1
 Before ordering, plan again with a longer look-ahead or more water changes.
+...
 ```
 
 From is the first day on which the substance is over in any tank, and Days counts all such days, in
