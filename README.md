@@ -269,99 +269,55 @@ at usual limits it clears about half as much. Work and growth gain 7% for each d
 
 ## What's proved, and what's tested
 
-Proved of every plan that the planner returns:
+These are proved of every plan, whatever the store:
 
-- **The limits.** From any delivery to the end of the forecast, every tank is within all four limits
-  at the morning's test, just after any water change, and after each step. That allows a billionth
-  of each limit for rounding. The forecast covers the calendar and every delivery's look-ahead
-  period, and goes no further.
-- **The forecast** is the one for the booked deliveries: each day is the model's result for the
-  evening before and that day's bags. A day's tests are its morning's water, and its peaks are the
-  highest readings of those same moments.
-- **Water changes** fall only on the weekdays that you gave for them.
-- **Dosing.** No ammonia is dosed on or after a day on which fish arrive. No fish come and no water
-  is changed while dosing lasts, or before the day of the final change. The day that the filter is
-  ready, the end of dosing, and the final change's day and percent are those of rules 1, 3 and 4
-  above. A dose only comes while dosing lasts, on one of its weekdays, with no tank's test over
-  `pause_nitrite`. The filter is only called ready with Stage 1 under its rating if half of the
-  ammonia went overnight. Adding up the system's ammonia is only tested.
-- **The bags.** For each wanted delivery, the whole bags that are booked and those that are deferred
-  add up to the number wanted.
-- **The dates.** A confirmed bag comes only on its date. Other fish come only on a day of the
-  calendar that's one of the `delivery_days`, and is between their `earliest` and `latest` dates.
-- **Confirmed bags** are all booked if they fit together with no other fish. That leaves out any that
-  are due before fishless cycling is finished. If they don't all fit that way, as is common with a
-  new filter, it isn't proved that any is booked, or that other bags leave room for it.
-- **The choice of plan.** The plan that takes turns never has more confirmed bags than the one that
-  you get, or as many and more bags in all. With a confirmed date, you get the one that books ahead
-  unless yours is better in that way.
-- **Deferred confirmed bags.** The list that their warning is printed from has every one of them, on
-  its date, and no other bag.
-- **Waiting.** Once any fishless cycling is finished, a bag only misses a day on which it may come if
-  adding it to the bags booked so far would take the forecast over a limit. Those are the bags for
-  earlier days, that day's for its own delivery and the ones above it, and any confirmed bags that
-  were booked ahead. Another plan may fit many more bags, including confirmed ones.
-- **A deferred bag's reason** is true of that try, on the last day on which the bag may come. It
-  names the first day from then on that would be over a limit, a substance that would be, and a tank
-  that would have most of it. A bag is only deferred untried if its dates have no delivery day, or if
-  they all come before cycling is finished, and its reason says which.
-- **The fish.** Each day, a species' count in a tank is yesterday's, plus its whole bags that
-  arrived, less its sales. The sales are that day's demand, or all of the fish if there are fewer.
-  There's no demand before opening, and each week's from then on adds up to the weekly figure.
+- **The water stays within your limits** in every tank, from the first delivery to the end of the
+  forecast, which covers the calendar and every delivery's look-ahead period. That holds at each
+  test, water change and step, allowing a billionth of each limit for rounding.
+- **Every bag is booked once or deferred,** and comes whole, on a day that it may come. Each day's
+  fish are yesterday's, plus deliveries, less sales.
+- **No bag waits without a reason.** Once any fishless cycling is finished, a bag only misses a day
+  if adding it to those booked so far would break a limit, and a deferred bag's reason is true.
+  Another plan may still fit many more bags.
+- **Confirmed bags are all booked if they fit together with no other fish,** apart from any that are
+  due before cycling is finished. If they don't, as is common with a new filter, it isn't proved that
+  any is booked. You get the better of the two plans, and the list behind their warning has just
+  the deferred ones.
+- **Water is only changed, and ammonia only dosed, on your weekdays.** Cycling keeps to the dates in
+  its rules 1, 3, 4 and 5, and nothing is dosed once fish have come.
+- **The OVER A LIMIT warning is true, and is never missing.** Without one, a plan's fish stay within
+  the limits for the 90 days as well.
 
-Proved of the OVER A LIMIT warnings that are found for a plan:
+It's also proved that no file is accepted with too long a calendar or look-ahead, or with an
+opening, dosing or confirmed date that doesn't agree with its calendar.
 
-- **The 90 days** carry on that plan's forecast from its last evening, with no more bags. There are
-  fewer only if the year 9999 ends first.
-- **With no warning,** every tank is within all four limits from any delivery to the end of those
-  days, at the same moments and with the same billionth as above.
-- **A warning is true.** From is the first of those days on which its substance is over in any tank,
-  and Days counts them all. Its tank reaches its peak, no tank has more, and none that's listed
-  earlier has as much.
-- **None is missing.** A plan with fish has one for each substance that goes over, and a plan with no
-  fish has none.
+**The proofs are about the model's water, and not a real store's.** They take the chemistry as given,
+and say nothing of the time between two steps, of a run that crashes, or of the printed text. That no
+count of fish or bags is negative is checked as the program runs.
 
-Looking further can't change a booking, since it's only given the finished plan to read. It's also
-proved that no file is accepted with a calendar of over 731 days or a look-ahead of over 365, with
-an `opening_day` before `first_day`, or with a dosing `level`, `until`, final change or `confirmed`
-date that doesn't agree with the rest of it.
+These are only tested, by examples and in generated stores:
 
-The proofs of plans and warnings are about the model's water. They take as given how the tanks
-start, how much waste a day's fish make, what a step, a dose or a water change does, and how a kit
-reads the result. They say nothing of the time between two steps, of a run that crashes, or of the
-file and the printed text.
+- **The chemistry.** That includes how the tanks start, the fish's waste, what a step, dose or water
+  change does, how a kit reads, and adding up the system's ammonia. Printed plans are followed in a
+  separate minute-by-minute model, where readings and limits hold to within 3% and the filter's
+  stages to within 6%, plus the last printed digit. Readings after a dose have the wider bound above.
+  Warnings and peaks between steps are only compared there for stores with no dosing, and deferred
+  bags' reasons for those with no confirmed dates either. That model is told the days of the water
+  changes.
+- **Doses and water changes.** Tests check each dose's size, that none is skipped, and which days
+  need a usual water change, and of how much.
+- **Confirmed bags that don't all fit.** Tests check which go first, and that the rest are tried
+  again. They also check that confirming a plan's own dates loses no bag.
+- **Reading the file and printing the plan.** That includes each refusal's message, and both
+  warnings' rows.
 
-Checked at run time: no count of fish or bags is ever negative, and the share of ammonia that's free
-is above 0 and at most 1.
+## Working on the code
 
-Only tested:
+A change has to pass `stet prove --thorough`, and then `stet test --thorough --scripts`. For the
+exact wording of what's proved, run `stet prove --list-claims`. [NOTES.md](NOTES.md) has the rules
+that must always hold, and the smaller ones that this page leaves out.
 
-- The chemistry, including the food that each tank gets and the waste that its protein makes.
-  Nitrogen is conserved in generated systems. Printed plans are followed in a separate
-  minute-by-minute model, where the readings and the limits hold to within 3% and the filter's two
-  stages to within 6%, plus the last printed digit. In stores with no dosing or confirmed dates,
-  deferred bags' reasons hold there to within 3%.
-- The size of a dose, that none is skipped, and that it adds the ammonia in its mL. Generated stores
-  are checked against a separate statement of the rules, and their printed doses are poured in the
-  minute-by-minute model. Readings there hold to within the wider bound for doses, and the limits
-  hold to within the same 3% once fish have come. On a ready morning there, half of the ammonia has
-  gone, to within 3%, or Stage 1 is within 6% of its rating.
-- The time between two steps. In generated stores with oversized filters, fast pumps and no dosing,
-  no peak is more than 3% and 0.0001 mg/L below that model's, when it takes 2-second steps.
-- Which of those weekdays need a usual water change, and its percent, by examples and against a
-  separate statement of the rule.
-- Which confirmed bags go first if they don't all fit, and trying the rest again as the filter
-  grows, by examples. Generated stores with confirmed dates are followed in the minute-by-minute
-  model too, and their calendar's notes and the order of its rows are checked. In generated stores
-  with a new filter, booking ahead gets the same confirmed bags in if the others are listed singly.
-- That confirming a plan's own dates defers none of those bags and books no fewer in all, and that
-  the plan that takes turns books nothing ahead, in generated stores.
-- Reading the file, with an example that has every field. That includes accepting exactly 731 and
-  365 days, and which field a refusal names.
-- Printing the plan. In generated stores, the main table is compared with each tank's table, the
-  calendar, the water changes and the minute-by-minute model.
-- Printing the warning about confirmed bags, and the order of its rows. In generated stores, it's
-  compared with the confirmed bags that the printed calendar lacks.
-- Printing the OVER A LIMIT warning, and the order of its rows. Generated stores with no dosing are
-  followed for the 90 days in the minute-by-minute model, where each row, or the lack of one, holds
-  to within 3%, plus the peak's last printed digit. That model is told the days of the water changes.
+In src/, store_file.stet reads the file, and planner.stet chooses which bags to try. schedule.stet
+books those that fit, by running forecast.stet's model of each day. aftermath.stet follows the 90
+days after the plan, and report.stet prints it all. The minute-by-minute model is in
+reference.tests, and has to stay independent of the code that it checks.
