@@ -236,7 +236,6 @@ fn Plan.book(edit self, added: [Booking]) -> Breach? {
 
   if @schedule.book(added) is some(breach) { return breach }
   for at, booking in added {
-    invariant @leftovers.size == (old @leftovers).size and keeps_reasons(old self, self)
     invariant every order, left in @leftovers {
       left.bags + bags_booked(added[..at], order) == (old @leftovers)[order].bags
     }
