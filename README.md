@@ -61,9 +61,10 @@ lower ones if you want a reserve.
 
 ## Describing a store
 
-Copy [examples/riverside.json](examples/riverside.json). It's JSON, with comments and trailing commas
-allowed. Levels are in mg/L (ppm) of NH3, NO2 and NO3, as hobby test kits read them, and **not as
-nitrogen**. Numbers may have four decimal places. A field is required unless it has a default.
+Copy [examples/riverside.json](examples/riverside.json). It's JSON, with comments and trailing
+commas allowed. Levels are in mg/L (ppm) of NH3, NO2 and NO3, as hobby test kits read them, and
+**not as nitrogen**. Numbers may have four decimal places. A field is required unless it has a
+default.
 
 | Field | Meaning |
 |-|-|
@@ -102,8 +103,8 @@ nitrogen**. Numbers may have four decimal places. A field is required unless it 
 
 ## Confirmed dates
 
-When a supplier gives you a firm date, put it in that delivery's `confirmed`. It may be any date from
-`first_day` through `last_day`, and `null` is the same as none. The delivery can't also have an
+When a supplier gives you a firm date, put it in that delivery's `confirmed`. It may be any date
+from `first_day` through `last_day`, and `null` is the same as none. The delivery can't also have an
 `earliest` or a `latest` date. It needn't be one of the `delivery_days`, and doesn't become one for
 other bags.
 
@@ -163,9 +164,10 @@ a huge order quick. No room is saved for them until they fit, and this doesn't s
 earlier fish that would help most, so another order of `deliveries` may get them in.
 
 **Late confirmed dates can make a large store take many minutes, and leave little room for other
-bags.** Each bag that's booked has the unbooked confirmed ones tried again, and those that are booked
-ahead can hold back the fish that would have grown the filter. With half of its deliveries confirmed
-for the last week, a store with 100 tanks and half a year takes about 2 minutes instead of 15 seconds.
+bags.** Each bag that's booked has the unbooked confirmed ones tried again, and those that are
+booked ahead can hold back the fish that would have grown the filter. With half of its deliveries
+confirmed for the last week, a store with 100 tanks and half a year takes about 2 minutes instead of
+15 seconds.
 
 ## Fishless cycling
 
@@ -222,11 +224,12 @@ That file adds `ammonia_dosing`, which has:
 Most days of dosing are marked OVER A LIMIT, so **keep all fish out until the calendar's first
 delivery.** Leave room after `until` for the final change and some delivery days.
 
-**Readings after a dose are less exact.** Levels fall fast, and the model's steps lag behind them. On
-top of the usual 3%, a reading may be too high by up to 3% of the most that any tank has had of that
-substance so far. So after nitrite has peaked at 10 mg/L, it may read 0.3 too high. That's measured
-in generated stores, against a minute-by-minute model. In the example, the largest errors are about
-0.01 mg/L of ammonia, 0.11 of nitrite and 0.2 of nitrate.
+**Readings after a dose are less exact.** Levels fall fast, and the model's steps lag behind them.
+On top of the usual 3%, a reading may be too high by up to 3% of the most that any tank has had of
+that substance so far. So after nitrite has peaked at 10 mg/L, it may read 0.3 too high. That's
+measured in generated stores, against a minute-by-minute model, and isn't a guarantee: two stores at
+30 °C with 1 mg/L of ammonia in the tap water have read slightly higher. In the example, the largest
+errors are about 0.01 mg/L of ammonia, 0.11 of nitrite and 0.2 of nitrate.
 
 ## After the plan ends
 
@@ -255,17 +258,18 @@ what's booked. **Nothing past the 90 days is checked.**
 
 ## The model
 
-Each day is a test, any water change or dose, the deliveries, 24 hours of feeding, and then the sales. Its
-steps lengthen from 5 seconds in the morning, when the water changes fastest, to 15 minutes after
-five hours. Fish excrete 9.2% of the protein that they're fed as ammonia nitrogen, evenly through
-the day. Each tank is well mixed, and trades water with the sump.
+Each day is a test, any water change or dose, the deliveries, 24 hours of feeding, and then the
+sales. Its steps lengthen from 5 seconds in the morning, when the water changes fastest, to 15
+minutes after five hours. Fish excrete 9.2% of the protein that they're fed as ammonia nitrogen,
+evenly through the day. Each tank is well mixed, and trades water with the sump.
 
 In the sump, one colony turns ammonia into nitrite and another turns that into nitrate. They work at
 half their capacity at 0.3 and 0.2 mg of nitrogen per liter (Monod kinetics). Flat out, they grow by
-55% and 45% a day, and 2% die each day. A colony's capacity is at least 0.002 mg a day for each liter
-in the system, and at most the waste from the filter's rated food. That rating is its top speed, so
-at usual limits it clears about half as much. Work and growth gain 7% for each degree from a base of
-25 °C, up to 30 °C, and are halved at pH 6.5 and 9.5. Temperature and pH are taken as constant.
+55% and 45% a day, and 2% die each day. A colony's capacity is at least 0.002 mg a day for each
+liter in the system, and at most the waste from the filter's rated food. That rating is its top
+speed, so at usual limits it clears about half as much. Work and growth gain 7% for each degree from
+a base of 25 °C, up to 30 °C, and are halved at pH 6.5 and 9.5. Temperature and pH are taken as
+constant.
 
 ## What's proved, and what's tested
 
@@ -277,33 +281,34 @@ These are proved of every plan, whatever the store:
 - **Every bag is booked once or deferred,** and comes whole, on a day that it may come. Each day's
   fish are yesterday's, plus deliveries, less sales.
 - **No bag waits without a reason.** Once any fishless cycling is finished, a bag only misses a day
-  if adding it to those booked so far would break a limit, and a deferred bag's reason is true.
-  Another plan may still fit many more bags.
+  on which it may come if adding it to those booked so far would break a limit, and a deferred bag's
+  reason is true. Another plan may still fit many more bags.
 - **Confirmed bags are all booked if they fit together with no other fish,** apart from any that are
-  due before cycling is finished. If they don't, as is common with a new filter, it isn't proved that
-  any is booked. You get the better of the two plans, and the list behind their warning has just
-  the deferred ones.
+  due before cycling is finished. If they don't, as is common with a new filter, it isn't proved
+  that any is booked. You get the better of the two plans, and the list behind their warning has
+  just the deferred ones.
 - **Water is only changed, and ammonia only dosed, on your weekdays.** Cycling keeps to the dates in
   its rules 1, 3, 4 and 5, and nothing is dosed once fish have come.
 - **The OVER A LIMIT warning is true, and is never missing.** Without one, a plan's fish stay within
   the limits for the 90 days as well.
 
-It's also proved that no file is accepted with too long a calendar or look-ahead, or with an
-opening, dosing or confirmed date that doesn't agree with its calendar.
+It's also proved that no file is accepted with too long a calendar or look-ahead, an `opening_day`
+before `first_day`, or an `until` or `confirmed` date outside its calendar.
 
-**The proofs are about the model's water, and not a real store's.** They take the chemistry as given,
-and say nothing of the time between two steps, of a run that crashes, or of the printed text. That no
-count of fish or bags is negative is checked as the program runs.
+**The proofs are about the model's water, and not a real store's.** They take the chemistry as
+given, and say nothing of the time between two steps, of a run that crashes, or of the printed text.
+That no count of fish or bags is negative is checked as the program runs.
 
 These are only tested, by examples and in generated stores:
 
 - **The chemistry.** That includes how the tanks start, the fish's waste, what a step, dose or water
   change does, how a kit reads, and adding up the system's ammonia. Printed plans are followed in a
   separate minute-by-minute model, where readings and limits hold to within 3% and the filter's
-  stages to within 6%, plus the last printed digit. Readings after a dose have the wider bound above.
-  Warnings and peaks between steps are only compared there for stores with no dosing, and deferred
-  bags' reasons for those with no confirmed dates either. That model is told the days of the water
-  changes.
+  stages to within 6%, plus the last printed digit. Readings after a dose have the wider bound
+  above.
+- **Warnings, reasons and the time between steps** also hold to within 3% in that model, which is
+  told the days of the water changes. Between steps, a peak may be another 0.0001 mg/L higher. These
+  three are only compared in stores with no dosing or confirmed dates.
 - **Doses and water changes.** Tests check each dose's size, that none is skipped, and which days
   need a usual water change, and of how much.
 - **Confirmed bags that don't all fit.** Tests check which go first, and that the rest are tried
