@@ -285,8 +285,8 @@ These are proved of every plan, whatever the store:
   reason is true. Another plan may still fit many more bags.
 - **Confirmed bags are all booked if they fit together with no other fish,** apart from any that are
   due before cycling is finished. If they don't, as is common with a new filter, it isn't proved
-  that any is booked. You get the better of the two plans, and the list behind their warning has
-  just the deferred ones.
+  that any is booked. You get the better of the two plans. The list that their warning is printed
+  from has every deferred one, and no other bag.
 - **Water is only changed, and ammonia only dosed, on your weekdays.** Cycling keeps to the dates in
   its rules 1, 3, 4 and 5, and nothing is dosed once fish have come.
 - **The OVER A LIMIT warning is true, and is never missing.** Without one, a plan's fish stay within
@@ -306,9 +306,10 @@ These are only tested, by examples and in generated stores:
   separate minute-by-minute model, where readings and limits hold to within 3% and the filter's
   stages to within 6%, plus the last printed digit. Readings after a dose have the wider bound
   above.
-- **Warnings, reasons and the time between steps** also hold to within 3% in that model, which is
-  told the days of the water changes. Between steps, a peak may be another 0.0001 mg/L higher. These
-  three are only compared in stores with no dosing or confirmed dates.
+- **The length of the steps.** In that model, the OVER A LIMIT warning, deferred bags' reasons and
+  the peaks between steps also hold to within 3%, plus 0.0001 mg/L for those peaks. They're only
+  compared in stores with no dosing or confirmed dates, and that model is told the days of the water
+  changes.
 - **Doses and water changes.** Tests check each dose's size, that none is skipped, and which days
   need a usual water change, and of how much.
 - **Confirmed bags that don't all fit.** Tests check which go first, and that the rest are tried
